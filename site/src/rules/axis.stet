@@ -1,0 +1,46 @@
+// A chart's vertical scale. One that hugged the data would give the answer away, so this one leaves
+// as much room above the last known value as below it.
+import ./amounts { Amount }
+
+const most_steps = 8
+
+pub data Axis { low: Int, high: Int, step: Int } where low < high and step > 0
+
+// `middle` is the last known value. The axis stops at zero unless the data go below it.
+pub fn Axis.around(middle: Amount, values: [Amount]) -> Axis {
+  reach = values.map(value => (value - middle).abs()).max() else 0
+  room = if reach == 0 { max(middle.abs() / 2, amounts.one) } else { reach + reach.ceil_div(3) }
+  bottom = if values.all(value => value >= 0) { max(0, middle - room) } else { middle - room }
+  top = middle + room
+  step = round_step((top - bottom).ceil_div(most_steps))
+  Axis { low: bottom.floor_div(step) * step, high: top.ceil_div(step) * step, step }
+}
+
+// Returns the first of 1, 2, 5, 10, 20, 50 and so on that's at least `least`.
+fn round_step(least: Int) -> Int {
+  power = power_of_ten_within(least)
+  [power, 2 * power, 5 * power].first_where(step => step >= least) else (10 * power)
+}
+
+fn power_of_ten_within(limit: Int) -> Int {
+  var power = 1
+  while power <= limit / 10 { power *= 10 }
+
+  power
+}
+
+pub fn Axis.height(self) -> Int { @high - @low }
+
+pub fn Axis.ticks(self) -> List<Int> {
+  List.filled_by(@height() / @step + 1, i => @low + i * @step)
+}
+
+// Guesses and averages are rounded to this, since a hand can't draw more finely.
+pub fn Axis.grain(self) -> Int { power_of_ten_within(@height() / 100) }
+
+// Returns the nearest value that can be drawn.
+pub fn Axis.snap(self, value: Int) -> Int { amounts.round_to(value, @grain()).clamp(@low, @high) }
+
+// A difference of up to a twentieth of the chart's height is put down to the hand, and not to the
+// reader's beliefs.
+pub fn Axis.tolerance(self) -> Int { @height() / 20 }
