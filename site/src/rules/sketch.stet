@@ -1,0 +1,142 @@
+// A series with a hidden part, and a reader's sketch of that part. They share this file so that the
+// hidden values can be private to it. The page reads them through `Sketch.outcome`.
+import json { Json }
+import ./amounts { Amount }
+import ./axis { Axis }
+
+// It takes two years to show a trend, and two more to draw one.
+pub const fewest_in_each_part = 2
+
+pub type Year = Int where 0 <= it <= 9999
+
+pub type Series {
+  pub readonly years: List<Year>,
+  pub readonly known: List<Amount>,
+  hidden: List<Amount>,
+}
+  claim @known.size >= fewest_in_each_part and @hidden.size >= fewest_in_each_part
+  claim @years.size == @known.size + @hidden.size
+  claim every i in 1..@years.size { @years[i - 1] < @years[i] }
+
+pub Series is Json
+
+// Shows the first `shown` values. Returns none unless the years rise and each part has enough.
+pub fn Series.split(years: [Year], values: [Amount], shown: Size) -> Series? {
+  claim if result is some(series) {
+    series.years == years and series.known.size == shown and series.known + series.hidden == values
+  }
+
+  if years.size != values.size { return none }
+  if not (fewest_in_each_part <= shown <= values.size - fewest_in_each_part) { return none }
+  if any i in 1..years.size { years[i - 1] >= years[i] } { return none }
+  Series { years, known: values[..shown], hidden: values[shown..] }
+}
+
+pub fn Series.missing_years(self) -> [Year] { @years[@known.size..] }
+
+pub fn Series.axis(self) -> Axis { Axis.around(@known[@known.size - 1], @known + @hidden) }
+
+pub data Point { year: Year, value: Int }
+
+pub fn Series.known_points(self) -> List<Point> {
+  List.filled_by(@known.size, i => Point { year: @years[i], value: @known[i] })
+}
+
+// The last point that's shown, where the sketch begins.
+pub fn Series.anchor(self) -> Point {
+  Point { year: @years[@known.size - 1], value: @known[@known.size - 1] }
+}
+
+// `guesses` has a place for each missing year.
+pub type Sketch {
+  pub readonly series: Series,
+  pub readonly guesses: List<Int?>,
+  pub readonly is_revealed: Bool,
+}
+  claim @guesses.size == @series.hidden.size
+  claim if @is_revealed {
+    every guess in @guesses { guess is not none }
+  }
+  // Nothing changes a sketch once it's revealed.
+  claim every method {
+    if old @is_revealed { identical(self, old self) }
+  }
+
+pub Sketch is Json
+
+pub fn Sketch.blank(series: Series) -> Sketch {
+  claim result.series == series and not result.is_revealed
+  claim every guess in result.guesses { guess is none }
+
+  Sketch { series, guesses: List.filled(series.hidden.size, none), is_revealed: false }
+}
+
+// Takes each mark as the guess for its year. A mark for a year that isn't missing is ignored.
+pub fn Sketch.draw(edit self, marks: Map<Year, Int>) {
+  claim @series == old @series and @is_revealed == old @is_revealed
+  claim @is_revealed or every i, year in @series.missing_years() {
+    @guesses[i] == if marks.has(year) { marks.get(year) } else { (old @guesses)[i] }
+  }
+
+  if @is_revealed { return }
+  for i, year in @series.missing_years() {
+    if marks.get(year) is some(value) { @guesses[i] = value }
+  }
+}
+
+pub fn Sketch.clear(edit self) {
+  claim @series == old @series and @is_revealed == old @is_revealed
+  claim @is_revealed or every guess in @guesses { guess is none }
+
+  if not @is_revealed { @guesses.fill(none) }
+}
+
+pub fn Sketch.is_complete(self) -> Bool { @guesses.all(guess => guess is not none) }
+
+pub fn Sketch.reveal(edit self) {
+  claim @series == old @series and @guesses == old @guesses
+  claim @is_revealed == every guess in @guesses { guess is not none }
+
+  if @is_complete() { @is_revealed = true }
+}
+
+pub fn Sketch.years_to_guess(self) -> List<Year> {
+  var years = List<Year>()
+  for i, year in @series.missing_years() {
+    if @guesses[i] is none { years.push(year) }
+  }
+
+  years
+}
+
+// A revealed sketch beside the truth. Both lines have a value for every year, and they're the same
+// up to the position `anchor`.
+pub data Outcome { years: List<Year>, anchor: Size, real: List<Int>, drawn: List<Int>, axis: Axis }
+  where real.size == years.size and drawn.size == years.size and anchor + 1 < years.size
+
+pub fn Sketch.outcome(self) -> Outcome? {
+  claim (result is not none) == @is_revealed
+
+  // Nobody sees the answer while a year has no guess.
+  claim if any guess in @guesses { guess is none } { result is none }
+
+  // What's compared is the real data, and just what the reader drew.
+  claim if result is some(outcome) {
+    outcome.years == @series.years
+      and outcome.anchor == @series.known.size - 1
+      and every i, guess in @guesses {
+        guess == outcome.drawn[outcome.anchor + 1 + i]
+          and @series.hidden[i] == outcome.real[outcome.anchor + 1 + i]
+      }
+  }
+
+  if not @is_revealed { return none }
+  known = @series.known.map(value => Int(value))
+  Outcome {
+    years: @series.years,
+    anchor: known.size - 1,
+    real: known + @series.hidden.map(value => Int(value)),
+    drawn: known + @guesses.map(guess => guess else panic("a revealed sketch is complete")),
+    axis: @series.axis(),
+  }
+}
