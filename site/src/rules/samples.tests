@@ -1,6 +1,7 @@
 // Small series for the rules' tests. Their values are in whole units.
 import ./amounts { Amount }
-import ./sketch { Series, Year }
+import ./axis { Axis }
+import ./sketch { Outcome, Series, Sketch, Year }
 
 // The series begins in 2000, and has every year.
 pub fn yearly(known: [Int], hidden: [Int]) -> Series {
@@ -15,4 +16,18 @@ pub fn marks(series: Series, guesses: [Int]) -> Map<Year, Int> {
   for i, guess in guesses { marked[series.missing_years()[i]] = guess * amounts.one }
 
   marked
+}
+
+pub fn revealed(series: Series, guesses: [Int]) -> Sketch {
+  var sketch = Sketch.blank(series)
+  sketch.draw(marks(series, guesses))
+  sketch.reveal()
+  sketch
+}
+
+// Both lines rise from 40 in 2000 to 50 in 2001, and then go their own ways. The axis runs from 0
+// to 100, so the tolerance is 5.
+pub fn outcome(real: [Int], drawn: [Int]) -> Outcome {
+  found = revealed(yearly([40, 50], real), drawn).outcome() else panic("the sample is unfinished")
+  Outcome { ..found, axis: Axis { low: 0, high: 100_000, step: 20_000 } }
 }

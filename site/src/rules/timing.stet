@@ -1,0 +1,70 @@
+// Did the sketch turn when the real line did?
+import ./sketch { Outcome, Year }
+import ./turns { Turn }
+
+pub type Timing =
+  | on_time(real: Turn, drawn: Turn)
+  | late(real: Turn, drawn: Turn)
+  | early(real: Turn, drawn: Turn)
+  | missed(real: Turn)
+  | imagined(drawn: Turn)
+
+pub fn Timing.real(self) -> Turn? {
+  match self {
+    :on_time(real, _) | :late(real, _) | :early(real, _) | :missed(real) => real
+    :imagined(_) => none
+  }
+}
+
+pub fn Timing.drawn(self) -> Turn? {
+  match self {
+    :on_time(_, drawn) | :late(_, drawn) | :early(_, drawn) | :imagined(drawn) => drawn
+    :missed(_) => none
+  }
+}
+
+pub fn Timing.is_among(self, years: [Year]) -> Bool {
+  (@real()?.is_among(years) else true) and (@drawn()?.is_among(years) else true)
+}
+
+// Returns a finding for each real turn, and then one for each drawn turn that's left over.
+pub fn compare(outcome: Outcome) -> List<Timing> {
+  claim every finding in result { finding.is_among(outcome.years) }
+
+  tolerance = outcome.axis.tolerance()
+  real = turns.find_unseen(outcome.years, outcome.real, outcome.anchor, tolerance)
+  drawn = turns.find_unseen(outcome.years, outcome.drawn, outcome.anchor, tolerance)
+
+  var findings = List<Timing>()
+  for turn in real {
+    findings.push(judge(turn, partner(turn, real, drawn), leeway(outcome)))
+  }
+
+  for turn in drawn {
+    if partner(turn, drawn, real) is none { findings.push(:imagined(turn)) }
+  }
+
+  findings
+}
+
+// A turn is on time if it's out by no more than a tenth of the hidden span.
+fn leeway(outcome: Outcome) -> Int {
+  (outcome.years[outcome.years.size - 1] - outcome.years[outcome.anchor]) / 10
+}
+
+fn judge(real: Turn, matched: Turn?, leeway_years: Int) -> Timing {
+  drawn = matched else return :missed(real)
+  delay = drawn.years_after(real)
+  if delay.abs() <= leeway_years { return :on_time(real, drawn) }
+  if delay > 0 { :late(real, drawn) } else { :early(real, drawn) }
+}
+
+// Two turns are partners if each is the other's nearest, so one drawn peak can't answer for two.
+fn partner(turn: Turn, own_line: [Turn], other_line: [Turn]) -> Turn? {
+  other = try nearest(turn, other_line)
+  if nearest(other, own_line) == turn { other } else { none }
+}
+
+fn nearest(turn: Turn, others: [Turn]) -> Turn? {
+  others.filter(other => other.kind == turn.kind).min_by(other => other.years_after(turn).abs())
+}

@@ -1,0 +1,35 @@
+import ./samples { outcome }
+
+fn peak(year: Year, value: Int) -> Turn {
+  Turn { kind: :peak, value: value * 1000, first: year, last: year }
+}
+
+test "a peak can be drawn on time, late, early or not at all" {
+  real = [60, 70, 60, 50]
+  expect compare(outcome(real, [70, 90, 20, 10])) == [:on_time(peak(2003, 70), peak(2003, 90))]
+  expect compare(outcome(real, [60, 70, 80, 50])) == [:late(peak(2003, 70), peak(2004, 80))]
+  expect compare(outcome(real, [40, 30, 20, 10])) == [:early(peak(2003, 70), peak(2001, 50))]
+  expect compare(outcome(real, [60, 70, 70, 66])) == [:missed(peak(2003, 70))]
+}
+
+test "a turn in the last known year can be missed" {
+  expect compare(outcome([40, 30], [60, 70])) == [:missed(peak(2001, 50))]
+}
+
+test "a turn that never came is imagined, and a shaky hand isn't" {
+  real = [60, 70, 80]
+  expect compare(outcome(real, [60, 70, 64])) == [:imagined(peak(2003, 70))]
+  expect compare(outcome(real, [60, 70, 65])).is_empty()
+}
+
+test "one drawn peak answers only for the nearer of two" {
+  findings = compare(outcome([70, 40, 60, 80, 50], [55, 60, 70, 80, 50]))
+  expect findings is [:missed(_), :missed(_), _]
+  expect findings[2] == :on_time(peak(2005, 80), peak(2005, 80))
+}
+
+test "with ten hidden years, a year out is on time and two are late" {
+  real = [60, 70, 60, 50, 40, 30, 30, 30, 30, 30]
+  expect compare(outcome(real, [60, 70, 80, 50, 40, 30, 30, 30, 30, 30])) is [:on_time(_, _)]
+  expect compare(outcome(real, [60, 70, 80, 90, 40, 30, 30, 30, 30, 30])) is [:late(_, _)]
+}
