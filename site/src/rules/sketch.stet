@@ -140,3 +140,16 @@ pub fn Sketch.outcome(self) -> Outcome? {
     axis: @series.axis(),
   }
 }
+
+// Both lines in one year.
+pub data Reading { year: Year, real: Int, drawn: Int }
+
+pub fn Reading.gap(self) -> Int { @drawn - @real }
+
+pub fn Outcome.reading(self, position: Size) -> Reading {
+  Reading { year: @years[position], real: @real[position], drawn: @drawn[position] }
+}
+
+pub fn Outcome.guessed_readings(self) -> List<Reading> {
+  List.filled_by(@years.size - @anchor - 1, i => @reading(@anchor + 1 + i))
+}

@@ -31,9 +31,9 @@ pub fn Timing.is_among(self, years: [Year]) -> Bool {
 pub fn compare(outcome: Outcome) -> List<Timing> {
   claim every finding in result { finding.is_among(outcome.years) }
 
-  tolerance = outcome.axis.tolerance()
-  real = turns.find_unseen(outcome.years, outcome.real, outcome.anchor, tolerance)
-  drawn = turns.find_unseen(outcome.years, outcome.drawn, outcome.anchor, tolerance)
+  swing = turns.least_swing(outcome)
+  real = turns.find_unseen(outcome.years, outcome.real, outcome.anchor, swing)
+  drawn = turns.find_unseen(outcome.years, outcome.drawn, outcome.anchor, swing)
 
   var findings = List<Timing>()
   for turn in real {

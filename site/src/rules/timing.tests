@@ -33,3 +33,8 @@ test "with ten hidden years, a year out is on time and two are late" {
   expect compare(outcome(real, [60, 70, 80, 50, 40, 30, 30, 30, 30, 30])) is [:on_time(_, _)]
   expect compare(outcome(real, [60, 70, 80, 90, 40, 30, 30, 30, 30, 30])) is [:late(_, _)]
 }
+
+test "in jagged data, only the large swings count" {
+  findings = compare(outcome([60, 52, 70, 62, 90, 60, 68, 40], [50, 50, 50, 50, 50, 50, 50, 50]))
+  expect findings == [:missed(peak(2006, 90))]
+}

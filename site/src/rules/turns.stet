@@ -1,5 +1,8 @@
 // Finds where a line changes direction, and overlooks its wobbles.
-import ./sketch { Year }
+import ./sketch { Outcome, Year }
+
+// A line with more turns than this is jagged.
+pub const few_turns = 3
 
 pub type Kind = peak | trough
 
@@ -57,4 +60,12 @@ pub fn find_unseen(years: [Year], values: [Int], anchor: Size, tolerance: Int) -
 
   seen = find(years[..anchor + 1], values[..anchor + 1], tolerance)
   find(years, values, tolerance)[seen.size..]
+}
+
+// How far a line on this chart has to move for a turn to count. Real data are often jagged, and
+// nobody could foresee each bump, so there it takes a larger swing.
+pub fn least_swing(outcome: Outcome) -> Int {
+  tolerance = outcome.axis.tolerance()
+  found = find_unseen(outcome.years, outcome.real, outcome.anchor, tolerance)
+  if found.size > few_turns { 3 * tolerance } else { tolerance }
 }

@@ -1,0 +1,32 @@
+import ./samples { outcome }
+
+fn summary(real: [Int], drawn: [Int]) -> List<(Year, Year, Verdict)> {
+  compare(outcome(real, drawn)).map(it => (it.from.year, it.to.year, it.verdict))
+}
+
+test "a rise of 40 is matched by 30 to 50" {
+  verdicts = [-6, -5, 29, 30, 50, 51].map(drawn => judge(40, drawn, 5))
+  expect verdicts == [:reversed, :understated, :understated, :matched, :matched, :exaggerated]
+}
+
+test "a flat line is matched by another, and any other change is imagined" {
+  expect [-6, -5, 9, 10].map(drawn => judge(4, drawn, 5))
+    == [:imagined, :matched, :matched, :imagined]
+}
+
+test "an exaggerated rise is found though the sketch ends in the right place" {
+  expect summary([60, 70, 60, 50], [70, 95, 70, 50])
+    == [(2001, 2003, :exaggerated), (2003, 2005, :exaggerated)]
+}
+
+test "a turn where the sketch begins makes no empty stretch" {
+  expect summary([40, 30], [60, 70]) == [(2001, 2003, :reversed)]
+}
+
+test "a flat top belongs to neither stretch" {
+  expect summary([70, 70, 30], [70, 70, 60]) == [(2001, 2002, :matched), (2003, 2004, :understated)]
+}
+
+test "a line that swings many times is one stretch" {
+  expect summary([90, 10, 90, 10, 90], [50, 50, 50, 50, 50]) == [(2001, 2006, :understated)]
+}
