@@ -1,0 +1,27 @@
+// All that the page has to say about one revealed sketch.
+import ./level { Level }
+import ./sketch { Outcome }
+import ./slope { Stretch }
+import ./timing { Timing }
+
+pub type Review {
+  pub readonly outcome: Outcome,
+  pub readonly level: Level,
+  pub readonly stretches: List<Stretch>,
+  pub readonly timings: List<Timing>,
+}
+  // Every year in a finding is one of the data's years.
+  claim @outcome.years.has(@level.widest.year)
+  claim every stretch in @stretches { stretch.is_among(@outcome.years) }
+  claim every finding in @timings { finding.is_among(@outcome.years) }
+
+pub fn Review.new(outcome: Outcome) -> Review {
+  claim result.outcome == outcome
+
+  Review {
+    outcome,
+    level: level.compare(outcome),
+    stretches: slope.compare(outcome),
+    timings: timing.compare(outcome),
+  }
+}

@@ -1,0 +1,143 @@
+// Puts a review into words. A year is only ever copied from a finding, and is never worked out
+// here.
+import ./amounts { show, with_unit }
+import ./level { Level }
+import ./review { Review }
+import ./slope { Stretch }
+import ./timing { Timing }
+import ./turns { Turn }
+
+pub table Aspect | label: Str {
+  level          | "Level"
+  slope          | "Slope"
+  timing         | "Timing"
+}
+
+pub data Note { headline: Text, sentences: List<Text>, is_right: Bool }
+
+pub fn describe(review: Review, aspect: Aspect, unit: Str) -> Note {
+  match aspect {
+    :level => describe_level(review.level, unit)
+    :slope => describe_slope(review.stretches, unit)
+    :timing => describe_timing(review.timings)
+  }
+}
+
+table level_headline(verdict: level.Verdict) -> Str {
+  :close => "About the right height"
+  :high  => "Too high"
+  :low   => "Too low"
+  :mixed => "Right only on average"
+}
+
+fn describe_level(found: Level, unit: Str) -> Note {
+  (drawn, real) = (with_unit(found.drawn_average, unit), with_unit(found.real_average, unit))
+  var sentences: List<Text> = ["Your line averaged {drawn}, and the real one {real}."]
+  gap = found.widest.gap()
+  if gap != 0 {
+    side = if gap > 0 { "over" } else { "under" }
+    sentences.push("You were furthest out in {found.widest.year}: {difference(gap, unit)} {side}.")
+  }
+
+  Note { headline: level_headline(found.verdict), sentences, is_right: found.verdict == :close }
+}
+
+// The size of a change. From 10% to 15% is 5 points, and "5%" would say something else.
+fn difference(change: Int, unit: Str) -> Text {
+  if unit != "%" { return with_unit(change.abs(), unit) }
+  "{show(change.abs())} {if change.abs() == amounts.one { "point" } else { "points" }}"
+}
+
+fn describe_slope(stretches: [Stretch], unit: Str) -> Note {
+  worst = stretches.max_by(stretch => (stretch.verdict != :matched, stretch.error()))
+    else panic("there's always a stretch")
+  Note {
+    headline: slope_headline(worst),
+    sentences: stretches.map(stretch => slope_sentence(stretch, unit)),
+    is_right: worst.verdict == :matched,
+  }
+}
+
+fn direction(change: Int) -> Str {
+  if change > 0 { "rise" } else { "fall" }
+}
+
+fn slope_headline(stretch: Stretch) -> Text {
+  real = direction(stretch.real_change())
+  match stretch.verdict {
+    :matched => "About the right slope"
+    :exaggerated => "Exaggerated the {real}"
+    :understated => "Played down the {real}"
+    :reversed => "Went the wrong way"
+    :imagined => "Imagined a {direction(stretch.drawn_change())}"
+  }
+}
+
+table slope_remark(verdict: slope.Verdict) -> Str {
+  :matched                  => "a good match"
+  :exaggerated or :imagined => "too steep"
+  :understated              => "too flat"
+  :reversed                 => "the wrong way"
+}
+
+fn slope_sentence(stretch: Stretch, unit: Str) -> Text {
+  (real, drawn) = (movement(stretch.real_change(), unit), movement(stretch.drawn_change(), unit))
+  span = "From {stretch.from.year} to {stretch.to.year}"
+  "{span} it {real}, and your line {drawn}: {slope_remark(stretch.verdict)}."
+}
+
+fn movement(change: Int, unit: Str) -> Text {
+  if change == 0 { return "ended where it began" }
+  "{if change > 0 { "rose" } else { "fell" }} by {difference(change, unit)}"
+}
+
+fn describe_timing(timings: [Timing]) -> Note {
+  if timings.is_empty() {
+    sentence = "The real line had no clear turning point, and nor did yours."
+    return Note { headline: "No turn to catch", sentences: [sentence], is_right: true }
+  }
+
+  lead = timings.first_where(finding => finding is not :on_time(_, _)) else timings[0]
+  Note {
+    headline: timing_headline(lead),
+    sentences: timings.map(timing_sentence),
+    is_right: lead is :on_time(_, _),
+  }
+}
+
+pub table turn_name(kind: turns.Kind) -> Str {
+  :peak   => "peak"
+  :trough => "low point"
+}
+
+fn timing_headline(finding: Timing) -> Text {
+  match finding {
+    :on_time(real, _) => "Caught the {turn_name(real.kind)}"
+    :late(real, _) => "Placed the {turn_name(real.kind)} late"
+    :early(real, _) => "Placed the {turn_name(real.kind)} early"
+    :missed(real) => "Missed the {turn_name(real.kind)}"
+    :imagined(drawn) => "Imagined a {turn_name(drawn.kind)}"
+  }
+}
+
+fn timing_sentence(finding: Timing) -> Text {
+  match finding {
+    :on_time(real, drawn) | :late(real, drawn) | :early(real, drawn) => {
+      yours = "yours {when(drawn)}, {lateness(drawn.years_after(real))}"
+      "The real {turn_name(real.kind)} came {when(real)}, and {yours}."
+    }
+    :missed(real) =>
+      "The real {turn_name(real.kind)} came {when(real)}. Your line has none to match."
+    :imagined(drawn) =>
+      "You drew a {turn_name(drawn.kind)} {when(drawn)}. The real line has none to match."
+  }
+}
+
+fn when(turn: Turn) -> Text {
+  if turn.first == turn.last { "in {turn.first}" } else { "between {turn.first} and {turn.last}" }
+}
+
+fn lateness(years: Int) -> Text {
+  if years == 0 { return "right on time" }
+  "{years.abs().with_noun("year", "years")} {if years > 0 { "later" } else { "earlier" }}"
+}

@@ -1,0 +1,63 @@
+import ./amounts { Amount }
+import ./samples { outcome }
+import ./sketch { Series, Sketch, Year }
+
+fn said(aspect: Aspect, real: [Int], drawn: [Int], unit: Str = "cm") -> List<Text> {
+  note = describe(Review(outcome(real, drawn)), aspect, unit)
+  [note.headline] + note.sentences
+}
+
+test "the level gives both averages and the worst year" {
+  expect said(:level, [60, 70, 80], [50, 40, 60], unit: "%") == [
+    "Too low",
+    "Your line averaged 50%, and the real one 70%.",
+    "You were furthest out in 2003: 30 points under.",
+  ]
+}
+
+test "the slope has a sentence for each stretch, and is headed by its worst" {
+  expect said(:slope, [70, 60, 50], [95, 85, 75]) == [
+    "Exaggerated the rise",
+    "From 2001 to 2002 it rose by 20 cm, and your line rose by 45 cm: too steep.",
+    "From 2002 to 2004 it fell by 20 cm, and your line fell by 20 cm: a good match.",
+  ]
+}
+
+test "the timing is headed by a mistake, if there's one" {
+  expect said(:timing, [70, 30, 40, 50, 60], [70, 40, 20, 20, 60]) == [
+    "Placed the low point late",
+    "The real peak came in 2002, and yours in 2002, right on time.",
+    "The real low point came in 2003, and yours between 2004 and 2005, 1 year later.",
+  ]
+}
+
+data Row { gap: u8, real: Amount, drawn: Amount }
+
+// The years are at least two apart, so a midpoint or a neighbor would seldom be one of them.
+fn review_of(rows: [Row]) -> Review {
+  years = List.filled_by(rows.size, i => Year(1000 + rows[..i].sum(row => 2 + Int(row.gap) % 9)))
+  series = Series.split(years, rows.map(row => row.real), rows.size / 2) else panic("too few rows")
+  var sketch = Sketch.blank(series)
+  sketch.draw(Map.of(List.filled_by(rows.size, i => i), i => (years[i], Int(rows[i].drawn))))
+  sketch.reveal()
+  Review(sketch.outcome() else panic("every year was drawn"))
+}
+
+test "the words name only years in the data" (first: [Row; 4], more: List<Row>) {
+  found = review_of(more + first)
+  for aspect in Aspect.all {
+    note = describe(found, aspect, "")
+    text = "{note.headline} {note.sentences.join(" ")}"
+
+    // Any other number that has four digits has a comma too.
+    for word in text.replace(", ", " ").replace(".", " ").replace(":", " ").split(' ') {
+      number = word.to_int() else continue
+      expect number < 1000 or found.outcome.years.any(year => year == number)
+    }
+  }
+}
+
+test "a perfect sketch gets no complaint" (first: [Row; 4], more: List<Row>) {
+  found = review_of((more + first).map(row => Row { ..row, drawn: row.real }))
+  expect Aspect.all.all(aspect => describe(found, aspect, "").is_right)
+}
