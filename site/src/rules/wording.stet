@@ -1,5 +1,4 @@
-// Puts a review into words. A year is only ever copied from a finding, and is never worked out
-// here.
+// Puts a review into words. Each year is copied from a finding, and none is worked out here.
 import ./amounts { show, with_unit }
 import ./level { Level }
 import ./review { Review }
