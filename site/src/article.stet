@@ -1,0 +1,13 @@
+// A lesson, as its reader sees it.
+import ./chapter { Chapter }
+import ./rules/lesson { Lesson }
+
+pub view Article(lesson: Lesson) {
+  <main class="article">
+    <header class="opening">
+      <h1>{lesson.title}</h1>
+      <p>{lesson.introduction}</p>
+    </header>
+    for i, passage in lesson.passages key i { <Chapter number={i + 1} passage={passage}/> }
+  </main>
+}

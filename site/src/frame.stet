@@ -1,0 +1,41 @@
+// Where things go on a chart. Positions are percentages of the plot from its top left corner, so a
+// chart fits any screen without being measured.
+import ./rules/axis { Axis }
+import ./rules/sketch { Point, Series, Year }
+
+// Labels that are this far apart don't touch on a phone.
+const label_spacing = 14.0
+
+pub data Frame { first_year: Year, last_year: Year, axis: Axis }
+
+pub fn Frame.new(series: Series) -> Frame {
+  years = series.years
+  Frame { first_year: years[0], last_year: years[years.size - 1], axis: series.axis() }
+}
+
+pub fn Frame.x(self, year: Year) -> F64 {
+  100.0 * F64(year - @first_year) / F64(@last_year - @first_year)
+}
+
+pub fn Frame.y(self, value: Int) -> F64 { 100.0 * F64(@axis.high - value) / F64(@axis.height()) }
+
+// The value that's meant by a pointer at `y`, which may be outside the plot.
+pub fn Frame.value_at(self, y: F64) -> Int {
+  exact = F64(@axis.high) - y / 100.0 * F64(@axis.height())
+  @axis.snap(exact.round().to_int_clamped(@axis.low, @axis.high))
+}
+
+// The `points` of an SVG polyline.
+pub fn Frame.trace(self, points: [Point]) -> Text {
+  points.map(it => "{@x(it.year).to_fixed(2)},{@y(it.value).to_fixed(2)}").join(" ")
+}
+
+// The ends and the anchor are labeled, and then as many of the data's other years as fit.
+pub fn Frame.years_to_label(self, series: Series) -> List<Year> {
+  var labeled = List<Year>()
+  for year in [series.anchor().year, @last_year] + series.years {
+    if labeled.all(other => (@x(other) - @x(year)).abs() >= label_spacing) { labeled.push(year) }
+  }
+
+  labeled.sorted()
+}

@@ -1,0 +1,49 @@
+// The parts that every chart is made of. Lines are SVG that stretches with the plot, and dots and
+// words are HTML, so that they keep their shape.
+import ./frame { Frame }
+import ./rules/amounts
+import ./rules/sketch { Point, Series }
+
+// The axes and the known part of a series. `children` are drawn over them.
+pub view Plot(series: Series, unit: Str, children: view()) {
+  live frame = Frame(series)
+  live anchor = series.anchor()
+
+  <div class="chart">
+    <div class="values" aria-hidden="true">
+      for tick in @frame.axis.ticks() { <span>{amounts.show(tick)}</span> }
+    </div>
+    <div class="plot">
+      <div class="unknown" style.left="{@frame.x(@anchor.year)}%"></div>
+      for tick in @frame.axis.ticks() {
+        <div class="gridline" style.top="{@frame.y(tick)}%"></div>
+      }
+      <Layer role="img" aria-label={spoken(series.known_points(), unit)}>
+        <polyline class="line known" points={@frame.trace(series.known_points())}/>
+      </Layer>
+      children()
+      <Dot class="anchor" frame={@frame} point={@anchor}>
+        <span class="tag">{amounts.with_unit(@anchor.value, unit)}</span>
+      </Dot>
+    </div>
+    <div class="years" aria-hidden="true">
+      for year in @frame.years_to_label(series) {
+        <span style.left="{@frame.x(year)}%">"{year}"</span>
+      }
+    </div>
+  </div>
+}
+
+pub view Layer(children: view(), ...svg) {
+  <svg class="layer" viewBox="0 0 100 100" preserveAspectRatio="none" ...>children()</svg>
+}
+
+pub view Dot(frame: Frame, point: Point, children: view(), ...div) {
+  <div class="dot" style.left="{frame.x(point.year)}%" style.top="{frame.y(point.value)}%" ...>
+    children()
+  </div>
+}
+
+fn spoken(points: [Point], unit: Str) -> Text {
+  points.map(it => "{it.year}: {amounts.with_unit(it.value, unit)}").join("; ")
+}

@@ -1,0 +1,56 @@
+.chart {
+  display: grid;
+  grid-template: var(--plot-height, clamp(15rem, 42vh, 22rem)) 2rem / auto 1fr;
+  column-gap: 0.5rem;
+  margin: 1.5rem 1rem 0 0;
+  font-size: 0.8rem;
+  font-variant-numeric: tabular-nums;
+  color: var(--muted-foreground);
+  user-select: none;
+  -webkit-user-select: none;
+}
+
+.values { display: flex; flex-direction: column-reverse; justify-content: space-between; }
+.values span { line-height: 0; text-align: right; }
+.years { position: relative; grid-column: 2; }
+.years span { position: absolute; top: 0.6rem; translate: -50%; white-space: nowrap; }
+
+.plot { position: relative; }
+.unknown { position: absolute; inset: 0; background: var(--highlight); }
+.gridline { position: absolute; inset-inline: 0; border-top: 1px solid var(--rule); }
+
+.layer { position: absolute; inset: 0; width: 100%; height: 100%; overflow: visible; }
+.layer * { vector-effect: non-scaling-stroke; }
+
+.known, .real, .anchor { color: var(--ink); }
+.drawn { color: var(--pencil); }
+
+.line {
+  fill: none;
+  stroke: currentColor;
+  stroke-width: 3.5px;
+  stroke-linecap: round;
+  stroke-linejoin: round;
+}
+
+.dot {
+  position: absolute;
+  width: 11px;
+  height: 11px;
+  border-radius: 50%;
+  background: currentColor;
+  translate: -50% -50%;
+  pointer-events: none;
+}
+
+.tag {
+  position: absolute;
+  right: 0;
+  bottom: calc(100% + 0.35rem);
+  padding: 0 0.3rem;
+  border-radius: 4px;
+  background: color-mix(in srgb, var(--sheet) 88%, transparent);
+  font-size: 0.875rem;
+  font-weight: 700;
+  white-space: nowrap;
+}
