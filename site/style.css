@@ -1,6 +1,7 @@
 @import "stet/look";
 @import "./styles/article.css";
 @import "./styles/chart.css";
+@import "./styles/drawing.css";
 
 @palette { color: #17557a; gray: warm; buttons: ink }
 
@@ -16,4 +17,5 @@
   --font-size: 16px;
 }
 
-body { background: var(--paper); }
+html, body { background: var(--paper); }
+h2, h3 { font-family: var(--font-heading); }

@@ -1,8 +1,11 @@
 // One passage of the article, with its chart.
-import ./plot { Plot }
+import ./drawing { Drawing }
+import ./reader
 import ./rules/lesson { Passage }
 
 pub view Chapter(number: Int, passage: Passage) {
+  live sketch = reader.book.sketch(passage.series)
+
   <section class="chapter" id="chart-{number}" tabindex="-1" aria-label={passage.title}>
     <div class="prose">
       <p class="kicker">"Chart {number}"</p>
@@ -11,7 +14,7 @@ pub view Chapter(number: Int, passage: Passage) {
     </div>
     <figure class="sheet-of-paper">
       <figcaption>{passage.measure}</figcaption>
-      <Plot series={passage.series} unit={passage.unit}/>
+      <Drawing saved={@sketch} unit={passage.unit}/>
     </figure>
   </section>
 }

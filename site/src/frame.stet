@@ -19,6 +19,15 @@ pub fn Frame.x(self, year: Year) -> F64 {
 
 pub fn Frame.y(self, value: Int) -> F64 { 100.0 * F64(@axis.high - value) / F64(@axis.height()) }
 
+pub fn Frame.nearest_year(self, years: [Year], x: F64) -> Year {
+  var nearest = years[0]
+  for year in years {
+    if (@x(year) - x).abs() < (@x(nearest) - x).abs() { nearest = year }
+  }
+
+  nearest
+}
+
 // The value that's meant by a pointer at `y`, which may be outside the plot.
 pub fn Frame.value_at(self, y: F64) -> Int {
   exact = F64(@axis.high) - y / 100.0 * F64(@axis.height())

@@ -8,6 +8,7 @@ import ./rules/sketch { Point, Series }
 pub view Plot(series: Series, unit: Str, children: view()) {
   live frame = Frame(series)
   live anchor = series.anchor()
+  live is_falling = series.known[series.known.size - 2] > @anchor.value
 
   <div class="chart">
     <div class="values" aria-hidden="true">
@@ -23,7 +24,7 @@ pub view Plot(series: Series, unit: Str, children: view()) {
       </Layer>
       children()
       <Dot class="anchor" frame={@frame} point={@anchor}>
-        <span class="tag">{amounts.with_unit(@anchor.value, unit)}</span>
+        <span class="tag" class.below={@is_falling}>{amounts.with_unit(@anchor.value, unit)}</span>
       </Dot>
     </div>
     <div class="years" aria-hidden="true">
@@ -42,6 +43,11 @@ pub view Dot(frame: Frame, point: Point, children: view(), ...div) {
   <div class="dot" style.left="{frame.x(point.year)}%" style.top="{frame.y(point.value)}%" ...>
     children()
   </div>
+}
+
+// Where a pointer is, for a handler whose element covers the plot.
+pub fn place_of(event: PointerEvent) -> (F64, F64) {
+  (100.0 * event.x / max(event.width, 1.0), 100.0 * event.y / max(event.height, 1.0))
 }
 
 fn spoken(points: [Point], unit: Str) -> Text {

@@ -54,3 +54,5 @@
   font-weight: 700;
   white-space: nowrap;
 }
+
+.tag.below { top: calc(100% + 0.35rem); bottom: auto; }

@@ -91,6 +91,8 @@ pub fn Sketch.clear(edit self) {
   if not @is_revealed { @guesses.fill(none) }
 }
 
+pub fn Sketch.is_blank(self) -> Bool { @guesses.all(guess => guess is none) }
+
 pub fn Sketch.is_complete(self) -> Bool { @guesses.all(guess => guess is not none) }
 
 pub fn Sketch.reveal(edit self) {

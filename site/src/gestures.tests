@@ -1,0 +1,23 @@
+// What the page's tests do to a chart.
+import test_tabs { BrowserTab, css }
+
+pub fn part(chart: Int, selector: Str) -> Text { css("#chart-{chart} {selector}") }
+
+// Turns percentages of a chart's plot into pixels.
+pub fn pixels(tab: BrowserTab, chart: Int, x: F64, y: F64) -> (F64, F64) {
+  box = tab.bounding_box(part(chart, ".plot"))
+  (box.width * x / 100.0, box.height * y / 100.0)
+}
+
+pub fn point(tab: BrowserTab, chart: Int, x: F64, y: F64) {
+  (left, top) = pixels(tab, chart, x, y)
+  tab.point_at(part(chart, ".plot"), left, top)
+}
+
+pub fn drag_along(tab: BrowserTab, chart: Int, path: [(F64, F64)]) {
+  point(tab, chart, path[0].0, path[0].1)
+  tab.pointer_down()
+  for (x, y) in path[1..] { point(tab, chart, x, y) }
+
+  tab.pointer_up()
+}
