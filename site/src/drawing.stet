@@ -1,14 +1,15 @@
 // A chart that's waiting for the reader's sketch.
 import icons { Icon }
 import ./frame { Frame }
+import ./keys
 import ./plot { Dot, Layer, Plot }
 import ./reader
-import ./rules/amounts
 import ./rules/sketch { Point, Sketch, Year }
 import ./stroke { Stroke }
 
 pub view Drawing(saved: Sketch, unit: Str) {
   var held: Stroke? = none
+  var pen: Point? = none
 
   live series = saved.series
   live anchor_x = Frame(@series).x(@series.anchor().year)
@@ -18,6 +19,7 @@ pub view Drawing(saved: Sketch, unit: Str) {
     if event.button != 0 or @held is not none { return }
     (x, y) = plot.place_of(event)
     @held = Stroke.begin(@series, event.id, x, y)
+    @pen = none
   }
 
   fn drag(event: PointerEvent) {
@@ -33,8 +35,26 @@ pub view Drawing(saved: Sketch, unit: Str) {
     }
   }
 
+  fn press_key(event: KeyEvent) {
+    if event.alt or event.ctrl or event.meta { return }
+    year = @pen?.year else @series.missing_years()[0]
+    point = keys.move_pen(reader.book.sketch(@series), year, event.key, event.shift) else return
+    event.prevent_default()
+    @pen = point
+    reader.take_step(@series, :draw(Map.of([point], it => (it.year, it.value))))
+  }
+
+  fn erase() {
+    @pen = none
+    reader.take_step(@series, :clear)
+  }
+
   <Plot series={@series} unit={unit}>
-    <Guesses sketch={@shown} unit={unit} current={@held?.year()}/>
+    <Guesses
+      sketch={@shown}
+      unit={unit}
+      current={if @held is some(held) { held.year() } else { @pen?.year }}
+    />
     if @shown.is_blank() {
       <p class="invitation" style.left="{@anchor_x}%">
         <Icon name={icons.pencil_line}/>
@@ -43,6 +63,10 @@ pub view Drawing(saved: Sketch, unit: Str) {
     }
     <div
       class="pad"
+      tabindex="0"
+      role="application"
+      aria-label="Your sketch. Right and Left choose a year, and Up and Down set your guess."
+      on.keydown={press_key(event)}
       on.pointerdown={press(event)}
       on.pointermove={drag(event)}
       on.pointerup={lift(event)}
@@ -51,11 +75,17 @@ pub view Drawing(saved: Sketch, unit: Str) {
       <div class="no-scrolling" style.left="{@anchor_x}%"></div>
     </div>
   </Plot>
+  <p class="sr-only pen" role="status">
+    if @pen is some(pen) { {plot.label(pen, unit)} }
+  </p>
   <footer class="controls">
-    <p class="remaining" role="status">{what_remains(@shown)}</p>
-    <button class="ghost" disabled={saved.is_blank()} on.click={reader.take_step(@series, :clear)}>
-      "Erase"
-    </button>
+    <div class="guidance">
+      <p class="remaining" role="status">{what_remains(@shown)}</p>
+      <p class="key-help">
+        "Or use the keys: ← → for the year, ↑ ↓ for your guess, Shift for small steps."
+      </p>
+    </div>
+    <button class="ghost" disabled={saved.is_blank()} on.click={erase()}>"Erase"</button>
     <button
       class="primary reveal"
       disabled={not saved.is_complete() or @held is not none}
@@ -78,15 +108,10 @@ view Guesses(sketch: Sketch, unit: Str, current: Year?) {
     <div class="blank" style.left="{@frame.x(year)}%"></div>
   }
   for i, year in sketch.series.missing_years() key year {
-    value = sketch.guesses[i] else continue
-    <Dot
-      class="drawn guess"
-      class.current={year == current}
-      frame={@frame}
-      point={Point { year, value }}
-    >
+    point = Point { year, value: sketch.guesses[i] else continue }
+    <Dot class="drawn guess" class.current={year == current} frame={@frame} point={point}>
       if year == current {
-        <span class="tag">"{year}: {amounts.with_unit(value, unit)}"</span>
+        <span class="tag">{plot.label(point, unit)}</span>
       }
     </Dot>
   }

@@ -1,5 +1,5 @@
 import test_tabs { open_tab }
-import ./gestures { drag_along, part, pixels, point }
+import ./gestures { drag_along, part, pixels, point, sketch_by_keys }
 
 with test_tabs
 
@@ -48,4 +48,24 @@ test "a second finger doesn't draw, and an interrupted stroke is kept" {
   tab.cancel_touch()
   tab.reload()
   expect tab.texts(part(6, ".remaining")) == ["5 years still need a guess, starting with 1980."]
+}
+
+test "the keys draw a whole sketch, and can go back to mend one year" {
+  tab = open_tab("/")
+  sketch_by_keys(tab, 6, [0, 1, 0, 0, -12, 0, 1])
+  expect tab.texts(part(6, ".pen")) == ["2020: 10 thousand"] and tab.is_enabled(part(6, ".reveal"))
+
+  tab.press("left")
+  tab.press("shift+up")
+  expect tab.texts(part(6, ".pen")) == ["2010: 1 thousand"]
+  expect tab.attribute(part(6, ".line.drawn"), "points")
+    == "50.00,51.00 57.14,51.00 64.29,46.00 71.43,46.00 78.57,46.00 85.71,100.00 92.86,99.50 100.00,95.00"
+}
+
+test "after erasing, the keys start again from the first missing year" {
+  tab = open_tab("/")
+  sketch_by_keys(tab, 6, [1, 1, 1])
+  tab.click(part(6, ".controls .ghost"))
+  sketch_by_keys(tab, 6, [-1])
+  expect tab.texts(part(6, ".pen")) == ["1960: 88 thousand"]
 }

@@ -21,3 +21,14 @@ pub fn drag_along(tab: BrowserTab, chart: Int, path: [(F64, F64)]) {
 
   tab.pointer_up()
 }
+
+// Sketches with the keys. Each number is how many nudges a year is above the one before it.
+pub fn sketch_by_keys(tab: BrowserTab, chart: Int, nudges: [Int]) {
+  tab.focus(part(chart, ".pad"))
+  for count in nudges {
+    tab.press("right")
+    for _ in 0..count.abs() {
+      tab.press(if count > 0 { "up" } else { "down" })
+    }
+  }
+}

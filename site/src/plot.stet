@@ -50,6 +50,8 @@ pub fn place_of(event: PointerEvent) -> (F64, F64) {
   (100.0 * event.x / max(event.width, 1.0), 100.0 * event.y / max(event.height, 1.0))
 }
 
-fn spoken(points: [Point], unit: Str) -> Text {
-  points.map(it => "{it.year}: {amounts.with_unit(it.value, unit)}").join("; ")
+pub fn label(point: Point, unit: Str) -> Text {
+  "{point.year}: {amounts.with_unit(point.value, unit)}"
 }
+
+fn spoken(points: [Point], unit: Str) -> Text { points.map(it => label(it, unit)).join("; ") }

@@ -34,4 +34,6 @@
 }
 
 .controls { display: flex; flex-wrap: wrap; gap: 0.5rem; align-items: center; justify-content: end; margin-top: 0.75rem; }
-.remaining { flex: 1 1 18rem; font-size: 0.95rem; color: var(--muted-foreground); }
+.guidance { flex: 1 1 18rem; font-size: 0.95rem; }
+.key-help { display: none; font-size: 0.8rem; color: var(--muted-foreground); }
+figure:has(.pad:focus-visible) .key-help { display: block; }
