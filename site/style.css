@@ -2,6 +2,7 @@
 @import "./styles/article.css";
 @import "./styles/chart.css";
 @import "./styles/drawing.css";
+@import "./styles/answer.css";
 
 @palette { color: #17557a; gray: warm; buttons: ink }
 

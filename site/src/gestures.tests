@@ -1,5 +1,5 @@
 // What the page's tests do to a chart.
-import test_tabs { BrowserTab, css }
+import test_tabs { BrowserTab, css, wait }
 
 pub fn part(chart: Int, selector: Str) -> Text { css("#chart-{chart} {selector}") }
 
@@ -31,4 +31,10 @@ pub fn sketch_by_keys(tab: BrowserTab, chart: Int, nudges: [Int]) {
       tab.press(if count > 0 { "up" } else { "down" })
     }
   }
+}
+
+pub fn sketch_and_reveal(tab: BrowserTab, chart: Int, nudges: [Int]) {
+  sketch_by_keys(tab, chart, nudges)
+  tab.press_in(part(chart, ".reveal"), "enter")
+  wait(2s)
 }

@@ -155,3 +155,15 @@ pub fn Outcome.reading(self, position: Size) -> Reading {
 pub fn Outcome.guessed_readings(self) -> List<Reading> {
   List.filled_by(@years.size - @anchor - 1, i => @reading(@anchor + 1 + i))
 }
+
+pub fn Outcome.reading_in(self, year: Year) -> Reading {
+  @reading(@years.find(year) else panic("the year is in the data"))
+}
+
+// These two begin at the anchor, so that they join the known part.
+pub fn Outcome.real_points(self) -> List<Point> { @points_of(@real) }
+pub fn Outcome.drawn_points(self) -> List<Point> { @points_of(@drawn) }
+
+fn Outcome.points_of(self, line: [Int]) -> List<Point> {
+  List.filled_by(line.size, i => Point { year: @years[i], value: line[i] })[@anchor..]
+}

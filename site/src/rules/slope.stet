@@ -40,15 +40,9 @@ fn dividing_turns(outcome: Outcome) -> List<turns.Turn> {
 fn between(outcome: Outcome, first: Year, last: Year) -> Stretch {
   proved require outcome.years.has(first) and outcome.years.has(last)
 
-  (from, to) = (reading_in(outcome, first), reading_in(outcome, last))
+  (from, to) = (outcome.reading_in(first), outcome.reading_in(last))
   verdict = judge(to.real - from.real, to.drawn - from.drawn, outcome.axis.tolerance())
   Stretch { from, to, verdict }
-}
-
-fn reading_in(outcome: Outcome, year: Year) -> Reading {
-  proved require outcome.years.has(year)
-
-  outcome.reading(outcome.years.find(year) else panic("the year is in the data"))
 }
 
 // A change that's within a quarter of the real one is a match.

@@ -1,0 +1,55 @@
+// A chart after its reveal. The real line unrolls, and then the findings appear.
+import ./comparison { Lines, Readout }
+import ./findings { Findings }
+import ./frame { Frame }
+import ./plot { Plot }
+import ./rules/lesson { Passage }
+import ./rules/review { Review }
+
+const unroll_ms = 1800.0
+
+// A chart that was revealed on an earlier visit isn't `is_fresh`, and doesn't unroll again.
+pub view Answer(passage: Passage, review: Review, is_fresh: Bool) {
+  var progress = if is_fresh and not prefers_stillness() { 0.0 } else { 1.0 }
+  var pointer_x: F64? = none
+
+  live outcome = review.outcome
+  live frame = Frame(passage.series)
+  live start = @frame.x(passage.series.anchor().year)
+  live edge = 100.0 - (1.0 - @progress) * (100.0 - @start)
+  live is_unrolled = @progress >= 1.0
+  live read_at = if @is_unrolled and @pointer_x is some(x) { x } else { @edge }
+  live year = @frame.nearest_year(passage.series.missing_years(), @read_at)
+
+  task unroll {
+    run while not @is_unrolled
+
+    began = await Window.next_frame()
+    loop {
+      now = await Window.next_frame()
+      @progress = min((now - began) / unroll_ms, 1.0)
+    }
+  }
+
+  <Plot series={passage.series} unit={passage.unit}>
+    <Lines frame={@frame} outcome={@outcome} edge={@edge}/>
+    <Readout frame={@frame} reading={@outcome.reading_in(@year)} unit={passage.unit}/>
+    <div
+      class="layer"
+      on.pointermove={@pointer_x = plot.place_of(event).0}
+      on.pointerleave={@pointer_x = none}
+    ></div>
+  </Plot>
+  <div aria-live="polite">
+    if @is_unrolled {
+      <div class="verdict">
+        <Findings review={review} unit={passage.unit}/>
+        if not passage.explanation.is_empty() {
+          <p class="explanation"><strong>"What happened. "</strong>{passage.explanation}</p>
+        }
+      </div>
+    }
+  </div>
+}
+
+fn prefers_stillness() -> Bool { Window.matches_media("(prefers-reduced-motion: reduce)") }

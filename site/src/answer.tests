@@ -1,0 +1,79 @@
+import test_tabs { css, open_tab, wait }
+import ./gestures { drag_along, part, point, sketch_and_reveal, sketch_by_keys }
+
+with test_tabs
+
+// On chart 6 this draws 108, 128, 118, 108, 108, 108, 108, against 109, 92, 71, 60, 68, 81, 95.
+const late_peak = [1, 2, -1, -1, 0, 0, 0]
+
+const late_peak_line =
+  "50.00,51.00 57.14,46.00 64.29,36.00 71.43,41.00 78.57,46.00 85.71,46.00 92.86,46.00 100.00,46.00"
+
+test "nothing of the answer is in the page until the reveal, and then it unrolls" {
+  tab = open_tab("/")
+  answer = css(".real, .gap, .finding, .explanation")
+  sketch_by_keys(tab, 6, late_peak)
+  expect tab.count(answer) == 0
+
+  tab.press_in(part(6, ".reveal"), "enter")
+  wait(1s)
+  expect tab.texts(css(".readout")) == ["You: 108 thousand", "Real, 1990: 60 thousand"]
+  expect tab.count(css(".finding")) == 0
+  wait(1s)
+  expect tab.texts(css(".readout")) == ["You: 108 thousand", "Real, 2020: 95 thousand"]
+  expect tab.count(answer) == 7 and tab.has_text(css(".explanation"), "Better boats")
+}
+
+test "both lines are drawn from their own values, and the findings describe them" {
+  tab = open_tab("/")
+  sketch_and_reveal(tab, 6, late_peak)
+  expect tab.attribute(part(6, ".line.drawn"), "points") == late_peak_line
+  expect tab.attribute(part(6, ".line.real"), "points")
+    == "50.00,51.00 57.14,45.50 64.29,54.00 71.43,64.50 78.57,70.00 85.71,66.00 92.86,59.50 100.00,52.50"
+  expect tab.texts(css(".finding h3"))
+    == ["Too high", "Played down the fall", "Placed the peak late"]
+  expect tab.texts(css(".finding p")) == [
+    "Your line averaged 112 thousand, and the real one 82 thousand.",
+    "You were furthest out in 1990: 48 thousand over.",
+    "From 1950 to 1960 it rose by 11 thousand, and your line rose by 10 thousand: a good match.",
+    "From 1960 to 1990 it fell by 49 thousand, and your line ended where it began: too flat.",
+    "From 1990 to 2020 it rose by 35 thousand, and your line ended where it began: too flat.",
+    "The real peak came in 1960, and yours in 1970, 10 years later.",
+    "The real low point came in 1990. Your line has none to match.",
+  ]
+}
+
+test "dragging over a revealed chart only reads it, and a reload doesn't unlock it" {
+  tab = open_tab("/")
+  sketch_and_reveal(tab, 6, late_peak)
+  drag_along(tab, 6, [(52.0, 10.0), (72.0, 10.0)])
+  expect tab.texts(css(".readout")) == ["You: 118 thousand", "Real, 1980: 71 thousand"]
+  tab.reload()
+  expect tab.attribute(part(6, ".line.drawn"), "points") == late_peak_line
+  expect tab.count(part(6, ".pad")) == 0 and tab.count(css(".finding")) == 3
+}
+
+test "a tab that hasn't heard of a reveal can't draw over it" {
+  first = open_tab("/")
+  sketch_and_reveal(first, 6, late_peak)
+  stale = open_tab("/", browser: "other")
+  stale.store(:local, "notebook", first.stored(:local, "notebook"), is_heard: false)
+  stale.press_in(part(6, ".pad"), "down")
+  stale.reload()
+  expect stale.attribute(part(6, ".line.drawn"), "points") == late_peak_line
+}
+
+test "a reader whose browser can't save still gets an answer" {
+  tab = open_tab("/")
+  tab.set_storage_full(true)
+  sketch_and_reveal(tab, 6, late_peak)
+  expect tab.count(css(".finding")) == 3
+}
+
+test "a reader who prefers less motion gets the answer at once" {
+  tab = open_tab("/")
+  tab.set_reduced_motion(true)
+  sketch_by_keys(tab, 6, late_peak)
+  tab.press_in(part(6, ".reveal"), "enter")
+  expect tab.count(css(".finding")) == 3
+}

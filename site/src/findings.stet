@@ -1,0 +1,34 @@
+// The three notes under a revealed chart.
+import icons { Icon }
+import ./rules/review { Review }
+import ./rules/wording { Aspect, Note }
+
+// A scribble can have a dozen turns, so sentences past this many are folded away.
+const sentences_shown = 4
+
+pub view Findings(review: Review, unit: Str) {
+  <div class="findings">
+    for aspect in Aspect.all {
+      <Finding aspect={aspect} note={wording.describe(review, aspect, unit)}/>
+    }
+  </div>
+}
+
+view Finding(aspect: Aspect, note: Note) {
+  live fold = min(note.sentences.size, sentences_shown)
+
+  <div class="finding {aspect.name}" class.right={note.is_right}>
+    <span class="kicker">{aspect.label}</span>
+    <h3>
+      <Icon name={if note.is_right { icons.check } else { icons.equal_not }}/>
+      {note.headline}
+    </h3>
+    for sentence in note.sentences[..@fold] { <p>{sentence}</p> }
+    if note.sentences.size > @fold {
+      <details>
+        <summary>"{note.sentences.size - @fold} more"</summary>
+        for sentence in note.sentences[@fold..] { <p>{sentence}</p> }
+      </details>
+    }
+  </div>
+}

@@ -1,0 +1,41 @@
+figure { outline: none; }
+
+.revealed .unknown { opacity: 0.3; }
+.unrolling { clip-path: inset(-1rem calc(100% - var(--edge)) -1rem 0); }
+.gap { fill: var(--pencil); opacity: 0.12; }
+.readout { z-index: 1; }
+
+.verdict { animation: arrive 0.5s ease-out; }
+
+@keyframes arrive {
+  from { opacity: 0; }
+}
+
+.findings {
+  display: grid;
+  grid-template-columns: repeat(auto-fit, minmax(13rem, 1fr));
+  gap: 0.75rem;
+  margin-top: 1rem;
+}
+
+.finding {
+  position: relative;
+  display: flex;
+  flex-direction: column;
+  gap: 0.4rem;
+  padding: 0.9rem 1rem;
+  border: 1px solid var(--rule);
+  border-radius: 8px;
+  font-size: 0.9rem;
+  line-height: 1.45;
+}
+
+.finding h3 { display: flex; gap: 0.4rem; align-items: center; font-size: 1.2rem; color: var(--pencil); }
+.finding.right h3 { color: var(--success); }
+
+.explanation {
+  max-width: 42rem;
+  margin: 1.5rem auto 0.5rem;
+  font: 1.15rem/1.55 var(--font-heading);
+  white-space: pre-line;
+}
