@@ -2,9 +2,12 @@
 import ./comparison { Lines, Readout }
 import ./findings { Findings }
 import ./frame { Frame }
+import ./marks { Marks }
+import ./numbers { Numbers }
 import ./plot { Plot }
 import ./rules/lesson { Passage }
 import ./rules/review { Review }
+import ./rules/wording { Aspect }
 
 const unroll_ms = 1800.0
 
@@ -12,6 +15,7 @@ const unroll_ms = 1800.0
 pub view Answer(passage: Passage, review: Review, is_fresh: Bool) {
   var progress = if is_fresh and not prefers_stillness() { 0.0 } else { 1.0 }
   var pointer_x: F64? = none
+  var marked = if review.timings.is_empty() { Aspect.level } else { Aspect.timing }
 
   live outcome = review.outcome
   live frame = Frame(passage.series)
@@ -33,6 +37,9 @@ pub view Answer(passage: Passage, review: Review, is_fresh: Bool) {
 
   <Plot series={passage.series} unit={passage.unit}>
     <Lines frame={@frame} outcome={@outcome} edge={@edge}/>
+    if @is_unrolled {
+      <Marks frame={@frame} review={review} aspect={@marked}/>
+    }
     <Readout frame={@frame} reading={@outcome.reading_in(@year)} unit={passage.unit}/>
     <div
       class="layer"
@@ -43,10 +50,11 @@ pub view Answer(passage: Passage, review: Review, is_fresh: Bool) {
   <div aria-live="polite">
     if @is_unrolled {
       <div class="verdict">
-        <Findings review={review} unit={passage.unit}/>
+        <Findings review={review} unit={passage.unit} marked={edit @marked}/>
         if not passage.explanation.is_empty() {
           <p class="explanation"><strong>"What happened. "</strong>{passage.explanation}</p>
         }
+        <Numbers outcome={@outcome} measure={passage.measure}/>
       </div>
     }
   </div>

@@ -11,7 +11,7 @@ const late_peak_line =
 
 test "nothing of the answer is in the page until the reveal, and then it unrolls" {
   tab = open_tab("/")
-  answer = css(".real, .gap, .finding, .explanation")
+  answer = css(".real, .gap, .finding, .explanation, .marks, .numbers")
   sketch_by_keys(tab, 6, late_peak)
   expect tab.count(answer) == 0
 
@@ -21,7 +21,7 @@ test "nothing of the answer is in the page until the reveal, and then it unrolls
   expect tab.count(css(".finding")) == 0
   wait(1s)
   expect tab.texts(css(".readout")) == ["You: 108 thousand", "Real, 2020: 95 thousand"]
-  expect tab.count(answer) == 7 and tab.has_text(css(".explanation"), "Better boats")
+  expect tab.count(answer) == 11 and tab.has_text(css(".explanation"), "Better boats")
 }
 
 test "both lines are drawn from their own values, and the findings describe them" {
@@ -76,4 +76,29 @@ test "a reader who prefers less motion gets the answer at once" {
   sketch_by_keys(tab, 6, late_peak)
   tab.press_in(part(6, ".reveal"), "enter")
   expect tab.count(css(".finding")) == 3
+}
+
+test "each finding can be marked on the chart" {
+  tab = open_tab("/")
+  sketch_and_reveal(tab, 6, late_peak)
+  expect tab.texts(css(".real .ring")) == ["1960", "1990"]
+  expect tab.texts(css(".drawn .ring")) == ["1970"]
+
+  tab.click("Show the level on the chart")
+  expect tab.count(css(".ring")) == 0
+  expect tab.attribute(css(".band.real"), "points") == "57.14,59.00 100.00,59.00"
+  expect tab.attribute(css(".band.drawn"), "points") == "57.14,44.00 100.00,44.00"
+
+  tab.click("Show the slope on the chart")
+  expect tab.attribute(css(".band.real:nth-child(3)"), "points") == "57.14,45.50 78.57,70.00"
+  expect tab.attribute(css(".band.drawn:nth-child(4)"), "points") == "57.14,46.00 78.57,46.00"
+}
+
+test "the table has each guessed year's numbers" {
+  tab = open_tab("/")
+  sketch_and_reveal(tab, 6, late_peak)
+  tab.click("See the numbers")
+  cells = tab.texts(css(".numbers td"))
+  expect cells.size == 7 * 4
+  expect cells[..8] == ["1960", "108", "109", "−1", "1970", "128", "92", "+36"]
 }

@@ -1,20 +1,27 @@
 // The three notes under a revealed chart.
 import icons { Icon }
+import ./marks
 import ./rules/review { Review }
 import ./rules/wording { Aspect, Note }
 
 // A scribble can have a dozen turns, so sentences past this many are folded away.
 const sentences_shown = 4
 
-pub view Findings(review: Review, unit: Str) {
+// `marked` is the one that's shown on the chart.
+pub view Findings(review: Review, unit: Str, edit marked: Aspect) {
   <div class="findings">
     for aspect in Aspect.all {
-      <Finding aspect={aspect} note={wording.describe(review, aspect, unit)}/>
+      <Finding
+        aspect={aspect}
+        note={wording.describe(review, aspect, unit)}
+        is_marked={@marked == aspect}
+        on.mark={@marked = aspect}
+      />
     }
   </div>
 }
 
-view Finding(aspect: Aspect, note: Note) {
+view Finding(aspect: Aspect, note: Note, is_marked: Bool, on.mark) {
   live fold = min(note.sentences.size, sentences_shown)
 
   <div class="finding {aspect.name}" class.right={note.is_right}>
@@ -30,5 +37,8 @@ view Finding(aspect: Aspect, note: Note) {
         for sentence in note.sentences[@fold..] { <p>{sentence}</p> }
       </details>
     }
+    <button class="link" aria-pressed={is_marked} on.click={on.mark()}>
+      if is_marked { {marks.caption(aspect)} } else { "Show the {aspect.name} on the chart" }
+    </button>
   </div>
 }

@@ -39,3 +39,26 @@ figure { outline: none; }
   font: 1.15rem/1.55 var(--font-heading);
   white-space: pre-line;
 }
+
+/* The whole of a finding acts as its button. */
+.finding button {
+  position: static;
+  justify-content: start;
+  margin-top: auto;
+  padding-top: 0.25rem;
+  font-size: 0.8rem;
+  text-align: left;
+  white-space: normal;
+}
+.finding button::after { content: ""; position: absolute; inset: 0; }
+.finding button[aria-pressed="true"] { color: var(--muted-foreground); text-decoration: none; }
+.finding:hover { background: var(--paper); }
+.finding:has([aria-pressed="true"]) { border-color: var(--muted-foreground); background: var(--paper); }
+.finding details { position: relative; z-index: 1; }
+
+.band { fill: none; stroke: currentColor; stroke-width: 10px; stroke-linecap: round; opacity: 0.3; }
+.dot.ring { width: 18px; height: 18px; border: 3px solid; background: var(--sheet); }
+.ring .tag { right: 50%; translate: 50%; }
+
+.numbers { max-width: 42rem; margin: 0.75rem auto 0; font-size: 0.875rem; }
+.numbers summary { color: var(--muted-foreground); }
