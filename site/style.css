@@ -20,3 +20,7 @@
 
 html, body { background: var(--paper); }
 h2, h3 { font-family: var(--font-heading); }
+
+@media (prefers-reduced-motion: no-preference) {
+  html { scroll-behavior: smooth; }
+}

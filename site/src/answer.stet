@@ -22,8 +22,11 @@ pub view Answer(passage: Passage, review: Review, is_fresh: Bool) {
   live start = @frame.x(passage.series.anchor().year)
   live edge = 100.0 - (1.0 - @progress) * (100.0 - @start)
   live is_unrolled = @progress >= 1.0
-  live read_at = if @is_unrolled and @pointer_x is some(x) { x } else { @edge }
-  live year = @frame.nearest_year(passage.series.missing_years(), @read_at)
+  live year = if @is_unrolled and @pointer_x is some(x) {
+    some(@frame.nearest_year(passage.series.missing_years(), x))
+  } else {
+    passage.series.missing_years().last_where(it => @frame.x(it) <= @edge)
+  }
 
   task unroll {
     run while not @is_unrolled
@@ -40,7 +43,9 @@ pub view Answer(passage: Passage, review: Review, is_fresh: Bool) {
     if @is_unrolled {
       <Marks frame={@frame} review={review} aspect={@marked}/>
     }
-    <Readout frame={@frame} reading={@outcome.reading_in(@year)} unit={passage.unit}/>
+    if @year is some(year) {
+      <Readout frame={@frame} reading={@outcome.reading_in(year)} unit={passage.unit}/>
+    }
     <div
       class="layer"
       on.pointermove={@pointer_x = plot.place_of(event).0}

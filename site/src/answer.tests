@@ -17,7 +17,7 @@ test "nothing of the answer is in the page until the reveal, and then it unrolls
 
   tab.press_in(part(6, ".reveal"), "enter")
   wait(1s)
-  expect tab.texts(css(".readout")) == ["You: 108 thousand", "Real, 1990: 60 thousand"]
+  expect tab.texts(css(".readout")) == ["You: 118 thousand", "Real, 1980: 71 thousand"]
   expect tab.count(css(".finding")) == 0
   wait(1s)
   expect tab.texts(css(".readout")) == ["You: 108 thousand", "Real, 2020: 95 thousand"]
@@ -101,4 +101,12 @@ test "the table has each guessed year's numbers" {
   cells = tab.texts(css(".numbers td"))
   expect cells.size == 7 * 4
   expect cells[..8] == ["1960", "108", "109", "−1", "1970", "128", "92", "+36"]
+}
+
+test "a reveal brings the chart and its findings into view" {
+  tab = open_tab("/")
+  tab.resize(1280, 800)
+  sketch_and_reveal(tab, 1, [0; 12])
+  (chart, findings) = (tab.bounding_box(part(1, ".plot")), tab.bounding_box(css(".findings")))
+  expect chart.y >= 0.0 and findings.y + findings.height <= 800.0
 }

@@ -7,7 +7,7 @@ import ./reader
 import ./rules/sketch { Point, Sketch, Year }
 import ./stroke { Stroke }
 
-pub view Drawing(saved: Sketch, unit: Str) {
+pub view Drawing(saved: Sketch, unit: Str, on.reveal) {
   var held: Stroke? = none
   var pen: Point? = none
 
@@ -89,7 +89,7 @@ pub view Drawing(saved: Sketch, unit: Str) {
     <button
       class="primary reveal"
       disabled={not saved.is_complete() or @held is not none}
-      on.click={reader.take_step(@series, :reveal)}
+      on.click={on.reveal()}
     >
       <Icon name={icons.lock}/>
       "Lock in and reveal"

@@ -1,4 +1,4 @@
-figure { outline: none; }
+figure { outline: none; scroll-margin-top: 4.5rem; }
 
 .revealed .unknown { opacity: 0.3; }
 .unrolling { clip-path: inset(-1rem calc(100% - var(--edge)) -1rem 0); }
@@ -30,6 +30,7 @@ figure { outline: none; }
   line-height: 1.45;
 }
 
+.finding > * { margin: 0; }
 .finding h3 { display: flex; gap: 0.4rem; align-items: center; font-size: 1.2rem; color: var(--pencil); }
 .finding.right h3 { color: var(--success); }
 
@@ -60,5 +61,5 @@ figure { outline: none; }
 .dot.ring { width: 18px; height: 18px; border: 3px solid; background: var(--sheet); }
 .ring .tag { right: 50%; translate: 50%; }
 
-.numbers { max-width: 42rem; margin: 0.75rem auto 0; font-size: 0.875rem; }
+.numbers { --background: var(--sheet); max-width: 42rem; margin: 0.75rem auto 0; font-size: 0.875rem; }
 .numbers summary { color: var(--muted-foreground); }

@@ -56,3 +56,19 @@
 }
 
 .tag.below { top: calc(100% + 0.35rem); bottom: auto; }
+
+/* Where there's room, the labels that move go ahead of their lines, and don't cover them. */
+@media (min-width: 48rem) {
+  .chapter .chart { margin-right: 7rem; }
+
+  :is(.readout, .current) .tag {
+    inset: auto auto 50% calc(100% + 0.2rem);
+    width: max-content;
+    max-width: 7.2rem;
+    line-height: 1.25;
+    white-space: normal;
+    text-wrap: balance;
+  }
+
+  .readout .tag.below { top: 50%; bottom: auto; }
+}

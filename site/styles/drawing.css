@@ -35,5 +35,6 @@
 
 .controls { display: flex; flex-wrap: wrap; gap: 0.5rem; align-items: center; justify-content: end; margin-top: 0.75rem; }
 .guidance { flex: 1 1 18rem; font-size: 0.95rem; }
+.guidance p { margin: 0; }
 .key-help { display: none; font-size: 0.8rem; color: var(--muted-foreground); }
 figure:has(.pad:focus-visible) .key-help { display: block; }
