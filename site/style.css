@@ -3,6 +3,7 @@
 @import "./styles/chart.css";
 @import "./styles/drawing.css";
 @import "./styles/answer.css";
+@import "./styles/closing.css";
 
 @palette { color: #17557a; gray: warm; buttons: ink }
 

@@ -21,7 +21,7 @@ test "nothing of the answer is in the page until the reveal, and then it unrolls
   expect tab.count(css(".finding")) == 0
   wait(1s)
   expect tab.texts(css(".readout")) == ["You: 108 thousand", "Real, 2020: 95 thousand"]
-  expect tab.count(answer) == 11 and tab.has_text(css(".explanation"), "Better boats")
+  expect tab.count(answer) == 13 and tab.has_text(css(".explanation"), "Better boats")
 }
 
 test "both lines are drawn from their own values, and the findings describe them" {

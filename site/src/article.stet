@@ -1,5 +1,6 @@
 // A lesson, as its reader sees it.
 import ./chapter { Chapter }
+import ./closing { Closing }
 import ./reader
 import ./rules/lesson { Lesson }
 
@@ -14,5 +15,6 @@ pub view Article(lesson: Lesson) {
     for i, passage in lesson.passages key i {
       <Chapter number={i + 1} passage={passage} review={@reviews[i]}/>
     }
+    <Closing lesson={lesson} reviews={@reviews}/>
   </main>
 }

@@ -1,0 +1,98 @@
+// The end of the article, where the sketches are laid side by side and their habits are named.
+import icons { Icon }
+import widgets/toasts
+import ./comparison { Lines }
+import ./frame { Frame }
+import ./plot { Layer }
+import ./reader
+import ./rules/habits { Pattern }
+import ./rules/lesson { Lesson, Passage }
+import ./rules/report
+import ./rules/review { Review }
+import ./rules/wording { Aspect }
+import ./chapter
+
+pub view Closing(lesson: Lesson, reviews: [Review?]) {
+  live patterns = habits.find(reviews)
+
+  action copy_report() {
+    skip if running
+
+    is_copied = await Clipboard.write(report.write(lesson, reader.book))
+    toasts.show(
+      if is_copied {
+        "Copied. Paste it wherever you hand in work."
+      } else {
+        "This browser wouldn’t copy it."
+      }
+    )
+  }
+
+  <section id="habits" tabindex="-1" aria-label="Your habits">
+    <div class="prose">
+      <p class="kicker">"In closing"</p>
+      <h2>"Your habits of mind"</h2>
+      <p class="summary">{report.summary(reviews)}</p>
+      <ul class="habits">
+        for pattern in @patterns {
+          <HabitNote pattern={pattern} lesson={lesson} reviews={reviews}/>
+        }
+      </ul>
+    </div>
+    <div class="gallery">
+      for i, passage in lesson.passages key i {
+        <Thumbnail number={i + 1} passage={passage} review={reviews[i]}/>
+      }
+    </div>
+    if report.count_revealed(reviews) > 0 {
+      <footer class="parting">
+        <button class="primary" on.click={copy_report()}>
+          <Icon name={icons.clipboard}/>"Copy my results"
+        </button>
+      </footer>
+    }
+  </section>
+}
+
+view HabitNote(pattern: Pattern, lesson: Lesson, reviews: [Review?]) {
+  <li>
+    <span class="kicker">{report.how_often(pattern, reviews)}</span>
+    <h3>{report.name_of(pattern.habit)}</h3>
+    <div>{report.advice_for(pattern.habit)}</div>
+    <div class="evidence">
+      for chart in pattern.charts {
+        <button class="link" on.click={chapter.go_to(chart + 1)}>
+          {lesson.passages[chart].title}
+        </button>
+      }
+    </div>
+  </li>
+}
+
+view Thumbnail(number: Int, passage: Passage, review: Review?) {
+  live frame = Frame(passage.series)
+
+  <button class="plain thumbnail" on.click={chapter.go_to(number)}>
+    <strong>"{number}. {passage.title}"</strong>
+    <span class="miniature">
+      if review is some(found) {
+        <Lines frame={@frame} outcome={found.outcome}/>
+      } else {
+        <span class="unknown" style.left="{@frame.x(passage.series.anchor().year)}%">"?"</span>
+      }
+      <Layer aria-hidden="true">
+        <polyline class="line known" points={@frame.trace(passage.series.known_points())}/>
+      </Layer>
+    </span>
+    if review is some(found) {
+      for aspect in Aspect.all {
+        note = wording.describe(found, aspect, passage.unit)
+        <small class={if note.is_right { "hit" } else { "miss" }}>
+          {note.headline}
+        </small>
+      }
+    } else {
+      <small>"Not revealed yet"</small>
+    }
+  </button>
+}

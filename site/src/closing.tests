@@ -1,0 +1,40 @@
+import test_tabs { css, open_tab }
+import ./gestures { sketch_and_reveal, sketch_by_keys }
+
+with test_tabs
+
+// A steady climb overshoots the rents on chart 2, and misses the pupils' peak on chart 3.
+const climb = [1; 12]
+
+test "a habit is named only once a second revealed sketch shows it" {
+  tab = open_tab("/")
+  expect tab.has_text(css(".summary"), "Reveal two charts")
+  sketch_and_reveal(tab, 2, climb)
+  sketch_by_keys(tab, 3, climb)
+  expect tab.has_text(css(".summary"), "Reveal one more chart")
+  expect tab.count(css(".habits li")) == 0 and tab.count(css(".gallery .real")) == 1
+
+  sketch_and_reveal(tab, 3, [])
+  expect tab.has_text(css(".summary"), "Your 2 sketches so far show 1 habit.")
+  expect tab.texts(css(".habits h3")) == ["You guess too high"]
+  expect tab.texts(css(".habits .kicker")) == ["In 2 of your 2 sketches"]
+  expect tab.texts(css(".evidence button")) == ["The robots move in", "No room in the classroom"]
+  expect tab.texts(css(".thumbnail .miss"))
+    == ["Too high", "Exaggerated the rise", "Too high", "Went the wrong way", "Missed the peak"]
+
+  tab.click(css(".evidence button:last-child"))
+  expect tab.is_focused(css("#chart-3"))
+}
+
+test "the copied results have the habits, and nothing about a chart that's hidden" {
+  tab = open_tab("/")
+  sketch_and_reveal(tab, 2, climb)
+  sketch_and_reveal(tab, 3, climb)
+  tab.press_in("Copy my results", "enter")
+  copied = tab.copied() else ""
+  expect copied.contains("- You guess too high (charts 2, 3)\n")
+  expect copied.contains("1. The road that would end traffic\nNot revealed yet.\n\n2. The robots")
+  expect copied.contains(
+    "From 2012 to 2024 it rose by $120, and your line rose by $480: too steep."
+  )
+}

@@ -1,0 +1,8 @@
+import ./samples { outcome }
+
+test "the summary says why there are no habits" {
+  (high, low) = (Review(outcome([60, 70], [80, 90])), Review(outcome([60, 70], [50, 50])))
+  expect summary([high, low]) == "No mistake comes up twice in your 2 sketches."
+  expect summary([high, low, none]) == "No mistake comes up twice in your 2 sketches so far."
+  expect summary([high]).ends_with("this lesson has only one chart.")
+}
