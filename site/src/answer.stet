@@ -4,7 +4,8 @@ import ./findings { Findings }
 import ./frame { Frame }
 import ./marks { Marks }
 import ./numbers { Numbers }
-import ./plot { Plot }
+import ./plot { Layer, Plot }
+import ./reader
 import ./rules/lesson { Passage }
 import ./rules/review { Review }
 import ./rules/wording { Aspect }
@@ -18,6 +19,7 @@ pub view Answer(passage: Passage, review: Review, is_fresh: Bool) {
   var marked = if review.timings.is_empty() { Aspect.level } else { Aspect.timing }
 
   live outcome = review.outcome
+  live earlier = reader.book.earlier_outcomes(passage.series)
   live frame = Frame(passage.series)
   live start = @frame.x(passage.series.anchor().year)
   live edge = 100.0 - (1.0 - @progress) * (100.0 - @start)
@@ -39,6 +41,11 @@ pub view Answer(passage: Passage, review: Review, is_fresh: Bool) {
   }
 
   <Plot series={passage.series} unit={passage.unit}>
+    <Layer aria-hidden="true">
+      for i, other in @earlier key i {
+        <polyline class="line earlier" points={@frame.trace(other.drawn_points())}/>
+      }
+    </Layer>
     <Lines frame={@frame} outcome={@outcome} edge={@edge}/>
     if @is_unrolled {
       <Marks frame={@frame} review={review} aspect={@marked}/>
@@ -52,6 +59,11 @@ pub view Answer(passage: Passage, review: Review, is_fresh: Bool) {
       on.pointerleave={@pointer_x = none}
     ></div>
   </Plot>
+  if not @earlier.is_empty() {
+    <p class="footnote">
+      "In gray: what {@earlier.size.with_noun("earlier reader", "earlier readers")} drew in this browser."
+    </p>
+  }
   <div aria-live="polite">
     if @is_unrolled {
       <div class="verdict">

@@ -49,6 +49,10 @@ pub view Closing(lesson: Lesson, reviews: [Review?]) {
         <button class="primary" on.click={copy_report()}>
           <Icon name={icons.clipboard}/>"Copy my results"
         </button>
+        <button on.click={if await reader.ask_to_hand_on() { chapter.go_to(1) }}>
+          <Icon name={icons.users}/>
+          "Hand over to the next reader"
+        </button>
       </footer>
     }
   </section>

@@ -1,5 +1,5 @@
-import test_tabs { css, open_tab }
-import ./gestures { sketch_and_reveal, sketch_by_keys }
+import test_tabs { css, open_tab, wait }
+import ./gestures { part, sketch_and_reveal, sketch_by_keys }
 
 with test_tabs
 
@@ -37,4 +37,22 @@ test "the copied results have the habits, and nothing about a chart that's hidde
   expect copied.contains(
     "From 2012 to 2024 it rose by $120, and your line rose by $480: too steep."
   )
+}
+
+test "the next reader starts blank, and later sees the first one's line unchanged" {
+  tab = open_tab("/")
+  sketch_and_reveal(tab, 2, climb)
+  first_line = tab.attribute(part(2, ".line.drawn"), "points")
+  tab.press_in("Hand over to the next reader", "enter")
+  tab.press("escape")
+  expect tab.count(part(2, ".finding")) == 3
+
+  tab.press_in("Hand over to the next reader", "enter")
+  tab.click("Hand over")
+  wait(1s)
+  expect tab.count(css(".real, .drawn, .earlier")) == 0 and tab.is_focused(css("#chart-1"))
+
+  sketch_and_reveal(tab, 2, [0; 12])
+  expect tab.attribute(part(2, ".earlier"), "points") == first_line
+  expect tab.is_visible("In gray: what 1 earlier reader drew in this browser.")
 }

@@ -3,6 +3,8 @@ figure { outline: none; scroll-margin-top: 4.5rem; }
 .revealed .unknown { opacity: 0.3; }
 .unrolling { clip-path: inset(-1rem calc(100% - var(--edge)) -1rem 0); }
 .gap { fill: var(--pencil); opacity: 0.12; }
+.line.earlier { color: var(--muted-foreground); stroke-width: 1.5px; opacity: 0.45; }
+.footnote { margin: 0; font-size: 0.8rem; color: var(--muted-foreground); }
 .readout { z-index: 1; }
 
 .verdict { animation: arrive 0.5s ease-out; }
