@@ -15,21 +15,27 @@ const columns = [
 ]
 
 pub view Numbers(outcome: Outcome, measure: Str) {
+  var has_opened = false
+
+  <details class="numbers">
+    <summary on.click={@has_opened = true}>"See the numbers"</summary>
+    if @has_opened { <Table outcome={outcome} measure={measure}/> }
+  </details>
+}
+
+view Table(outcome: Outcome, measure: Str) {
   live rows = outcome.guessed_readings()
     .map(it => Row { year: it.year, drawn: it.drawn, real: it.real, gap: it.gap() })
   live table = data_table.table(@rows, row => "{row.year}", columns, is_paged: false)
 
-  <details class="numbers">
-    <summary>"See the numbers"</summary>
-    <data_table.Table table={@table} label={measure} cards={false} style.max-height="36rem">
-      view cell(row, field) {
-        match field {
-          "year" => "{row.year}"
-          "drawn" => "{show(row.drawn)}"
-          "real" => "{show(row.real)}"
-          else => "{if row.gap > 0 { "+" } else { "" }}{show(row.gap)}"
-        }
+  <data_table.Table table={@table} label={measure} cards={false} style.max-height="36rem">
+    view cell(row, field) {
+      match field {
+        "year" => "{row.year}"
+        "drawn" => "{show(row.drawn)}"
+        "real" => "{show(row.real)}"
+        else => "{if row.gap > 0 { "+" } else { "" }}{show(row.gap)}"
       }
-    </data_table.Table>
-  </details>
+    }
+  </data_table.Table>
 }
