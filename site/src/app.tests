@@ -1,4 +1,5 @@
 import test_tabs { css, open_tab }
+import ./gestures { sketch_and_reveal }
 
 with test_tabs
 
@@ -11,4 +12,14 @@ test "each chart shows its first half, on axes that are labeled with the data's 
   expect tab.texts(css("#chart-6 .anchor")) == ["98 thousand"]
   expect tab.attribute(css("#chart-6 .known"), "points")
     == "0.00,84.50 7.14,81.00 14.29,76.50 21.43,71.00 28.57,67.00 35.71,61.50 42.86,57.50 50.00,51.00"
+}
+
+test "the top bar shows which charts are revealed, and goes to each" {
+  tab = open_tab("/")
+  sketch_and_reveal(tab, 4, [0; 12])
+  expect tab.texts(css("nav .done")) == ["4"]
+  tab.click("Chart 2")
+  expect tab.is_focused(css("#chart-2"))
+  tab.click("Habits")
+  expect tab.is_focused(css("#habits"))
 }

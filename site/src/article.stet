@@ -1,20 +1,50 @@
 // A lesson, as its reader sees it.
 import ./chapter { Chapter }
 import ./closing { Closing }
+import ./masthead { Masthead }
 import ./reader
 import ./rules/lesson { Lesson }
+import ./rules/review { Review }
+import ./skyline { Skyline }
 
 pub view Article(lesson: Lesson) {
   live reviews = lesson.reviews(reader.book)
 
+  <Masthead><Progress reviews={@reviews}/></Masthead>
   <main class="article">
     <header class="opening">
-      <h1>{lesson.title}</h1>
-      <p>{lesson.introduction}</p>
+      <div>
+        <h1>{lesson.title}</h1>
+        <p>{lesson.introduction}</p>
+      </div>
+      <Skyline/>
     </header>
     for i, passage in lesson.passages key i {
       <Chapter number={i + 1} passage={passage} review={@reviews[i]}/>
     }
     <Closing lesson={lesson} reviews={@reviews}/>
   </main>
+}
+
+view Progress(reviews: [Review?]) {
+  <nav aria-label="Charts">
+    for i, review in reviews key i {
+      is_done = review is not none
+      <button
+        class="plain"
+        class.done={is_done}
+        aria-label="Chart {i + 1}{if is_done { ", revealed" } else { "" }}"
+        on.click={chapter.go_to(i + 1)}
+      >
+        "{i + 1}"
+      </button>
+    }
+    <button
+      class="plain"
+      class.done={reviews.all(review => review is not none)}
+      on.click={closing.go_to()}
+    >
+      "Habits"
+    </button>
+  </nav>
 }

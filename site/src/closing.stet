@@ -100,3 +100,8 @@ view Thumbnail(number: Int, passage: Passage, review: Review?) {
     }
   </button>
 }
+
+pub fn go_to() {
+  Window.focus("habits")
+  Window.scroll_to("habits")
+}

@@ -1,4 +1,13 @@
-.habits { display: grid; gap: 1.5rem; margin: 1.5rem 0 0; padding: 0; list-style: none; }
+.habits {
+  display: grid;
+  grid-column: 1 / -1;
+  grid-template-columns: repeat(auto-fit, minmax(min(22rem, 100%), 1fr));
+  gap: 1.75rem 2.5rem;
+  margin: 1.5rem 0 0;
+  padding: 0;
+  list-style: none;
+}
+
 .habits li { margin: 0; padding-left: 1.1rem; border-left: 3px dashed var(--pencil); }
 .habits h3 { margin: 0 0 0.25rem; font-size: 1.5rem; color: var(--pencil); }
 .evidence { display: flex; flex-wrap: wrap; gap: 0.1rem 1rem; margin-top: 0.4rem; }
