@@ -1,0 +1,123 @@
+// Reads the rows that a teacher pastes from a spreadsheet, or types by hand.
+import csv
+import unicode
+import ./amounts { Amount }
+import ./sketch { Year }
+
+// With more, a phone would have less than a pixel for each year.
+const most_rows = 250
+const fewest_rows = 2 * sketch.fewest_in_each_part
+
+pub data Row { year: Year, value: Amount }
+
+// Why something that the teacher entered can't be used, in words for her.
+pub data Problem { message: Text }
+
+data Line { number: Int, year: Year, value: Text }
+
+// Returns the rows in order of their years.
+pub fn read_rows(text: Str) -> List<Row> fails Problem {
+  claim if succeeds { result.size >= fewest_rows }
+
+  lines = read_lines(text).sorted_by(line => line.year)
+  if not (fewest_rows <= lines.size <= most_rows) {
+    fail Problem {
+      message: "A chart needs {fewest_rows} to {most_rows} years, and this has {lines.size}.",
+    }
+  }
+
+  for i in 1..lines.size {
+    if lines[i].year == lines[i - 1].year {
+      fail on_line(lines[i].number, "{lines[i].year} is there twice.")
+    }
+  }
+
+  values = read_values(lines)
+  List.filled_by(lines.size, i => Row { year: lines[i].year, value: values[i] })
+}
+
+fn on_line(number: Int, what: Str) -> Problem { Problem { message: "Line {number}: {what}" } }
+
+fn read_lines(text: Str) -> List<Line> fails Problem {
+  var lines = List<Line>()
+  for index, line in text.replace("\u{feff}", "").lines() {
+    number = index + 1
+    cells = split_cells(unicode.trim(line))
+    first = cells.first() else continue
+
+    // A heading has no digits, so a mistyped first year isn't taken for one.
+    if lines.is_empty() and not has_digit(first) { continue }
+    year = Year.of(first.to_int() else -1) else fail on_line(number, "“{first}” isn’t a year.")
+    if cells.size != 2 { fail on_line(number, "give a year and just one value.") }
+    lines.push(Line { number, year, value: cells[1] })
+  }
+
+  lines
+}
+
+// Returns the cells that aren't blank. A bare comma is tried last, since it may be inside a number.
+fn split_cells(line: Str) -> List<Text> {
+  is_spaced = line.cut(' ').0.to_int() is not none
+  tidy = if line.has('"') { Text(line) } else { line.replace(", ", "\t") }
+  separator: csv.Separator = if tidy.has('\t') {
+    '\t'
+  } else if tidy.has(';') {
+    ';'
+  } else if is_spaced {
+    ' '
+  } else {
+    ','
+  }
+
+  rows = csv.rows(tidy, separator) catch _ { return [tidy] }
+  rows
+    .flat_map(row => row.map(cell => Text(unicode.trim(cell))))
+    .filter(cell => not cell.is_empty())
+}
+
+fn read_values(lines: [Line]) -> List<Amount> fails Problem {
+  has_decimal_comma = lines.any(line => needs_decimal_comma(line.value))
+  var values = List<Amount>(), is_rounded = false
+  for line in lines {
+    number = read_number(line.value, has_decimal_comma)
+      else fail on_line(line.number, "“{line.value}” isn’t a number like the others.")
+    exact = number * F64(amounts.one)
+    value = Amount.of(exact.round().to_int() else Int.max_value())
+      else fail on_line(line.number, "that’s over a trillion. Use a larger unit.")
+    values.push(value)
+    if (F64(value) - exact).abs() > 0.000001 { is_rounded = true }
+  }
+
+  // Rounding to thousandths would change the shape of a series that varies this little.
+  if is_rounded and values.all(value => (value - values[0]).abs() < 100) {
+    fail Problem { message: "These values differ by too little to chart. Use a smaller unit." }
+  }
+
+  values
+}
+
+fn needs_decimal_comma(cell: Str) -> Bool {
+  read_number(cell, false) is none and read_number(cell, true) is not none
+}
+
+fn read_number(cell: Str, has_decimal_comma: Bool) -> F64? {
+  if not has_digit(cell) { return none }
+  var bare = cell.replace("−", "-")
+  for mark in ["$", "£", "€", "¥", "₹", "%"] { bare = bare.replace(mark, "") }
+
+  (point, grouping) = if has_decimal_comma { (",", ".") } else { (".", ",") }
+  bare = Text(unicode.trim(bare))
+  for space in [" ", "\u{a0}", "\u{202f}"] { bare = bare.replace(space, grouping) }
+
+  (whole, fraction) = bare.cut_text(point)
+  groups = whole.split_text(grouping).list()
+  if groups.size > 1 and not are_thousands(groups) { return none }
+  "{groups.join("")}.{fraction else "0"}".to_float()
+}
+
+fn has_digit(cell: Str) -> Bool { cell.bytes.any(byte => byte.is_digit()) }
+
+fn are_thousands(groups: [Str]) -> Bool {
+  leading = groups[0].to_int() else return false
+  leading != 0 and -999 <= leading <= 999 and groups[1..].all(group => group.size == 3)
+}

@@ -1,0 +1,56 @@
+// Three plain rows follow the one that's tried.
+fn first_value(line: Str) -> Text {
+  rows = read_rows("{line}\n2001,1\n2002,2\n2003,3") catch problem { return problem.message }
+  amounts.show(rows[0].value)
+}
+
+test "the usual ways to write a row all read the same" {
+  for line in [
+    "2000,1250.5",
+    "2000\t1,250.50",
+    "2000, $1,250.5",
+    "2000  1,250.5",
+    `2000,"1,250.5"`,
+    "2000;1.250,5",
+    "2000\t1 250,5 €",
+    "\u{feff}2000,1250.5%,\r",
+  ] {
+    expect first_value(line) == "1,250.5"
+  }
+
+  expect first_value("2000\t0,125") == "0.125" and first_value("2000\t1,125") == "1,125"
+  expect first_value("2000 −3.14159") == "−3.142"
+}
+
+test "headings and blank lines are skipped, and the years are put in order" {
+  rows = read_rows("Otters\nYear,Count\n\n2010,4\n1990,1\n2005,3\n1995,2\n")
+  expect rows.map(row => "{row.year}={amounts.show(row.value)}")
+    == ["1990=1", "1995=2", "2005=3", "2010=4"]
+}
+
+test "a mistake is reported with its line" {
+  expect first_value("2OOO,5") == "Line 1: “2OOO” isn’t a year."
+  expect first_value("2000") == "Line 1: give a year and just one value."
+  expect first_value("2000,1,250") == "Line 1: give a year and just one value."
+  expect first_value("2002,5") == "Line 3: 2002 is there twice."
+  expect first_value("2000,1000000000001") == "Line 1: that’s over a trillion. Use a larger unit."
+  for cell in ["n/a", "-", "$", "NaN", "1.2.3", "12 34", "-9223372036854775808,000,000"] {
+    expect first_value("2000\t{cell}") == "Line 1: “{cell}” isn’t a number like the others."
+  }
+}
+
+test "a series that's too short, too long or too fine is refused" {
+  expect first_value("") == "A chart needs 4 to 250 years, and this has 3."
+  expect read_rows(List.filled_by(251, i => "{i},1").join("\n")) fails Problem { .. }
+  expect read_rows("1,0.0001\n2,0.0002\n3,0.0004\n4,0.0003") fails Problem { .. }
+  expect read_rows("1,0.001\n2,0.002\n3,0.007\n4,0.003").size == 4
+}
+
+test "any amount reads back as it's shown" (amount: Amount) {
+  expect first_value("2000\t{amounts.show(amount)}") == amounts.show(amount)
+}
+
+test "no text makes the reader panic" (text: Text) {
+  _ = first_value(text)
+  _ = first_value("2000\t{text}")
+}
