@@ -1,15 +1,38 @@
 // Draw the Trend First: an article whose charts the reader has to finish before seeing the truth.
+import router
 import site
 import widgets/dialog
 import widgets/toasts
 import ./article { Article }
+import ./handout
 import ./reader
 import ./saltmere
 
 const config = site.Config { base: "./" }
 
+// The screen is chosen by what follows the #, so the page works in any folder of any host.
 view Page() {
-  <Article key={reader.book.reader} lesson={saltmere.article}/>
+  live place = router.fragment()
+  live lesson = match @place.strip_prefix("lesson=") {
+    some(code) => handout.unpack(code)
+    none => some(saltmere.article)
+  }
+
+  if @lesson is some(lesson) {
+    <Article key="{reader.book.reader} {@place}" lesson={lesson}/>
+  } else {
+    <BrokenLink/>
+  }
   <dialog.ConfirmDialog/>
   <toasts.ToastList/>
+}
+
+view BrokenLink() {
+  <main class="flow narrow">
+    <h1>"This link is incomplete"</h1>
+    <p>
+      "A lesson’s link is long, and part of this one is missing. Ask your teacher to send it again."
+    </p>
+    <p><a href="#">"Read about Saltmere instead"</a></p>
+  </main>
 }

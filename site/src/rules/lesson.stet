@@ -1,5 +1,4 @@
 // An article: some passages, each with a chart to finish.
-import json { Json }
 import ./notebook { Notebook }
 import ./review { Review }
 import ./sketch { Series }
@@ -20,12 +19,9 @@ pub type Lesson {
   pub readonly passages: List<Passage>,
 }
   // Two passages with the same series would share a sketch, which could then pass for a habit.
-  // allow(slow-guard): A lesson is written by hand, and has to fit in a link.
   claim every later in 0..@passages.size {
     every earlier in 0..later { @passages[earlier].series != @passages[later].series }
   }
-
-pub Lesson is Json
 
 // Leaves out a passage that repeats an earlier one's series.
 pub fn Lesson.new(title: Str, introduction: Str, wanted: [Passage]) -> Lesson {

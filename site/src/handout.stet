@@ -1,0 +1,42 @@
+// A teacher's lesson, packed into a link. It goes after the #, so no server ever sees it.
+import codec
+import json { Json }
+import ./rules/lesson { Lesson, Passage }
+import ./rules/plan { Plan }
+import ./saltmere
+
+pub const default_title = "What happened next?"
+
+pub const default_introduction =
+  "Each chart stops partway. Draw what you believe came next, and then face the evidence."
+
+data Handout { title: Text, introduction: Text, has_saltmere: Bool, passages: List<Passage> }
+Handout is Json
+
+// Base64 also keeps the answers from being read off the address bar.
+pub fn pack(plan: Plan) -> Text {
+  handout = Handout {
+    title: if plan.title.is_blank() { default_title } else { plan.title.trim() },
+    introduction: if plan.introduction.is_blank() {
+      default_introduction
+    } else {
+      plan.introduction.trim()
+    },
+    has_saltmere: plan.has_saltmere,
+    passages: plan.charts.map(chart => chart.passage() catch _ {
+      panic("a plan takes only charts that read")
+    }),
+  }
+
+  codec.base64_url(json.encode(handout))
+}
+
+// Returns none if the link was cut short or tampered with.
+pub fn unpack(code: Str) -> Lesson? {
+  bytes = try codec.from_base64(code)
+  handout = try json.try_decode<Handout>(try bytes.utf8())
+  opening = if handout.has_saltmere { saltmere.article.passages } else { [] }
+  passages = opening + handout.passages
+  if passages.is_empty() { return none }
+  Lesson(handout.title, handout.introduction, passages)
+}
