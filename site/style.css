@@ -4,6 +4,7 @@
 @import "./styles/drawing.css";
 @import "./styles/answer.css";
 @import "./styles/closing.css";
+@import "./styles/desk.css";
 
 @palette { color: #17557a; gray: warm; buttons: ink }
 

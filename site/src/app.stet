@@ -4,6 +4,7 @@ import site
 import widgets/dialog
 import widgets/toasts
 import ./article { Article }
+import ./desk { Desk }
 import ./handout
 import ./reader
 import ./saltmere
@@ -18,7 +19,9 @@ view Page() {
     none => some(saltmere.article)
   }
 
-  if @lesson is some(lesson) {
+  if @place == "teach" {
+    <Desk/>
+  } else if @lesson is some(lesson) {
     <Article key="{reader.book.reader} {@place}" lesson={lesson}/>
   } else {
     <BrokenLink/>

@@ -10,7 +10,7 @@ import ./skyline { Skyline }
 pub view Article(lesson: Lesson) {
   live reviews = lesson.reviews(reader.book)
 
-  <Masthead><Progress reviews={@reviews}/></Masthead>
+  <Masthead><Progress reviews={@reviews}/><a href="#teach">"For teachers"</a></Masthead>
   <main class="article">
     <header class="opening">
       <div>

@@ -1,0 +1,116 @@
+// The form in which a teacher pastes a series, and writes its passage.
+import ./plot { Plot }
+import ./rules/plan { Draft }
+import ./rules/sketch { Series }
+import ./teacher
+
+const example = Draft {
+  rows: "Year, Shops\n1985, 4\n1990, 15\n1995, 26\n2000, 33\n2005, 36\n2010, 17\n2015, 4\n2020, 1",
+  title: "Be kind, rewind",
+  story: "By 2000, Friday night meant a trip to the video shop, and DVDs were bringing in new customers.",
+  measure: "Video rental shops in Saltmere",
+  unit: "shops",
+  explanation: "The discs were light enough to mail, and soon films needed no discs at all.",
+}
+
+type Preview = empty | refused(Text) | ready(Series)
+
+fn preview_of(draft: Draft) -> Preview {
+  if draft.rows.is_blank() { return :empty }
+  :ready(draft.series() catch problem { return :refused(problem.message) })
+}
+
+pub view ChartForm() {
+  var refusal = ""
+
+  live draft = teacher.draft
+  live preview = preview_of(@draft)
+
+  fn update(typed: Draft) {
+    @refusal = ""
+    teacher.set_draft(typed)
+  }
+
+  <form
+    class="chart-form"
+    on.submit={teacher.save_draft() catch problem { @refusal = problem.message }}
+  >
+    <div class="stack">
+      <label>
+        "Years and values"
+        <textarea
+          id="rows"
+          spellcheck="false"
+          placeholder="1990, 15\n1995, 26\n2000, 33\n2005, 36"
+          value={@draft.rows}
+          on.input={update(Draft { ..@draft, rows: value })}
+        ></textarea>
+      </label>
+      if @draft == Draft {} {
+        <button type="button" on.click={update(example)}>"Fill in an example"</button>
+      }
+    </div>
+    <div class="preview">
+      match @preview {
+        :empty => <p class="empty">
+          "Paste two columns from a spreadsheet, and you’ll see the chart as your students will."
+        </p>
+        :refused(message) => <p class="alert warning" role="status">{message}</p>
+        :ready(series) => {
+          <Plot series={series} unit={@draft.unit.trim()}/>
+          <label>
+            "Last year that students see"
+            <select
+              value={series.anchor().year}
+              on.change={update(Draft { ..@draft, last_shown: value })}
+            >
+              for year in plan.stopping_years(series.years) {
+                <option value="{year}">"{year}"</option>
+              }
+            </select>
+          </label>
+        }
+      }
+    </div>
+    <Words draft={@draft} on.write={update(value)}/>
+    <footer>
+      <button class="primary">
+        if @draft.id is none { "Add to the lesson" } else { "Save changes" }
+      </button>
+      <span class="danger" role="alert">{@refusal}</span>
+    </footer>
+  </form>
+}
+
+view Words(draft: Draft, on.write: Draft) {
+  <div class="columns">
+    <label>
+      "Headline" <input value={draft.title} on.input={on.write(Draft { ..draft, title: value })}/>
+    </label>
+    <label>
+      "What’s measured"
+      <input value={draft.measure} on.input={on.write(Draft { ..draft, measure: value })}/>
+    </label>
+    <label>
+      "Unit"
+      <input
+        placeholder="such as %, $ or km"
+        value={draft.unit}
+        on.input={on.write(Draft { ..draft, unit: value })}
+      />
+    </label>
+  </div>
+  <div class="columns">
+    <label>
+      "Story, shown before they draw"
+      <textarea value={draft.story} on.input={on.write(Draft { ..draft, story: value })}></textarea>
+    </label>
+    <label>
+      "Explanation, shown after the reveal"
+      <textarea
+        value={draft.explanation}
+        on.input={on.write(Draft { ..draft, explanation: value })}
+      ></textarea>
+    </label>
+  </div>
+}

@@ -1,0 +1,55 @@
+import test_tabs { BrowserTab, css, open_tab }
+import ./gestures { sketch_and_reveal }
+
+with test_tabs
+
+const rows = "Year\tNests\n1990\t90\n1995\t80\n2000\t60\n2005\t20\n2020\t50"
+
+fn add_chart(tab: BrowserTab, headline: Str, pasted: Str) {
+  tab.type("Years and values", pasted)
+  tab.type("Headline", headline)
+  tab.click("Add to the lesson")
+}
+
+test "a pasted series becomes a chart that stops where the teacher chose" {
+  tab = open_tab("/")
+  tab.click("For teachers")
+  tab.type("Years and values", rows)
+  expect tab.value("Last year that students see") == "2000"
+  tab.type("Last year that students see", "1995")
+  tab.type("Unit", "nests")
+  tab.type("What’s measured", "Nests in the tower")
+  tab.type("Story, shown before they draw", "The roof was mended.")
+  tab.type("Explanation, shown after the reveal", "Boxes went up.")
+  expect tab.texts(css(".preview .anchor")) == ["80 nests"]
+  add_chart(tab, "Swifts", rows)
+  expect tab.value("Years and values") == ""
+  expect tab.texts(css(".size")) == ["1 chart. It takes two to find a habit."]
+
+  tab.click("Try it as a student")
+  expect tab.is_visible("The roof was mended.") and tab.is_visible("Nests in the tower")
+  expect not tab.screen().contains("Boxes went up.")
+  sketch_and_reveal(tab, 1, [0, 0, 0])
+  expect tab.is_visible("You were furthest out in 2005: 60 nests over.")
+  expect tab.screen().contains("Boxes went up.")
+}
+
+test "a form with a mistake says what's wrong, and keeps its text through a reload" {
+  tab = open_tab("/#teach")
+  add_chart(tab, "Swifts", "{rows}\n2021\tlots")
+  expect tab.texts(css("form .danger")) == ["Line 7: “lots” isn’t a number like the others."]
+  tab.reload()
+  expect tab.value("Headline") == "Swifts" and not tab.is_visible("Try it as a student")
+  add_chart(tab, " ", rows)
+  expect tab.texts(css("form .danger")) == ["Give the chart a headline."]
+}
+
+test "the example can be added, but not twice" {
+  tab = open_tab("/#teach")
+  for _ in 0..2 {
+    tab.click("Fill in an example")
+    tab.click("Add to the lesson")
+  }
+
+  expect tab.texts(css("form .danger")) == ["“Be kind, rewind” already has these rows."]
+}
