@@ -19,6 +19,16 @@ view Page() {
     none => some(saltmere.article)
   }
 
+  // A browser doesn't take a change of fragment for a new screen, so it would stay scrolled down.
+  task start_at_the_top {
+    restart on @place
+
+    if router.arrival != :loaded {
+      Window.focus("top")
+      Window.scroll_to("top")
+    }
+  }
+
   if @place == "teach" {
     <Desk/>
   } else if @lesson is some(lesson) {

@@ -11,7 +11,7 @@ pub view Article(lesson: Lesson) {
   live reviews = lesson.reviews(reader.book)
 
   <Masthead><Progress reviews={@reviews}/><a href="#teach">"For teachers"</a></Masthead>
-  <main class="article">
+  <main id="top" tabindex="-1" class="article">
     <header class="opening">
       <div>
         <h1>{lesson.title}</h1>

@@ -77,6 +77,18 @@ pub view ChartForm() {
       <button class="primary">
         if @draft.id is none { "Add to the lesson" } else { "Save changes" }
       </button>
+      if @draft != Draft {} {
+        <button
+          type="button"
+          class="ghost"
+          on.click={
+            @refusal = ""
+            teacher.open_draft(Draft {})
+          }
+        >
+          "Clear the form"
+        </button>
+      }
       <span class="danger" role="alert">{@refusal}</span>
     </footer>
   </form>

@@ -1,5 +1,9 @@
 // The teacher's screen, where she builds a lesson from her own series.
+import browser
 import icons { Icon }
+import router
+import extra/sortable { Sortable }
+import widgets/toasts
 import ./chart_form { ChartForm }
 import ./handout
 import ./masthead { Masthead }
@@ -7,7 +11,7 @@ import ./teacher
 
 pub view Desk() {
   <Masthead><a href="#">"Back to Saltmere"</a></Masthead>
-  <main class="article desk">
+  <main id="top" tabindex="-1" class="article desk">
     <header class="opening">
       <div>
         <h1>"Make your own lesson"</h1>
@@ -24,6 +28,8 @@ pub view Desk() {
     </section>
     <section class="sheet-of-paper stack">
       <h2>"Your lesson"</h2>
+      <ChartList/>
+      <Settings/>
       <Sharing/>
     </section>
   </main>
@@ -33,8 +39,21 @@ view Sharing() {
   live code = handout.pack(teacher.current)
   live size = handout.unpack(@code)?.passages.size else 0
 
+  action copy_link() {
+    skip if running
+
+    if await Clipboard.write("{window.origin}{router.url.cut('#').0}#lesson={@code}") {
+      toasts.show("Copied. If you change the lesson, copy its link again.")
+    } else {
+      toasts.show("This browser wouldn’t copy it. Try it as a student, and copy the address there.")
+    }
+  }
+
   if @size > 0 {
     <div class="row">
+      <button class="primary" on.click={copy_link()}>
+        <Icon name={icons.link}/>"Copy the link for students"
+      </button>
       <a class="button" href="#lesson={@code}">
         <Icon name={icons.pencil_line}/>"Try it as a student"
       </a>
@@ -44,4 +63,67 @@ view Sharing() {
       </span>
     </div>
   }
+}
+
+view ChartList() {
+  if teacher.current.charts.is_empty() {
+    <p class="muted">"The charts that you add will be listed here."</p>
+  } else {
+    <Sortable
+      items={teacher.current.charts}
+      id={chart => chart.id}
+      name={chart => chart.title}
+      label="Your charts"
+      on.move={teacher.move_chart(value)}
+    >
+      view row(chart) {
+        <div class="row planned">
+          <strong>{chart.title}</strong>
+          <button
+            class="ghost small end"
+            aria-label="Edit {chart.title}"
+            on.click={teacher.open_draft(chart)}
+          >
+            "Edit"
+          </button>
+          <button
+            class="ghost small"
+            aria-label="Remove {chart.title}"
+            on.click={teacher.remove_chart(chart)}
+          >
+            <Icon name={icons.trash_2}/>
+          </button>
+        </div>
+      }
+    </Sortable>
+  }
+}
+
+view Settings() {
+  live plan = teacher.current
+
+  <label>
+    <input
+      type="checkbox"
+      checked={@plan.has_saltmere}
+      on.change={teacher.set_has_saltmere(checked)}
+    />
+    "Begin with the six Saltmere charts"
+  </label>
+  <label>
+    "Lesson title"
+    <input
+      placeholder={handout.default_title}
+      value={@plan.title}
+      on.input={teacher.set_title(value)}
+    />
+  </label>
+  <label>
+    "Introduction"
+    <textarea
+      placeholder={handout.default_introduction}
+      value={@plan.introduction}
+      on.input={teacher.set_introduction(value)}
+    ></textarea>
+  </label>
 }

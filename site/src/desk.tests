@@ -1,4 +1,4 @@
-import test_tabs { BrowserTab, css, open_tab }
+import test_tabs { BrowserTab, becomes_true, css, open_tab, wait }
 import ./gestures { sketch_and_reveal }
 
 with test_tabs
@@ -52,4 +52,63 @@ test "the example can be added, but not twice" {
   }
 
   expect tab.texts(css("form .danger")) == ["“Be kind, rewind” already has these rows."]
+}
+
+test "the copied link opens the whole lesson in a student's browser" {
+  tab = open_tab("/#teach")
+  add_chart(tab, "Swifts", rows)
+  tab.click("Begin with the six Saltmere charts")
+  tab.type("Lesson title", "Période 3")
+  tab.type("Introduction", "Work in pairs.")
+  expect tab.texts(css(".size")) == ["7 charts."]
+  tab.click("Copy the link for students")
+  link = tab.copied() else ""
+  expect link.starts_with("http")
+
+  student = open_tab("/#{link.cut('#').1 else ""}", browser: "student")
+  expect student.texts(css("h1, .opening p, #chart-7 h2"))
+    == ["Période 3", "Work in pairs.", "Swifts"]
+
+  // The desk doesn't show a student the rows of a lesson that they were sent.
+  student.click("For teachers")
+  expect student.count(css(".planned")) == 0 and tab.count(css(".planned")) == 1
+}
+
+test "charts can be edited, reordered and removed" {
+  tab = open_tab("/#teach")
+  add_chart(tab, "Swifts", rows)
+  add_chart(tab, "Martins", "{rows}0")
+  tab.press_in("Edit Swifts", "enter")
+  tab.type("Headline", "Swallows")
+  tab.press_in("Save changes", "enter")
+  expect tab.texts(css(".planned strong")) == ["Swallows", "Martins"]
+
+  tab.focus("Move Swallows")
+  for key in ["space", "down", "space"] { tab.press(key) }
+  expect tab.texts(css(".planned strong")) == ["Martins", "Swallows"]
+
+  tab.press_in("Remove Martins", "enter")
+  tab.click("Remove")
+  tab.reload()
+  expect tab.texts(css(".planned strong")) == ["Swallows"]
+}
+
+test "editing another chart asks before it discards a half-filled form" {
+  tab = open_tab("/#teach")
+  add_chart(tab, "Swifts", rows)
+  tab.type("Headline", "Half done")
+  tab.press_in("Edit Swifts", "enter")
+  tab.press("escape")
+  expect tab.value("Headline") == "Half done"
+  tab.press_in("Edit Swifts", "enter")
+  tab.click("Discard")
+  expect tab.value("Headline") == "Swifts"
+}
+
+test "the desk opens at its top, from far down the article" {
+  tab = open_tab("/")
+  tab.click("Habits")
+  wait(2s)
+  tab.click("For teachers")
+  expect becomes_true(5s, () => tab.bounding_box(css("h1")).y > 0.0)
 }

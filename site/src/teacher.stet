@@ -1,5 +1,7 @@
 // The teacher's plan, and the chart that she's typing. Both outlast a reload.
 import storage
+import extra/sortable
+import widgets/dialog
 import ./rules/plan { Draft, Plan }
 
 live saved_plan = storage.slot("plan", Plan {})
@@ -16,3 +18,33 @@ pub fn save_draft() {
   @saved_plan.change(it => it.put(typed))
   set_draft(Draft {})
 }
+
+// Puts `next` in the form, but asks first if that would lose some typing.
+pub action open_draft(next: Draft) {
+  skip if running
+
+  if @draft != Draft {} and not @current.charts.has(@draft) {
+    question = "Discard what you’ve typed?"
+    if not await dialog.confirm(question, accept: "Discard", is_destructive: true) { return }
+  }
+
+  set_draft(next)
+  Window.focus("rows")
+}
+
+pub action remove_chart(chart: Draft) {
+  skip if running
+
+  question = "Remove “{chart.title}” from the lesson?"
+  if await dialog.confirm(question, accept: "Remove", is_destructive: true) {
+    @saved_plan.change(it => it.charts.retain(other => other.id != chart.id))
+  }
+}
+
+pub fn move_chart(move: sortable.Move<Int?>) {
+  @saved_plan.change(it => move.apply(edit it.charts, chart => chart.id))
+}
+
+pub fn set_title(title: Str) { @saved_plan.change(it => it.title = title) }
+pub fn set_introduction(words: Str) { @saved_plan.change(it => it.introduction = words) }
+pub fn set_has_saltmere(is_wanted: Bool) { @saved_plan.change(it => it.has_saltmere = is_wanted) }

@@ -24,7 +24,14 @@
   .masthead nav { margin-right: auto; }
 }
 
-.article { max-width: 60rem; margin: 0 auto; padding: 0 1rem 5rem; overflow-wrap: break-word; }
+.article {
+  max-width: 60rem;
+  margin: 0 auto;
+  padding: 0 1rem 5rem;
+  outline: none;
+  overflow-wrap: break-word;
+  scroll-margin-top: 4rem;
+}
 
 .opening { display: flex; flex-wrap: wrap-reverse; gap: 1rem 2.5rem; align-items: center; justify-content: center; padding-top: 2rem; }
 .opening > div { flex: 3 1 24rem; min-width: 0; }

@@ -10,3 +10,5 @@
 @media (min-width: 48rem) {
   .chart-form { grid-template-columns: 1fr 2.1fr; }
 }
+
+.planned { flex: 1; flex-wrap: nowrap; }
