@@ -13,7 +13,7 @@ import ./rules/wording { Aspect }
 const unroll_ms = 1800.0
 
 // A chart that was revealed on an earlier visit isn't `is_fresh`, and doesn't unroll again.
-pub view Answer(passage: Passage, review: Review, is_fresh: Bool) {
+pub view Answer(number: Int, passage: Passage, review: Review, is_fresh: Bool) {
   var progress = if is_fresh and not prefers_stillness() { 0.0 } else { 1.0 }
   var pointer_x: F64? = none
   var marked = if review.timings.is_empty() { Aspect.level } else { Aspect.timing }
@@ -40,6 +40,11 @@ pub view Answer(passage: Passage, review: Review, is_fresh: Bool) {
     }
   }
 
+  fn mark(aspect: Aspect) {
+    @marked = aspect
+    Window.scroll_into_view("plot-{number}")
+  }
+
   <Plot series={passage.series} unit={passage.unit}>
     <Layer aria-hidden="true">
       for i, other in @earlier key i {
@@ -54,6 +59,7 @@ pub view Answer(passage: Passage, review: Review, is_fresh: Bool) {
       <Readout frame={@frame} reading={@outcome.reading_in(year)} unit={passage.unit}/>
     }
     <div
+      id="plot-{number}"
       class="layer"
       on.pointermove={@pointer_x = plot.place_of(event).0}
       on.pointerleave={@pointer_x = none}
@@ -67,7 +73,7 @@ pub view Answer(passage: Passage, review: Review, is_fresh: Bool) {
   <div aria-live="polite">
     if @is_unrolled {
       <div class="verdict">
-        <Findings review={review} unit={passage.unit} marked={edit @marked}/>
+        <Findings review={review} unit={passage.unit} marked={@marked} on.mark={mark(value)}/>
         if not passage.explanation.is_empty() {
           <p class="explanation"><strong>"What happened. "</strong>{passage.explanation}</p>
         }

@@ -23,3 +23,19 @@ test "the top bar shows which charts are revealed, and goes to each" {
   tab.click("Habits")
   expect tab.is_focused(css("#habits"))
 }
+
+test "every screen fits a phone, where marking a finding scrolls back to its chart" {
+  set_time_limit(120s)
+  tab = open_tab("/")
+  tab.set_reduced_motion(true)
+  tab.resize(360, 640)
+  sketch_and_reveal(tab, 6, [0; 7])
+  expect tab.texts(css(".legend span")) == ["Real, 2020: 95 thousand", "You: 98 thousand"]
+  tab.click("Show the slope on the chart")
+  expect tab.bounding_box(css("#chart-6 .plot")).y > 50.0
+  expect not tab.overflows_horizontally(css("html"))
+
+  tab.click("For teachers")
+  tab.click("Fill in an example")
+  expect not tab.overflows_horizontally(css("html"))
+}

@@ -28,7 +28,7 @@ pub view Chapter(number: Int, passage: Passage, review: Review?) {
     >
       <figcaption>{passage.measure}</figcaption>
       if review is some(found) {
-        <Answer passage={passage} review={found} is_fresh={@began_hidden}/>
+        <Answer number={number} passage={passage} review={found} is_fresh={@began_hidden}/>
       } else {
         <Drawing
           saved={reader.book.sketch(passage.series)}

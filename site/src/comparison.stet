@@ -16,18 +16,18 @@ pub view Lines(frame: Frame, outcome: Outcome, edge: F64 = 100.0) {
   </Layer>
 }
 
-// Labels both lines in one year. The higher label goes above its dot, and the lower one below.
+// Labels both lines in one year. The higher label goes above its dot, and the lower one below. A
+// phone has no room beside the dots, so there the styles show the legend instead.
 pub view Readout(frame: Frame, reading: Reading, unit: Str) {
   live year = reading.year
+  live yours = "You: {with_unit(reading.drawn, unit)}"
+  live truth = "Real, {@year}: {with_unit(reading.real, unit)}"
 
   <Dot class="drawn readout" frame={frame} point={Point { year: @year, value: reading.drawn }}>
-    <span class="tag" class.below={reading.gap() <= 0}>
-      "You: {with_unit(reading.drawn, unit)}"
-    </span>
+    <span class="tag" class.below={reading.gap() <= 0}>{@yours}</span>
   </Dot>
   <Dot class="real readout" frame={frame} point={Point { year: @year, value: reading.real }}>
-    <span class="tag" class.below={reading.gap() > 0}>
-      "Real, {@year}: {with_unit(reading.real, unit)}"
-    </span>
+    <span class="tag" class.below={reading.gap() > 0}>{@truth}</span>
   </Dot>
+  <div class="legend"><span>{@truth}</span><span>{@yours}</span></div>
 }

@@ -8,14 +8,14 @@ import ./rules/wording { Aspect, Note }
 const sentences_shown = 4
 
 // `marked` is the one that's shown on the chart.
-pub view Findings(review: Review, unit: Str, edit marked: Aspect) {
+pub view Findings(review: Review, unit: Str, marked: Aspect, on.mark: Aspect) {
   <div class="findings">
     for aspect in Aspect.all {
       <Finding
         aspect={aspect}
         note={wording.describe(review, aspect, unit)}
-        is_marked={@marked == aspect}
-        on.mark={@marked = aspect}
+        is_marked={marked == aspect}
+        on.mark={on.mark(aspect)}
       />
     }
   </div>

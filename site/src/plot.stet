@@ -24,7 +24,9 @@ pub view Plot(series: Series, unit: Str, children: view()) {
       </Layer>
       children()
       <Dot class="anchor" frame={@frame} point={@anchor}>
-        <span class="tag" class.below={@is_falling}>{amounts.with_unit(@anchor.value, unit)}</span>
+        <span class="tag" class.below={@is_falling} class.ahead={@frame.x(@anchor.year) < 25.0}>
+          {amounts.with_unit(@anchor.value, unit)}
+        </span>
       </Dot>
     </div>
     <div class="years" aria-hidden="true">

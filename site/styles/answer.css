@@ -7,6 +7,16 @@ figure { outline: none; scroll-margin-top: 4.5rem; }
 .footnote { margin: 0; font-size: 0.8rem; color: var(--muted-foreground); }
 .readout { z-index: 1; }
 
+.plot .layer { scroll-margin: 7rem 0 2rem; }
+.legend { display: none; }
+
+@media (width < 48rem) {
+  .readout .tag { display: none; }
+  .legend { position: absolute; right: -1rem; bottom: 100%; display: flex; gap: 0.75rem; font-weight: 700; white-space: nowrap; }
+  .legend :first-child { color: var(--ink); }
+  .legend :last-child { color: var(--pencil); }
+}
+
 .verdict { animation: arrive 0.5s ease-out; }
 
 @keyframes arrive {

@@ -55,6 +55,7 @@
   white-space: nowrap;
 }
 
+.tag.ahead { right: auto; left: 0; }
 .tag.below { top: calc(100% + 0.35rem); bottom: auto; }
 
 /* Where there's room, the labels that move go ahead of their lines, and don't cover them. */
