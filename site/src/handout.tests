@@ -1,5 +1,5 @@
 import test_tabs { css, open_tab }
-import ./gestures { sketch_and_reveal }
+import ./gestures { drag_along, sketch_and_reveal }
 import ./rules/plan { Draft }
 
 with test_tabs
@@ -42,4 +42,13 @@ test "the largest and smallest series can be drawn and judged" {
   sketch_and_reveal(tab, 2, [1, -1])
   expect tab.is_visible("You were furthest out in 9998: 2,000,000,000,000 over.")
   expect tab.texts(css(".timing h3")) == ["Missed the peak", "Caught the peak"]
+}
+
+test "the longest series is drawn in one sweep" {
+  set_time_limit(120s)
+  rows = List.filled_by(250, i => "{1775 + i},{i + i * i % 37}").join("\n")
+  tab = open_tab(link_to(Plan { charts: [Draft { ..swifts, rows }] }))
+  drag_along(tab, 1, [(45.0, 50.0), (101.0, 10.0)])
+  sketch_and_reveal(tab, 1, [])
+  expect tab.count(css(".finding")) == 3
 }

@@ -15,7 +15,7 @@
 
 .gallery {
   display: grid;
-  grid-template-columns: repeat(auto-fit, minmax(min(15rem, 45%), 1fr));
+  grid-template-columns: repeat(auto-fill, minmax(min(15rem, 45%), 1fr));
   gap: 0.75rem;
   margin-top: 2rem;
 }

@@ -32,8 +32,7 @@ pub fn compare(outcome: Outcome) -> List<Stretch> {
 
 // A line that swings many times is judged from end to end.
 fn dividing_turns(outcome: Outcome) -> List<turns.Turn> {
-  swing = turns.least_swing(outcome)
-  found = turns.find_unseen(outcome.years, outcome.real, outcome.anchor, swing)
+  found = turns.of_line(outcome, outcome.real)
   if found.size > turns.few_turns { [] } else { found }
 }
 

@@ -31,9 +31,8 @@ pub fn Timing.is_among(self, years: [Year]) -> Bool {
 pub fn compare(outcome: Outcome) -> List<Timing> {
   claim every finding in result { finding.is_among(outcome.years) }
 
-  swing = turns.least_swing(outcome)
-  real = turns.find_unseen(outcome.years, outcome.real, outcome.anchor, swing)
-  drawn = turns.find_unseen(outcome.years, outcome.drawn, outcome.anchor, swing)
+  real = turns.of_line(outcome, outcome.real)
+  drawn = turns.of_line(outcome, outcome.drawn)
 
   var findings = List<Timing>()
   for turn in real {

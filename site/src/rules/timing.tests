@@ -38,3 +38,8 @@ test "in jagged data, only the large swings count" {
   findings = compare(outcome([60, 52, 70, 62, 90, 60, 68, 40], [50, 50, 50, 50, 50, 50, 50, 50]))
   expect findings == [:missed(peak(2006, 90))]
 }
+
+test "jagged data don't hide the turn in a smooth sketch" {
+  findings = compare(outcome([60, 52, 70, 62, 80, 72, 90], [55, 60, 65, 70, 67, 64, 60]))
+  expect findings == [:imagined(peak(2005, 70))]
+}

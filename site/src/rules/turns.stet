@@ -28,7 +28,7 @@ fn Turn.follow(edit self, year: Year, value: Int) {
 
 // A turn counts if the line moves by more than `tolerance` on its way there, and again on its way
 // back.
-pub fn find(years: [Year], values: [Int], tolerance: Int) -> List<Turn> {
+fn find(years: [Year], values: [Int], tolerance: Int) -> List<Turn> {
   require values.size == years.size and years.size > 0
   claim every turn in result { turn.is_among(years) }
 
@@ -54,7 +54,7 @@ pub fn find(years: [Year], values: [Int], tolerance: Int) -> List<Turn> {
 
 // Leaves out the turns that anyone could see in the values up to `anchor`. A turn at the anchor, or
 // just before it, stays if it took the hidden years to show that it was one.
-pub fn find_unseen(years: [Year], values: [Int], anchor: Size, tolerance: Int) -> List<Turn> {
+fn find_unseen(years: [Year], values: [Int], anchor: Size, tolerance: Int) -> List<Turn> {
   require values.size == years.size and anchor < years.size
   claim every turn in result { turn.is_among(years) }
 
@@ -62,10 +62,11 @@ pub fn find_unseen(years: [Year], values: [Int], anchor: Size, tolerance: Int) -
   find(years, values, tolerance)[seen.size..]
 }
 
-// How far a line on this chart has to move for a turn to count. Real data are often jagged, and
-// nobody could foresee each bump, so there it takes a larger swing.
-pub fn least_swing(outcome: Outcome) -> Int {
+// The turns to judge one of an outcome's lines by. Real data are often jagged, and nobody could
+// foresee each bump, so in such a line it takes a larger swing to count.
+pub fn of_line(outcome: Outcome, line: [Int]) -> List<Turn> {
   tolerance = outcome.axis.tolerance()
-  found = find_unseen(outcome.years, outcome.real, outcome.anchor, tolerance)
-  if found.size > few_turns { 3 * tolerance } else { tolerance }
+  found = find_unseen(outcome.years, line, outcome.anchor, tolerance)
+  if found.size <= few_turns { return found }
+  find_unseen(outcome.years, line, outcome.anchor, 3 * tolerance)
 }

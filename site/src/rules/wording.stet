@@ -128,7 +128,7 @@ fn timing_sentence(finding: Timing) -> Text {
     :missed(real) =>
       "The real {turn_name(real.kind)} came {when(real)}. Your line has none to match."
     :imagined(drawn) =>
-      "You drew a {turn_name(drawn.kind)} {when(drawn)}. The real line has none to match."
+      "Your line has a {turn_name(drawn.kind)} {when(drawn)}. The real line has none to match."
   }
 }
 
