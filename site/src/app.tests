@@ -1,5 +1,5 @@
 import test_tabs { css, open_tab }
-import ./gestures { sketch_and_reveal }
+import ./gestures { sketch_and_reveal, sketch_by_keys }
 
 with test_tabs
 
@@ -38,4 +38,23 @@ test "every screen fits a phone, where marking a finding scrolls back to its cha
   tab.click("For teachers")
   tab.click("Fill in an example")
   expect not tab.overflows_horizontally(css("html"))
+}
+
+test "two tabs that take turns keep each other's work" {
+  (first, second) = (open_tab("/"), open_tab("/"))
+  sketch_by_keys(first, 6, [1, 1])
+  sketch_and_reveal(second, 2, [0; 12])
+  sketch_and_reveal(first, 6, [0; 5])
+  for tab in [first, second] { expect tab.texts(css("nav .done")) == ["2", "6"] }
+}
+
+test "random use doesn't break the article or the desk" {
+  set_time_limit(120s)
+  tab = open_tab("/")
+  sketch_and_reveal(tab, 6, [0; 7])
+  tab.run_random_steps(30)
+
+  desk = open_tab("/#teach", browser: "teacher")
+  desk.click("Fill in an example")
+  desk.run_random_steps(30)
 }

@@ -25,6 +25,8 @@ pub type Lesson {
 
 // Leaves out a passage that repeats an earlier one's series.
 pub fn Lesson.new(title: Str, introduction: Str, wanted: [Passage]) -> Lesson {
+  claim every passage in wanted { result.passages.any(kept => kept.series == passage.series) }
+
   var passages = List<Passage>()
   for passage in wanted {
     if passages.all(earlier => earlier.series != passage.series) { passages.push(passage) }
@@ -38,6 +40,7 @@ pub fn Lesson.reviews(self, notebook: Notebook) -> List<Review?> {
   claim result.size == @passages.size
   claim every i, passage in @passages {
     (result[i] is not none) == notebook.sketch(passage.series).is_revealed
+      and result[i]?.outcome == notebook.sketch(passage.series).outcome()
   }
 
   @passages.map(passage => notebook.sketch(passage.series).outcome().map(it => Review(it)))
