@@ -110,3 +110,20 @@ test "a reveal brings the chart and its findings into view" {
   (chart, findings) = (tab.bounding_box(part(1, ".plot")), tab.bounding_box(css(".findings")))
   expect chart.y >= 0.0 and findings.y + findings.height <= 800.0
 }
+
+test "the shaded gap goes out along the real line, and back along the sketch" {
+  tab = open_tab("/")
+  sketch_and_reveal(tab, 6, late_peak)
+  outline = tab.attribute(part(6, ".gap"), "points") else ""
+  expect outline.contains("92.86,59.50 100.00,52.50 100.00,46.00 92.86,46.00")
+}
+
+test "a scribble's extra turns are folded away" {
+  tab = open_tab("/")
+  sketch_and_reveal(tab, 6, [4, -4, 4, -4, 4, -4, 4])
+  tab.click("2 more")
+  expect tab.texts(css(".timing details p")) == [
+    "Your line has a peak in 2000. The real line has none to match.",
+    "Your line has a low point in 2010. The real line has none to match.",
+  ]
+}

@@ -1,5 +1,5 @@
-import test_tabs { css, open_tab }
-import ./gestures { sketch_and_reveal, sketch_by_keys }
+import test_tabs { BoundingBox, css, open_tab }
+import ./gestures { drag_along, sketch_and_reveal, sketch_by_keys }
 
 with test_tabs
 
@@ -57,4 +57,16 @@ test "random use doesn't break the article or the desk" {
   desk = open_tab("/#teach", browser: "teacher")
   desk.click("Fill in an example")
   desk.run_random_steps(30)
+}
+
+fn center(box: BoundingBox) -> (F64, F64) { (box.x + box.width / 2.0, box.y + box.height / 2.0) }
+
+test "a guess is drawn over its year's label, and level with its value's" {
+  tab = open_tab("/")
+  tab.set_reduced_motion(true)
+  drag_along(tab, 6, [(64.0, 25.0)])
+  dot = center(tab.bounding_box(css(".guess")))
+  year = center(tab.bounding_box(css("#chart-6 .years span", text: "1970")))
+  value = center(tab.bounding_box(css("#chart-6 .values span", text: "150")))
+  expect (dot.0 - year.0).abs() < 1.0 and (dot.1 - value.1).abs() < 1.0
 }
