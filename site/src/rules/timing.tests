@@ -1,3 +1,4 @@
+import ./bumpy { prices, through }
 import ./samples { outcome }
 
 fn peak(year: Year, value: Int) -> Turn {
@@ -42,4 +43,29 @@ test "in jagged data, only the large swings count" {
 test "jagged data don't hide the turn in a smooth sketch" {
   findings = compare(outcome([60, 52, 70, 62, 80, 72, 90], [55, 60, 65, 70, 67, 64, 60]))
   expect findings == [:imagined(peak(2005, 70))]
+}
+
+fn when(turn: Turn) -> Text {
+  if turn.first == turn.last { "{turn.first}" } else { "{turn.first}-{turn.last}" }
+}
+
+fn summary(sketched: Outcome) -> List<Text> {
+  compare(sketched).map(finding => match finding {
+    :on_time(real, drawn) => "{when(real)} on time in {when(drawn)}"
+    :late(real, drawn) => "{when(real)} late in {when(drawn)}"
+    :early(real, drawn) => "{when(real)} early in {when(drawn)}"
+    :missed(real) => "{when(real)} missed"
+    :imagined(drawn) => "{when(drawn)} imagined"
+  })
+}
+
+test "the low points of 1998 and 2002 were shown, so they can't be missed" {
+  sketched = through(prices.series(), [(2008, 3.8), (2009, -0.4), (2022, 8.0), (2023, 4.1)])
+  expect summary(sketched) == [
+    "2008 on time in 2008",
+    "2009 on time in 2009",
+    "2011 missed",
+    "2015 missed",
+    "2022 on time in 2022",
+  ]
 }
