@@ -14,6 +14,8 @@ pub type Review {
   claim @outcome.years.has(@level.widest.year)
   claim every stretch in @stretches { stretch.is_among(@outcome.years) }
   claim every finding in @timings { finding.is_among(@outcome.years) }
+  // No finding is about a turn that was already plain in the years shown.
+  claim every finding in @timings { finding.was_unseen(@outcome) }
 
 pub fn Review.new(outcome: Outcome) -> Review {
   claim result.outcome == outcome

@@ -114,7 +114,10 @@ pub fn Sketch.years_to_guess(self) -> List<Year> {
 // A revealed sketch beside the truth. Both lines have a value for every year, and they're the same
 // up to the position `anchor`.
 pub data Outcome { years: List<Year>, anchor: Size, real: List<Int>, drawn: List<Int>, axis: Axis }
-  where real.size == years.size and drawn.size == years.size and anchor + 1 < years.size
+  where real.size == years.size
+    and drawn.size == years.size
+    and anchor + 1 < years.size
+    and every i in 1..years.size { years[i - 1] < years[i] }
 
 pub fn Sketch.outcome(self) -> Outcome? {
   claim (result is not none) == @is_revealed

@@ -27,6 +27,11 @@ pub fn Timing.is_among(self, years: [Year]) -> Bool {
   (@real()?.is_among(years) else true) and (@drawn()?.is_among(years) else true)
 }
 
+pub spec fn Timing.was_unseen(self, outcome: Outcome) -> Bool {
+  (@real()?.was_unseen(outcome, outcome.real) else true)
+    and (@drawn()?.was_unseen(outcome, outcome.drawn) else true)
+}
+
 // Returns a finding for each real turn, and then one for each drawn turn that's left over.
 pub fn compare(outcome: Outcome) -> List<Timing> {
   claim every finding in result { finding.is_among(outcome.years) }

@@ -11,6 +11,14 @@ pub data Turn { kind: Kind, value: Int, first: Year, last: Year }
 
 pub fn Turn.is_among(self, years: [Year]) -> Bool { years.has(@first) and years.has(@last) }
 
+// It took the hidden years to show this turn: after it, no shown value of `line` is more than the
+// tolerance away.
+pub spec fn Turn.was_unseen(self, outcome: Outcome, line: [Int]) -> Bool {
+  every i in 0..=outcome.anchor {
+    outcome.years[i] <= @first or (line[i] - @value).abs() <= outcome.axis.tolerance()
+  }
+}
+
 // How many years this comes after `other`. It's negative if this is earlier, and 0 if they overlap.
 pub fn Turn.years_after(self, other: Turn) -> Int {
   if @first > other.last { @first - other.last } else { min(0, @last - other.first) }
