@@ -25,9 +25,11 @@ pub fn revealed(series: Series, guesses: [Int]) -> Sketch {
   sketch
 }
 
-// Both lines rise from 40 in 2000 to 50 in 2001, and then go their own ways. The axis runs from 0
-// to 100, so the tolerance is 5.
-pub fn outcome(real: [Int], drawn: [Int]) -> Outcome {
-  found = revealed(yearly([40, 50], real), drawn).outcome() else panic("the sample is unfinished")
+// Both lines rise from 40 in 2000 to 50 in 2001, and then go their own ways.
+pub fn outcome(real: [Int], drawn: [Int]) -> Outcome { outcome_after([40, 50], real, drawn) }
+
+// The axis runs from 0 to 100, so the tolerance is 5.
+pub fn outcome_after(known: [Int], real: [Int], drawn: [Int]) -> Outcome {
+  found = revealed(yearly(known, real), drawn).outcome() else panic("the sample is unfinished")
   Outcome { ..found, axis: Axis { low: 0, high: 100_000, step: 20_000 } }
 }

@@ -1,4 +1,4 @@
-import ./samples { outcome }
+import ./samples { outcome, outcome_after }
 
 fn summary(real: [Int], drawn: [Int]) -> List<(Year, Year, Verdict)> {
   compare(outcome(real, drawn)).map(it => (it.from.year, it.to.year, it.verdict))
@@ -29,4 +29,9 @@ test "a flat top belongs to neither stretch" {
 
 test "a line that swings many times is one stretch" {
   expect summary([90, 10, 90, 10, 90], [50, 50, 50, 50, 50]) == [(2001, 2006, :understated)]
+}
+
+test "a turn that was shown isn't one of the swings" {
+  found = compare(outcome_after([30, 60, 54], [20, 70, 20, 50, 43, 80], [50; 6]))
+  expect found.map(it => it.to.year) == [2003, 2004, 2005, 2008]
 }

@@ -32,16 +32,34 @@ pub spec fn Timing.was_unseen(self, outcome: Outcome) -> Bool {
     and (@drawn()?.was_unseen(outcome, outcome.drawn) else true)
 }
 
-// Returns a finding for each real turn, and then one for each drawn turn that's left over.
+fn Timing.narrowed_to(self, real_turns: [Turn], drawn_turns: [Turn]) -> Timing {
+  match self {
+    :on_time(real, drawn) => :on_time(real.narrowed_to(real_turns), drawn.narrowed_to(drawn_turns))
+    :late(real, drawn) => :late(real.narrowed_to(real_turns), drawn.narrowed_to(drawn_turns))
+    :early(real, drawn) => :early(real.narrowed_to(real_turns), drawn.narrowed_to(drawn_turns))
+    :missed(real) => :missed(real.narrowed_to(real_turns))
+    :imagined(drawn) => :imagined(drawn.narrowed_to(drawn_turns))
+  }
+}
+
 pub fn compare(outcome: Outcome) -> List<Timing> {
   claim every finding in result { finding.is_among(outcome.years) }
+  claim every finding in result { finding.was_unseen(outcome) }
 
   real = turns.of_line(outcome, outcome.real)
   drawn = turns.of_line(outcome, outcome.drawn)
+  all_real = turns.all_of(outcome, outcome.real)
+  all_drawn = turns.all_of(outcome, outcome.drawn)
 
+  // A large turn may begin with a small one that was shown, which a finding mustn't name.
+  pair_nearest(real, drawn, leeway(outcome)).map(it => it.narrowed_to(all_real, all_drawn))
+}
+
+// Returns a finding for each real turn, and then one for each drawn turn that's left over.
+fn pair_nearest(real: [Turn], drawn: [Turn], leeway_years: Int) -> List<Timing> {
   var findings = List<Timing>()
   for turn in real {
-    findings.push(judge(turn, partner(turn, real, drawn), leeway(outcome)))
+    findings.push(judge(turn, partner(turn, real, drawn), leeway_years))
   }
 
   for turn in drawn {

@@ -1,5 +1,5 @@
 import ./bumpy { prices, through }
-import ./samples { outcome }
+import ./samples { outcome, outcome_after }
 
 fn peak(year: Year, value: Int) -> Turn {
   Turn { kind: :peak, value: value * 1000, first: year, last: year }
@@ -68,4 +68,17 @@ test "the low points of 1998 and 2002 were shown, so they can't be missed" {
     "2015 missed",
     "2022 on time in 2022",
   ]
+}
+
+test "a shown turn counts in neither line, unless it took the hidden years to show" {
+  (jagged, flat) = ([30, 20, 26, 19, 25, 18], [55; 6])
+  expect summary(outcome_after([30, 60, 54], jagged, flat)).is_empty()
+  expect summary(outcome_after([30, 60, 54], flat, jagged)).is_empty()
+  expect summary(outcome_after([30, 60, 55], jagged, flat)) == ["2001 missed"]
+  expect summary(outcome_after([30, 60, 55], flat, jagged)) == ["2001 imagined"]
+}
+
+test "of two peaks at one height, only the hidden one is named" {
+  (known, real) = ([30, 60, 50], [52, 55, 60, 20, 26, 19, 25, 18])
+  expect summary(outcome_after(known, real, [50; 8])) == ["2005 missed"]
 }

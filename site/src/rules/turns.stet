@@ -11,17 +11,33 @@ pub data Turn { kind: Kind, value: Int, first: Year, last: Year }
 
 pub fn Turn.is_among(self, years: [Year]) -> Bool { years.has(@first) and years.has(@last) }
 
-// It took the hidden years to show this turn: after it, no shown value of `line` is more than the
-// tolerance away.
+// It took the hidden years to show that `line` turns here.
 pub spec fn Turn.was_unseen(self, outcome: Outcome, line: [Int]) -> Bool {
-  every i in 0..=outcome.anchor {
-    outcome.years[i] <= @first or (line[i] - @value).abs() <= outcome.axis.tolerance()
-  }
+  @is_held_by(outcome.years, line[..outcome.anchor + 1], outcome.axis.tolerance())
+}
+
+// None of the `values` that come after this turn is more than `tolerance` away from it.
+spec fn Turn.is_held_by(self, years: [Year], values: [Int], tolerance: Int) -> Bool {
+  every i, value in values { years[i] <= @first or (value - @value).abs() <= tolerance }
 }
 
 // How many years this comes after `other`. It's negative if this is earlier, and 0 if they overlap.
 pub fn Turn.years_after(self, other: Turn) -> Int {
   if @first > other.last { @first - other.last } else { min(0, @last - other.first) }
+}
+
+// A large turn is made of several small ones if the line came back to the very same height.
+pub fn Turn.includes(self, part: Turn) -> Bool {
+  @kind == part.kind and @value == part.value and @first <= part.first and part.last <= @last
+}
+
+// This turn, without the years before and after those of its parts that are in `kept`.
+pub fn Turn.narrowed_to(self, kept: [Turn]) -> Turn {
+  claim kept.any(part => part.first == result.first and part.value == result.value)
+  claim kept.any(part => part.last == result.last)
+
+  parts = kept.filter(part => @includes(part))
+  Turn { ..parts[0], last: parts[parts.size - 1].last }
 }
 
 fn Turn.at(kind: Kind, year: Year, value: Int) -> Turn {
@@ -35,23 +51,28 @@ fn Turn.follow(edit self, year: Year, value: Int) {
 }
 
 // A turn counts if the line moves by more than `tolerance` on its way there, and again on its way
-// back.
-fn find(years: [Year], values: [Int], tolerance: Int) -> List<Turn> {
-  require values.size == years.size and years.size > 0
+// back. It's left out if the line was already back by the position `anchor`.
+fn find_unseen(years: [Year], values: [Int], anchor: Size, tolerance: Int) -> List<Turn> {
+  require values.size == years.size and anchor < years.size
+  require every i in 1..years.size { years[i - 1] < years[i] }
   claim every turn in result { turn.is_among(years) }
+  claim every turn in result { turn.is_held_by(years, values[..anchor + 1], tolerance) }
 
   var turns = List<Turn>()
   var top = Turn.at(:peak, years[0], values[0]), bottom = Turn.at(:trough, years[0], values[0])
   var heading_for: Kind? = none
   for i, value in values {
+    invariant heading_for == Kind.trough or top.is_held_by(years, values[..i], tolerance)
+    invariant heading_for == Kind.peak or bottom.is_held_by(years, values[..i], tolerance)
+
     top.follow(years[i], value)
     bottom.follow(years[i], value)
     if heading_for != Kind.trough and top.value - value > tolerance {
-      if heading_for is not none { turns.push(top) }
+      if heading_for is not none and i > anchor { turns.push(top) }
       heading_for = Kind.trough
       bottom = Turn.at(:trough, years[i], value)
     } else if heading_for != Kind.peak and value - bottom.value > tolerance {
-      if heading_for is not none { turns.push(bottom) }
+      if heading_for is not none and i > anchor { turns.push(bottom) }
       heading_for = Kind.peak
       top = Turn.at(:peak, years[i], value)
     }
@@ -60,21 +81,21 @@ fn find(years: [Year], values: [Int], tolerance: Int) -> List<Turn> {
   turns
 }
 
-// Leaves out the turns that anyone could see in the values up to `anchor`. A turn at the anchor, or
-// just before it, stays if it took the hidden years to show that it was one.
-fn find_unseen(years: [Year], values: [Int], anchor: Size, tolerance: Int) -> List<Turn> {
-  require values.size == years.size and anchor < years.size
-  claim every turn in result { turn.is_among(years) }
+// Each turn, large or small, that it took the hidden years to show in one of an outcome's lines.
+pub fn all_of(outcome: Outcome, line: [Int]) -> List<Turn> {
+  claim every turn in result {
+    turn.is_among(outcome.years) and turn.was_unseen(outcome, line)
+  }
 
-  seen = find(years[..anchor + 1], values[..anchor + 1], tolerance)
-  find(years, values, tolerance)[seen.size..]
+  find_unseen(outcome.years, line, outcome.anchor, outcome.axis.tolerance())
 }
 
 // The turns to judge one of an outcome's lines by. Real data are often jagged, and nobody could
-// foresee each bump, so in such a line it takes a larger swing to count.
+// foresee each bump, so in such a line it takes a larger swing to count. It takes no more than
+// usual for a turn to be plain in the shown years.
 pub fn of_line(outcome: Outcome, line: [Int]) -> List<Turn> {
-  tolerance = outcome.axis.tolerance()
-  found = find_unseen(outcome.years, line, outcome.anchor, tolerance)
+  found = all_of(outcome, line)
   if found.size <= few_turns { return found }
-  find_unseen(outcome.years, line, outcome.anchor, 3 * tolerance)
+  find_unseen(outcome.years, line, outcome.anchor, 3 * outcome.axis.tolerance())
+    .filter(large => found.any(turn => large.includes(turn)))
 }

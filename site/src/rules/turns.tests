@@ -1,6 +1,6 @@
 // The years are the values' positions, and the tolerance is 2.
 fn turns_in(values: [Int]) -> List<Turn> {
-  find(List.filled_by(values.size, i => Year(i)), values, 2)
+  find_unseen(List.filled_by(values.size, i => Year(i)), values, 0, 2)
 }
 
 test "a line that only rises, stays flat or wobbles has no turns" {
