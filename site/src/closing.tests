@@ -1,5 +1,6 @@
 import test_tabs { css, open_tab, wait }
-import ./gestures { part, sketch_and_reveal, sketch_by_keys }
+import ./gestures { open_lesson, part, reveal_through, sketch_and_reveal, sketch_by_keys }
+import ./rules/bumpy { jobless, zigzag }
 
 with test_tabs
 
@@ -55,4 +56,20 @@ test "the next reader starts blank, and later sees the first one's line unchange
   sketch_and_reveal(tab, 2, [0; 12])
   expect tab.attribute(part(2, ".earlier"), "points") == first_line
   expect tab.is_visible("In gray: what 1 earlier reader drew in this browser.")
+}
+
+test "small turns that did come make no habit" {
+  tab = open_lesson([jobless, zigzag])
+  reveal_through(tab, 1, jobless, [(2003, 6.0), (2006, 4.6), (2010, 9.6), (2023, 3.6)])
+  reveal_through(tab, 2, zigzag, [
+    (2004, 60.0), (2005, 50.0), (2006, 54.0), (2007, 60.0), (2008, 64.0), (2009, 70.0),
+  ])
+  expect tab.texts(css(".timing h3")) == ["Missed the low point", "Caught the peak"]
+  expect tab.texts(part(1, ".drawn .ring")) == ["2010", "2003", "2006"]
+  expect tab.count(css(".habits li")) == 0
+
+  tab.press_in("Copy my results", "enter")
+  expect (tab.copied() else "").contains(
+    "No mistake comes up twice in your 2 sketches.\n\n1. Jobless"
+  )
 }

@@ -1,5 +1,17 @@
 // What the page's tests do to a chart.
-import test_tabs { BrowserTab, css, wait }
+import test_tabs { BrowserTab, css, open_tab, wait }
+import ./frame { Frame }
+import ./handout
+import ./rules/bumpy
+import ./rules/plan { Draft, Plan }
+import ./rules/sketch { Year }
+
+// Nothing in it scrolls smoothly, so a chart stays where it was measured.
+pub fn open_lesson(charts: [Draft]) -> BrowserTab {
+  tab = open_tab("/#lesson={handout.pack(Plan { charts })}")
+  tab.set_reduced_motion(true)
+  tab
+}
 
 pub fn part(chart: Int, selector: Str) -> Text { css("#chart-{chart} {selector}") }
 
@@ -37,4 +49,12 @@ pub fn sketch_and_reveal(tab: BrowserTab, chart: Int, nudges: [Int]) {
   sketch_by_keys(tab, chart, nudges)
   tab.press_in(part(chart, ".reveal"), "enter")
   wait(2s)
+}
+
+// Drags in straight lines from the last known value through `points`, and reveals.
+pub fn reveal_through(tab: BrowserTab, chart: Int, draft: Draft, points: [(Year, F64)]) {
+  series = draft.series()
+  frame = Frame(series)
+  drag_along(tab, chart, bumpy.corners(series, points).map(it => (frame.x(it.year), frame.y(it.value))))
+  sketch_and_reveal(tab, chart, [])
 }

@@ -3,6 +3,23 @@ import ./amounts
 import ./plan { Draft }
 import ./sketch { Outcome, Point, Series, Sketch, Year }
 
+pub const jobless = Draft {
+  title: "Jobless",
+  unit: "%",
+  last_shown: 2001,
+  rows: rows_from(
+    1995,
+    "5.6 5.4 4.9 4.5 4.2 4 4.7 5.8 6 5.5 5.1 4.6 4.6 5.8 9.3 9.6 8.9 8.1 7.4 6.2 5.3 4.9 4.4 3.9 "
+      + "3.7 8.1 5.4 3.6 3.6",
+  ),
+}
+
+pub const zigzag = Draft {
+  title: "Zigzag",
+  last_shown: 2003,
+  rows: rows_from(2000, "20 30 40 50 60 50 60 50 60 70"),
+}
+
 pub const prices = Draft {
   title: "Prices",
   last_shown: 2006,

@@ -1,4 +1,4 @@
-import ./bumpy { prices, through }
+import ./bumpy { jobless, prices, through, zigzag }
 import ./samples { outcome, outcome_after }
 
 fn peak(year: Year, value: Int) -> Turn {
@@ -81,4 +81,26 @@ test "a shown turn counts in neither line, unless it took the hidden years to sh
 test "of two peaks at one height, only the hidden one is named" {
   (known, real) = ([30, 60, 50], [52, 55, 60, 20, 26, 19, 25, 18])
   expect summary(outcome_after(known, real, [50; 8])) == ["2005 missed"]
+}
+
+test "a small turn that both lines make is on time" {
+  exact = through(jobless.series(), [(2003, 6.0), (2006, 4.6), (2010, 9.6), (2023, 3.6)])
+  near = through(jobless.series(), [(2004, 6.4), (2007, 4.3), (2010, 9.6), (2023, 3.6)])
+  large: List<Text> = ["2010 on time in 2010", "2019 missed", "2020 missed"]
+  expect summary(exact) == large + ["2003 on time in 2003", "2006-2007 on time in 2006"]
+  expect summary(near) == large + ["2003 on time in 2004", "2006-2007 on time in 2007"]
+
+  drawn: List<(Year, F64)> = [
+    (2004, 60.0), (2005, 50.0), (2006, 54.0), (2007, 60.0), (2008, 64.0), (2009, 70.0),
+  ]
+  expect summary(through(zigzag.series(), drawn))
+    == ["2004 on time in 2004", "2005 on time in 2005"]
+}
+
+test "a small bump needn't be drawn, and doesn't excuse a peak that's far above it" {
+  expect summary(through(jobless.series(), [(2014, 9.6), (2023, 3.6)]))
+    == ["2010 late in 2014", "2019 missed", "2020 missed"]
+
+  drawn: List<(Year, F64)> = [(2005, 70.0), (2006, 84.0), (2007, 70.0), (2009, 50.0)]
+  expect summary(through(zigzag.series(), drawn)) == ["2006 imagined"]
 }
