@@ -56,7 +56,7 @@ pub fn compare(outcome: Outcome) -> List<Timing> {
 }
 
 // Returns a finding for each real turn, and then one for each drawn turn that's left over.
-fn pair_nearest(real: [Turn], drawn: [Turn], leeway_years: Int) -> List<Timing> {
+pub fn pair_nearest(real: [Turn], drawn: [Turn], leeway_years: Int) -> List<Timing> {
   var findings = List<Timing>()
   for turn in real {
     findings.push(judge(turn, partner(turn, real, drawn), leeway_years))
