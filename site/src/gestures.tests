@@ -55,6 +55,10 @@ pub fn sketch_and_reveal(tab: BrowserTab, chart: Int, nudges: [Int]) {
 pub fn reveal_through(tab: BrowserTab, chart: Int, draft: Draft, points: [(Year, F64)]) {
   series = draft.series()
   frame = Frame(series)
-  drag_along(tab, chart, bumpy.corners(series, points).map(it => (frame.x(it.year), frame.y(it.value))))
+  drag_along(
+    tab,
+    chart,
+    bumpy.corners(series, points).map(it => (frame.x(it.year), frame.y(it.value))),
+  )
   sketch_and_reveal(tab, chart, [])
 }

@@ -1,4 +1,5 @@
 // Did the sketch turn when the real line did?
+import ./pairs { Pair }
 import ./sketch { Outcome, Year }
 import ./turns { Turn }
 
@@ -23,6 +24,10 @@ pub fn Timing.drawn(self) -> Turn? {
   }
 }
 
+fn Timing.pair_on_time(self) -> Pair? {
+  if self is :on_time(real, drawn) { Pair { real, drawn } } else { none }
+}
+
 pub fn Timing.is_among(self, years: [Year]) -> Bool {
   (@real()?.is_among(years) else true) and (@drawn()?.is_among(years) else true)
 }
@@ -42,17 +47,40 @@ fn Timing.narrowed_to(self, real_turns: [Turn], drawn_turns: [Turn]) -> Timing {
   }
 }
 
+// The pairs that are on time only for being the same turn come last, so they can't bury a mistake.
 pub fn compare(outcome: Outcome) -> List<Timing> {
   claim every finding in result { finding.is_among(outcome.years) }
   claim every finding in result { finding.was_unseen(outcome) }
 
-  real = turns.of_line(outcome, outcome.real)
-  drawn = turns.of_line(outcome, outcome.drawn)
-  all_real = turns.all_of(outcome, outcome.real)
-  all_drawn = turns.all_of(outcome, outcome.drawn)
+  (real, drawn) = (turns.of_line(outcome, outcome.real), turns.of_line(outcome, outcome.drawn))
+  on_time = pair_nearest(real, drawn, leeway(outcome)).filter_map(finding => finding.pair_on_time())
 
-  // A large turn may begin with a small one that was shown, which a finding mustn't name.
-  pair_nearest(real, drawn, leeway(outcome)).map(it => it.narrowed_to(all_real, all_drawn))
+  // Most of a jagged line's turns are too small to miss, but the reader may have drawn them.
+  all_real = turns.all_of(outcome, outcome.real)
+  is_jagged = all_real.size > turns.few_turns
+  same = if is_jagged { pairs.find_same(outcome, on_time, leeway(outcome)) } else { [] }
+
+  (same_real, same_drawn) = (same.map(pair => pair.real), same.map(pair => pair.drawn))
+  rest = pair_nearest(
+    left_to_judge(real, same_real, on_time.map(pair => pair.real)),
+    left_to_judge(drawn, same_drawn, on_time.map(pair => pair.drawn)),
+    leeway(outcome),
+  )
+
+  // A finding doesn't name a part of a large turn that was shown, or that has a finding of its own.
+  real_parts = all_real.filter(turn => not same_real.has(turn))
+  drawn_parts = turns.all_of(outcome, outcome.drawn).filter(turn => not same_drawn.has(turn))
+  narrowed = rest.map(finding => finding.narrowed_to(real_parts, drawn_parts))
+  prove every finding in narrowed {
+    finding.is_among(outcome.years) and finding.was_unseen(outcome)
+  }
+
+  narrowed + same.map(pair => Timing.on_time(pair.real, pair.drawn))
+}
+
+// A turn is excused if both lines make any part of it. One that's on time keeps its finding anyway.
+fn left_to_judge(counted: [Turn], same: [Turn], on_time: [Turn]) -> List<Turn> {
+  counted.filter(turn => on_time.has(turn) or turn.parts_in(same).is_empty())
 }
 
 // Returns a finding for each real turn, and then one for each drawn turn that's left over.

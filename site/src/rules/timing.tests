@@ -104,3 +104,43 @@ test "a small bump needn't be drawn, and doesn't excuse a peak that's far above 
   drawn: List<(Year, F64)> = [(2005, 70.0), (2006, 84.0), (2007, 70.0), (2009, 50.0)]
   expect summary(through(zigzag.series(), drawn)) == ["2006 imagined"]
 }
+
+// Ten hidden years, so a year out is on time. Its only large turn is the peak of 2010.
+const ripples = [60, 52, 62, 54, 64, 56, 70, 80, 90, 70]
+
+test "the same turn may be out by the tolerance and the leeway, and no more" {
+  expect summary(outcome(ripples, [55, 60, 62, 65, 68, 69, 63, 80, 90, 70]))
+    .has("2006 on time in 2007")
+  expect summary(outcome(ripples, [55, 60, 62, 65, 68, 70, 63, 80, 90, 70])).has("2007 imagined")
+  expect summary(outcome(ripples, [55, 60, 62, 65, 66, 68, 69, 63, 90, 70])).has("2008 imagined")
+}
+
+test "a turn gives up its nearest match if that excuses another" {
+  expect summary(outcome(ripples, [55, 56, 57, 64, 55, 65, 59, 50, 40, 30]))
+    == ["2010 missed", "2004 on time in 2005", "2005 on time in 2006", "2006 on time in 2007"]
+}
+
+test "a large real turn isn't missed by a jagged sketch that makes it small" {
+  expect summary(outcome(ripples, [40, 46, 40, 46, 50, 60, 70, 80, 90, 84]))
+    .has("2010 on time in 2010")
+}
+
+test "twin peaks answer for two drawn ones" {
+  real = [60, 80, 72, 80, 60, 50, 40, 47, 38, 30]
+  expect summary(outcome(real, [80, 72, 79, 70, 60, 50, 45, 40, 35, 30]))
+    == ["2005 on time in 2004", "2003 on time in 2002", "2004 on time in 2003"]
+}
+
+test "a pair that's on time moves to its other twin, though it couldn't give way to another turn" {
+  real = [
+    51, 56, 46, 40, 40, 34, 34, 45, 34, 62, 62, 40, 51, 51, 40, 46, 46, 56, 51, 40, 34, 34, 45, 56,
+    46, 51, 40, 34, 56, 56, 45, 51,
+  ]
+  drawn = [
+    51, 51, 34, 34, 62, 46, 40, 40, 40, 62, 62, 62, 62, 56, 56, 56, 56, 56, 51, 51, 51, 51, 62, 62,
+    51, 46, 46, 40, 34, 40, 56, 51,
+  ]
+  found = summary(outcome_after([45, 51, 46, 40, 56], real, drawn))
+  expect found.has("2013 on time in 2011-2013") and found.has("2016-2019 missed")
+  expect found.has("2010-2011 on time in 2007-2008")
+}

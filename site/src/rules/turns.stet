@@ -31,12 +31,14 @@ pub fn Turn.includes(self, part: Turn) -> Bool {
   @kind == part.kind and @value == part.value and @first <= part.first and part.last <= @last
 }
 
+pub fn Turn.parts_in(self, turns: [Turn]) -> List<Turn> { turns.filter(part => @includes(part)) }
+
 // This turn, without the years before and after those of its parts that are in `kept`.
 pub fn Turn.narrowed_to(self, kept: [Turn]) -> Turn {
   claim kept.any(part => part.first == result.first and part.value == result.value)
   claim kept.any(part => part.last == result.last)
 
-  parts = kept.filter(part => @includes(part))
+  parts = @parts_in(kept)
   Turn { ..parts[0], last: parts[parts.size - 1].last }
 }
 
