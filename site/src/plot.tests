@@ -1,0 +1,48 @@
+import test_tabs { BoundingBox, BrowserTab }
+import ./gestures { open_lesson, part, reveal_through }
+import ./rules/bumpy { jobless }
+
+with test_tabs
+
+// Small squares along a line, as wide as its stroke.
+fn ink_of(tab: BrowserTab, line: Str) -> List<BoundingBox> {
+  plot = tab.bounding_box(part(1, ".plot"))
+  trace = tab.attribute(part(1, line), "points") else panic("a line has points")
+  numbers = trace.replace(",", " ").split(' ').list().filter_map(word => word.to_float())
+  var ink = List<BoundingBox>()
+  for i in 2..numbers.size by 2 {
+    for step in 0..=50 {
+      along = F64(step) / 50.0
+      x = plot.x + plot.width * (numbers[i - 2] * (1.0 - along) + numbers[i] * along) / 100.0
+      y = plot.y + plot.height * (numbers[i - 1] * (1.0 - along) + numbers[i + 1] * along) / 100.0
+      ink.push(BoundingBox { x: x - 2.0, y: y - 2.0, width: 4.0, height: 4.0 })
+    }
+  }
+
+  ink
+}
+
+// The lines and rings that the last known value's label touches.
+fn under_the_label(tab: BrowserTab) -> List<Text> {
+  label = tab.bounding_box(part(1, ".anchor .tag"))
+  var touched = List<Text>()
+  for line in [".line.known", ".line.real", ".line.drawn"] {
+    if ink_of(tab, line).any(box => box.overlaps(label)) { touched.push(line) }
+  }
+
+  for mark in [".ring"] {
+    if tab.bounding_boxes(part(1, mark)).any(box => box.overlaps(label)) { touched.push(mark) }
+  }
+
+  touched
+}
+
+test "the jobless rate's 4.7% hides neither line, nor a ring" {
+  tab = open_lesson([jobless])
+  reveal_through(tab, 1, jobless, [(2003, 6.0), (2006, 4.6), (2010, 9.6), (2023, 3.6)])
+  for width in [390, 1280] {
+    tab.resize(width, 800)
+    expect tab.texts(part(1, ".anchor .tag")) == ["4.7%"]
+    expect under_the_label(tab) == []
+  }
+}
