@@ -1,6 +1,8 @@
 import test_tabs { BoundingBox, BrowserTab }
 import ./gestures { open_lesson, part, reveal_through }
-import ./rules/bumpy { jobless }
+import ./rules/bumpy { jobless, prices }
+import ./rules/plan { Draft }
+import ./rules/sketch { Year }
 
 with test_tabs
 
@@ -22,7 +24,7 @@ fn ink_of(tab: BrowserTab, line: Str) -> List<BoundingBox> {
   ink
 }
 
-// The lines and rings that the last known value's label touches.
+// The lines, rings and words that the last known value's label touches.
 fn under_the_label(tab: BrowserTab) -> List<Text> {
   label = tab.bounding_box(part(1, ".anchor .tag"))
   var touched = List<Text>()
@@ -30,7 +32,14 @@ fn under_the_label(tab: BrowserTab) -> List<Text> {
     if ink_of(tab, line).any(box => box.overlaps(label)) { touched.push(line) }
   }
 
-  for mark in [".ring"] {
+  for mark in [
+    ".ring",
+    ".ring .tag",
+    ".years span",
+    ".values span",
+    ":is(.legend span, .readout .tag)",
+    ".findings",
+  ] {
     if tab.bounding_boxes(part(1, mark)).any(box => box.overlaps(label)) { touched.push(mark) }
   }
 
@@ -44,5 +53,32 @@ test "the jobless rate's 4.7% hides neither line, nor a ring" {
     tab.resize(width, 800)
     expect tab.texts(part(1, ".anchor .tag")) == ["4.7%"]
     expect under_the_label(tab) == []
+  }
+}
+
+test "the label is clear and whole wherever the chart stops, and wherever the sketch goes" {
+  set_time_limit(120s)
+  last_shown: Year = each(1991, 1997, 2010, 2021)
+  draft = Draft {
+    ..prices,
+    last_shown,
+    unit: each("%", "percent a year, before any allowance for the seasons"),
+  }
+
+  tab = open_lesson([draft])
+
+  // This goes from the bottom of the plot to the top and back, year after year.
+  axis = draft.series().axis()
+  scribble = draft.series().missing_years().map(year => {
+    (year, F64(if (year - last_shown) % 2 == 1 { axis.low } else { axis.high }) / 1000.0)
+  })
+
+  reveal_through(tab, 1, draft, scribble)
+  for width in [320, 390, 768, 1280] {
+    tab.resize(width, 800)
+    expect under_the_label(tab) == []
+    (label, sheet) =
+      (tab.bounding_box(part(1, ".anchor .tag")), tab.bounding_box(part(1, "figure")))
+    expect sheet.x <= label.x < label.x + label.width <= sheet.x + sheet.width
   }
 }
