@@ -8,7 +8,6 @@ import ./rules/sketch { Point, Series }
 pub view Plot(series: Series, unit: Str, children: view()) {
   live frame = Frame(series)
   live anchor = series.anchor()
-  live is_falling = series.known[series.known.size - 2] > @anchor.value
 
   <div class="chart">
     <div class="values" aria-hidden="true">
@@ -19,20 +18,25 @@ pub view Plot(series: Series, unit: Str, children: view()) {
       for tick in @frame.axis.ticks() {
         <div class="gridline" style.top="{@frame.y(tick)}%"></div>
       }
+      <div
+        class="plumb-line"
+        style.left="{@frame.x(@anchor.year)}%"
+        style.top="{@frame.y(@anchor.value)}%"
+      ></div>
       <Layer role="img" aria-label={spoken(series.known_points(), unit)}>
         <polyline class="line known" points={@frame.trace(series.known_points())}/>
       </Layer>
       children()
-      <Dot class="anchor" frame={@frame} point={@anchor}>
-        <span class="tag" class.below={@is_falling} class.ahead={@frame.x(@anchor.year) < 25.0}>
-          {amounts.with_unit(@anchor.value, unit)}
-        </span>
-      </Dot>
+      <Dot class="last-known" frame={@frame} point={@anchor}/>
     </div>
     <div class="years" aria-hidden="true">
       for year in @frame.years_to_label(series) {
         <span style.left="{@frame.x(year)}%">"{year}"</span>
       }
+    </div>
+    // A sketch can go anywhere in the plot, so the last known value is written outside it.
+    <div class="anchor" style.--x="{@frame.x(@anchor.year)}cqw">
+      <span class="tag">{amounts.with_unit(@anchor.value, unit)}</span>
     </div>
   </div>
 }

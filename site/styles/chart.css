@@ -18,11 +18,12 @@
 .plot { position: relative; }
 .unknown { position: absolute; inset: 0; background: var(--highlight); }
 .gridline { position: absolute; inset-inline: 0; border-top: 1px solid var(--rule); }
+.plumb-line { position: absolute; bottom: -0.5rem; border-left: 1px dotted var(--ink); translate: -50%; }
 
 .layer { position: absolute; inset: 0; width: 100%; height: 100%; overflow: visible; }
 .layer * { vector-effect: non-scaling-stroke; }
 
-.known, .real, .anchor { color: var(--ink); }
+.known, .real, .last-known, .anchor { color: var(--ink); }
 .drawn { color: var(--pencil); }
 
 .line {
@@ -55,8 +56,18 @@
   white-space: nowrap;
 }
 
-.tag.ahead { right: auto; left: 0; }
 .tag.below { top: calc(100% + 0.35rem); bottom: auto; }
+
+/* The last known value is centered under its year, unless it would then stick out at one side. */
+.anchor { grid-column: 2; container-type: inline-size; padding-top: 0.1rem; }
+.anchor .tag {
+  position: static;
+  display: block;
+  width: fit-content;
+  line-height: 1.1;
+  white-space: normal;
+  translate: clamp(0px, var(--x) - 50%, 100cqw - 100%);
+}
 
 /* Where there's room, the labels that move go ahead of their lines, and don't cover them. */
 @media (min-width: 48rem) {

@@ -22,7 +22,7 @@
   color: var(--pencil);
 }
 
-.plot:has(.invitation) .anchor { animation: beckon 1.8s ease-out infinite; }
+.plot:has(.invitation) .last-known { animation: beckon 1.8s ease-out infinite; }
 
 @keyframes beckon {
   from { box-shadow: 0 0 0 0 var(--pencil); }
@@ -30,7 +30,7 @@
 }
 
 @media (prefers-reduced-motion: reduce) {
-  .plot:has(.invitation) .anchor { animation: none; }
+  .plot:has(.invitation) .last-known { animation: none; }
 }
 
 .controls { display: flex; flex-wrap: wrap; gap: 0.5rem; align-items: center; justify-content: end; margin-top: 0.75rem; }
