@@ -47,6 +47,11 @@ view Slopes(frame: Frame, review: Review) {
 
 view Turns(frame: Frame, review: Review) {
   for i, finding in review.timings key i {
+    if finding is :on_time(real, drawn)
+        and (real.value - drawn.value).abs() <= frame.axis.tolerance() {
+      <CloseRings frame={frame} real={real} drawn={drawn}/>
+      continue
+    }
     if finding.real() is some(turn) {
       <div class="real"><Ring frame={frame} turn={turn}/></div>
     }
@@ -56,10 +61,29 @@ view Turns(frame: Frame, review: Review) {
   }
 }
 
+// Both labels go beyond the outer ring, and take a row each unless they say the same.
+view CloseRings(frame: Frame, real: Turn, drawn: Turn) {
+  live rise = frame.y(real.value) - frame.y(drawn.value)
+  live overshoot = if real.kind == :peak { @rise } else { -@rise }
+
+  <div class="real" style.--clearance="{max(@overshoot, 0.0)}cqh">
+    <Ring frame={frame} turn={real}/>
+  </div>
+  <div
+    class="drawn"
+    class.second-row={years_of(drawn) != years_of(real)}
+    style.--clearance="{max(-@overshoot, 0.0)}cqh"
+  >
+    <Ring frame={frame} turn={drawn}/>
+  </div>
+}
+
 view Ring(frame: Frame, turn: Turn) {
   <Dot class="ring" frame={frame} point={Point { year: turn.first, value: turn.value }}>
-    <span class="tag" class.below={turn.kind == :trough}>
-      if turn.first == turn.last { "{turn.first}" } else { "{turn.first}–{turn.last}" }
-    </span>
+    <span class="tag" class.below={turn.kind == :trough}>{years_of(turn)}</span>
   </Dot>
+}
+
+fn years_of(turn: Turn) -> Text {
+  if turn.first == turn.last { "{turn.first}" } else { "{turn.first}–{turn.last}" }
 }

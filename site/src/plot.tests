@@ -82,3 +82,15 @@ test "the label is clear and whole wherever the chart stops, and wherever the sk
     expect sheet.x <= label.x < label.x + label.width <= sheet.x + sheet.width
   }
 }
+
+test "the years of a turn that both lines make cover neither each other nor their rings" {
+  tab = open_lesson([jobless])
+  reveal_through(tab, 1, jobless, [(2004, 6.4), (2007, 4.9), (2014, 9.6), (2023, 3.6)])
+  for width in [390, 1280] {
+    tab.resize(width, 800)
+    boxes = tab.bounding_boxes(part(1, ":is(.ring, .ring .tag)"))
+    for label in tab.bounding_boxes(part(1, ".ring .tag")) {
+      expect boxes.filter(box => box.overlaps(label)) == [label]
+    }
+  }
+}

@@ -69,9 +69,11 @@ figure { outline: none; scroll-margin-top: 4.5rem; }
 .finding:has([aria-pressed="true"]) { border-color: var(--muted-foreground); background: var(--paper); }
 .finding details { position: relative; z-index: 1; }
 
+.marks { position: absolute; inset: 0; container-type: size; }
 .band { fill: none; stroke: currentColor; stroke-width: 10px; stroke-linecap: round; opacity: 0.3; }
 .dot.ring { width: 18px; height: 18px; border: 3px solid; background: var(--sheet); }
-.ring .tag { right: 50%; translate: 50%; }
+.ring .tag { right: 50%; margin-block: var(--clearance, 0px); translate: 50%; }
+.second-row .tag { margin-block: calc(var(--clearance) + 1lh + 1px); }
 
 .numbers { --background: var(--sheet); max-width: 42rem; margin: 0.75rem auto 0; font-size: 0.875rem; }
 .numbers summary { color: var(--muted-foreground); }
