@@ -118,12 +118,21 @@ pub data Outcome { years: List<Year>, anchor: Size, real: List<Int>, drawn: List
     and drawn.size == years.size
     and anchor + 1 < years.size
     and every i in 1..years.size { years[i - 1] < years[i] }
+    and every i in 0..=anchor { real[i] == drawn[i] }
 
 pub fn Sketch.outcome(self) -> Outcome? {
   claim (result is not none) == @is_revealed
 
   // Nobody sees the answer while a year has no guess.
   claim if any guess in @guesses { guess is none } { result is none }
+
+  // Both lines begin with the known part, which the turns and the slopes read too.
+  claim if result is some(outcome) {
+    every i, value in @series.known { outcome.real[i] == value and outcome.drawn[i] == value }
+  }
+
+  // The sketch is judged on the scale that it was drawn on.
+  claim if result is some(outcome) { outcome.axis == @series.axis() }
 
   // What's compared is the real data, and just what the reader drew.
   claim if result is some(outcome) {
