@@ -28,3 +28,15 @@ test "the next reader starts blank, and sees earlier sketches only after reveali
   notebook.apply(series, :reveal)
   expect notebook.earlier_outcomes(series).map(outcome => outcome.drawn[3]) == [1000]
 }
+
+// As the page saves it, after one reader has revealed a chart and the next has begun it.
+const saved = `{"reader":2,"sketches":[`
+  + `[{"reader":1,"series":S},{"series":S,"guesses":[1000,1000],"is_revealed":true}],`
+  + `[{"reader":2,"series":S},{"series":S,"guesses":[5000,null],"is_revealed":false}]]}`
+
+test "a saved notebook reads back, unless it has a sketch by a reader who's still to come" {
+  series = yearly([1, 2], [3, 4])
+  text = saved.replace("S", json.encode(series))
+  expect json.try_decode<Notebook>(text)?.sketch(series).years_to_guess() == [2003]
+  expect json.try_decode<Notebook>(text.replace(`2,"sketches"`, `1,"sketches"`)) is none
+}
