@@ -7,9 +7,20 @@ import ./article { Article }
 import ./desk { Desk }
 import ./handout
 import ./reader
+import ./rules/notebook { Notebook }
+import ./rules/sketch { Sketch }
 import ./saltmere
 
 const config = site.Config { base: "./" }
+
+// The notebook's methods keep a revealed guess, and no handler can swap it for a blank notebook.
+claim never uses Notebook.new
+
+// Handing over can't be undone, so the reader has to agree to it.
+claim before Notebook.hand_on(_) { dialog.confirm returned true }
+
+// The answer is only ever unlocked in the notebook, where the guess is then locked too.
+claim never uses Sketch.reveal except [reader.take_step]
 
 // The screen is chosen by what follows the #, so the page works in any folder of any host.
 view Page() {

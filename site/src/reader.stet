@@ -4,7 +4,9 @@ import widgets/dialog
 import ./rules/notebook { Notebook, Step }
 import ./rules/sketch { Series }
 
-live saved = storage.slot("notebook", Notebook())
+const blank_notebook = Notebook()
+
+live saved = storage.slot("notebook", blank_notebook)
 
 pub live book = @saved.value
 
