@@ -21,3 +21,8 @@ test "the axis is the same whether the line goes up or down" (change: u16) {
   rising = Axis.around(middle, [490_000, middle, middle + change])
   expect rising == Axis.around(middle, [490_000, middle, middle - change])
 }
+
+test "a hidden negative value shows in the axis, since it has to fit" {
+  expect Axis.around(10_000, [10_000, 40_000, 0]).low == 0
+  expect Axis.around(10_000, [10_000, 40_000, -1]).low == -30_000
+}

@@ -34,7 +34,26 @@ pub fn Series.split(years: [Year], values: [Amount], shown: Size) -> Series? {
 
 pub fn Series.missing_years(self) -> [Year] { @years[@known.size..] }
 
-pub fn Series.axis(self) -> Axis { Axis.around(@known[@known.size - 1], @known + @hidden) }
+pub fn Series.axis(self) -> Axis {
+  // The right answer can always be drawn.
+  claim every value in @known + @hidden { result.low <= value < result.high }
+
+  Axis.around(@known[@known.size - 1], @known + @hidden)
+}
+
+// The axis tells two things of the answer, and no more: how far it gets from the last known value,
+// and whether it goes below zero.
+pub proof fn axis_tells_only_reach_and_sign(a: Series, b: Series) {
+  require a.known == b.known
+  require axis.have_same_reach_and_sign(
+    a.known[a.known.size - 1],
+    a.known + a.hidden,
+    b.known + b.hidden,
+  )
+  claim a.axis() == b.axis()
+
+  axis.tells_only_reach_and_sign(a.known[a.known.size - 1], a.known + a.hidden, b.known + b.hidden)
+}
 
 pub data Point { year: Year, value: Int }
 
@@ -153,6 +172,21 @@ pub fn Sketch.outcome(self) -> Outcome? {
     drawn: known + @guesses.map(guess => guess else panic("a revealed sketch is complete")),
     axis: @series.axis(),
   }
+}
+
+// Two unrevealed sketches that differ only in their answers look the same from outside this file,
+// apart from `Series.axis`. A new way to read a series or a sketch belongs in these claims.
+pub proof fn only_the_axis_tells(a: Sketch, b: Sketch) {
+  require not a.is_revealed and not b.is_revealed
+  require a.series.years == b.series.years and a.series.known == b.series.known
+  require a.guesses == b.guesses
+  claim a.series.missing_years() == b.series.missing_years()
+  claim a.series.known_points() == b.series.known_points()
+  claim a.series.anchor() == b.series.anchor()
+  claim Sketch.blank(a.series).guesses == Sketch.blank(b.series).guesses
+  claim a.is_blank() == b.is_blank() and a.is_complete() == b.is_complete()
+  claim a.years_to_guess() == b.years_to_guess()
+  claim a.outcome() is none and b.outcome() is none
 }
 
 // Both lines in one year.
