@@ -84,4 +84,8 @@ pub fn Axis.snap(self, value: Int) -> Int { amounts.round_to(value, @grain()).cl
 
 // A difference of up to a twentieth of the chart's height is put down to the hand, and not to the
 // reader's beliefs.
-pub fn Axis.tolerance(self) -> Int { @height() / 20 }
+pub fn Axis.tolerance(self) -> Int {
+  claim 20 * result <= @high - @low < 20 * (result + 1)
+
+  @height() / 20
+}

@@ -37,7 +37,22 @@ pub spec fn Timing.was_unseen(self, outcome: Outcome) -> Bool {
     and (@drawn()?.was_unseen(outcome, outcome.drawn) else true)
 }
 
+spec fn Timing.narrows(self, whole: Timing, real_turns: [Turn], drawn_turns: [Turn]) -> Bool {
+  match (self, whole) {
+    (:on_time(real, drawn), :on_time(whole_real, whole_drawn))
+      | (:late(real, drawn), :late(whole_real, whole_drawn))
+      | (:early(real, drawn), :early(whole_real, whole_drawn)) =>
+        real.narrows(whole_real, real_turns) and drawn.narrows(whole_drawn, drawn_turns)
+    (:missed(real), :missed(whole_real)) => real.narrows(whole_real, real_turns)
+    (:imagined(drawn), :imagined(whole_drawn)) => drawn.narrows(whole_drawn, drawn_turns)
+    else => false
+  }
+}
+
 fn Timing.narrowed_to(self, real_turns: [Turn], drawn_turns: [Turn]) -> Timing {
+  proved require turns.are_in_order(real_turns) and turns.are_in_order(drawn_turns)
+  claim result.narrows(self, real_turns, drawn_turns)
+
   match self {
     :on_time(real, drawn) => :on_time(real.narrowed_to(real_turns), drawn.narrowed_to(drawn_turns))
     :late(real, drawn) => :late(real.narrowed_to(real_turns), drawn.narrowed_to(drawn_turns))
@@ -71,6 +86,12 @@ pub fn compare(outcome: Outcome) -> List<Timing> {
   real_parts = all_real.filter(turn => not same_real.has(turn))
   drawn_parts = turns.all_of(outcome, outcome.drawn).filter(turn => not same_drawn.has(turn))
   narrowed = rest.map(finding => finding.narrowed_to(real_parts, drawn_parts))
+  prove every i, finding in narrowed { finding.narrows(rest[i], real_parts, drawn_parts) }
+  prove every finding in narrowed {
+    (finding.real()?.is_made_of(real_parts) else true)
+      and (finding.drawn()?.is_made_of(drawn_parts) else true)
+  }
+
   prove every finding in narrowed {
     finding.is_among(outcome.years) and finding.was_unseen(outcome)
   }

@@ -1,6 +1,8 @@
 // Finds where a line changes direction, and overlooks its wobbles.
 import ./sketch { Outcome, Year }
 
+part proofs/turns
+
 // A line with more turns than this is jagged.
 pub const few_turns = 3
 
@@ -10,6 +12,70 @@ pub type Kind = peak | trough
 pub data Turn { kind: Kind, value: Int, first: Year, last: Year }
 
 pub fn Turn.is_among(self, years: [Year]) -> Bool { years.has(@first) and years.has(@last) }
+
+// How far `value` is below a peak at `extreme`, or above a low point there.
+spec fn Kind.depth(self, extreme: Int, value: Int) -> Int {
+  if self == :peak { extreme - value } else { value - extreme }
+}
+
+// The line really turns here, and swings by more than `least` on each side.
+pub spec fn Turn.is_made_by(self, years: [Year], line: [Int], least: Int) -> Bool {
+  opaque
+
+  line.size == years.size and @lies_on(years, line) and any from in 0..years.size {
+    any to in from..years.size {
+      @stands_out(years, line, least, from, to)
+        and years[to] > @last
+        and @kind.depth(@value, line[to]) > least
+    }
+  }
+}
+
+spec fn Turn.lies_on(self, years: [Year], line: [Int]) -> Bool {
+  @first <= @last
+    and (any i, year in years { year == @first and line[i] == @value })
+    and (any i, year in years { year == @last and line[i] == @value })
+}
+
+// The line comes more than `least` from the position `from` to this turn, and then stays that near
+// it until `to`. Meanwhile it never goes past the turn, and reaches it only in the turn's years.
+spec fn Turn.stands_out(self, years: [Year], line: [Int], least: Int, from: Int, to: Int) -> Bool {
+  years[from] < @first and @kind.depth(@value, line[from]) > least and every i in from..to {
+    depth = @kind.depth(@value, line[i])
+    (depth > 0 or (depth == 0 and @first <= years[i] <= @last))
+      and (years[i] < @first or depth <= least)
+  }
+}
+
+// Three positions on a line, which may go out from the first to the second, and back by the third.
+pub data Swing { kind: Kind, from: Size, at: Size, to: Size }
+
+// It does, by more than `least` each way, and `to` is the first position where it's that far back.
+pub spec fn Swing.is_made_by(self, line: [Int], least: Int) -> Bool {
+  @from < @at < @to < line.size
+    and @kind.depth(line[@at], line[@from]) > least
+    and @kind.depth(line[@at], line[@to]) > least
+    and (every i in @from..@to { @kind.depth(line[@at], line[i]) >= 0 })
+    and every i in @at..@to { @kind.depth(line[@at], line[i]) <= least }
+}
+
+// This swing's extreme will move a possible turn of its own kind on, and end one of the other kind.
+spec fn Swing.overtakes(self, turn: Turn, line: [Int], least: Int) -> Bool {
+  depth = @kind.depth(line[@at], turn.value)
+  if turn.kind == @kind { depth >= 0 } else { depth > least }
+}
+
+pub spec fn Turn.covers(self, swing: Swing, years: [Year], line: [Int]) -> Bool {
+  @kind == swing.kind and @value == line[swing.at] and @first <= years[swing.at] <= @last
+}
+
+// Each turn is over before the next begins, so none is there twice.
+pub spec fn are_in_order(turns: [Turn]) -> Bool {
+  every later in 0..turns.size {
+    turns[later].first <= turns[later].last
+      and every earlier in 0..later { turns[earlier].last < turns[later].first }
+  }
+}
 
 // It took the hidden years to show that `line` turns here.
 pub spec fn Turn.was_unseen(self, outcome: Outcome, line: [Int]) -> Bool {
@@ -33,12 +99,27 @@ pub fn Turn.includes(self, part: Turn) -> Bool {
 
 pub fn Turn.parts_in(self, turns: [Turn]) -> List<Turn> { turns.filter(part => @includes(part)) }
 
+// This begins with one of `parts`, and ends with one.
+pub spec fn Turn.is_made_of(self, parts: [Turn]) -> Bool {
+  (any part in parts { @includes(part) and part.first == @first })
+    and any part in parts { @includes(part) and part.last == @last }
+}
+
+pub spec fn Turn.narrows(self, whole: Turn, kept: [Turn]) -> Bool {
+  whole.includes(self)
+    and @is_made_of(kept)
+    and every part in kept { @includes(part) == whole.includes(part) }
+}
+
 // This turn, without the years before and after those of its parts that are in `kept`.
 pub fn Turn.narrowed_to(self, kept: [Turn]) -> Turn {
+  proved require are_in_order(kept)
   claim kept.any(part => part.first == result.first and part.value == result.value)
   claim kept.any(part => part.last == result.last)
+  claim result.narrows(self, kept)
 
   parts = @parts_in(kept)
+  prove are_in_order(parts)
   Turn { ..parts[0], last: parts[parts.size - 1].last }
 }
 
@@ -57,13 +138,64 @@ fn Turn.follow(edit self, year: Year, value: Int) {
 fn find_unseen(years: [Year], values: [Int], anchor: Size, tolerance: Int) -> List<Turn> {
   require values.size == years.size and anchor < years.size
   require every i in 1..years.size { years[i - 1] < years[i] }
+  require tolerance >= 0
+  claim are_in_order(result)
+  claim every turn in result { turn.is_made_by(years, values, tolerance) }
+  claim every swing: Swing {
+    if swing.is_made_by(values, tolerance) and swing.to > anchor {
+      any turn in result { turn.covers(swing, years, values) }
+    }
+  }
+
   claim every turn in result { turn.is_among(years) }
   claim every turn in result { turn.is_held_by(years, values[..anchor + 1], tolerance) }
 
   var turns = List<Turn>()
   var top = Turn.at(:peak, years[0], values[0]), bottom = Turn.at(:trough, years[0], values[0])
   var heading_for: Kind? = none
+
+  // The positions of the previous extreme, and of the last years of `top` and `bottom`.
+  spec var from = 0, top_at = 0, bottom_at = 0
+  prove every j in 0..years.size {
+    every k in 0..j { years[k] < years[j] }
+  }
+
   for i, value in values {
+    spec next = if heading_for == Kind.peak { top } else { bottom }
+    spec reached = max(i - 1, 0)
+
+    invariant top.kind == :peak and bottom.kind == :trough
+    invariant 0 <= from <= reached and 0 <= top_at <= reached and 0 <= bottom_at <= reached
+    invariant i > 0 or heading_for is none
+    invariant years[top_at] == top.last and values[top_at] == top.value
+    invariant years[bottom_at] == bottom.last and values[bottom_at] == bottom.value
+    invariant top.lies_on(years, values) and bottom.lies_on(years, values)
+    invariant heading_for is not none or turns.is_empty()
+    invariant heading_for is none or next.stands_out(years, values, tolerance, from, i)
+    invariant every turn in turns { turn.last < next.first }
+    invariant are_in_order(turns)
+    invariant every turn in turns { turn.is_made_by(years, values, tolerance) }
+
+    // Any swing is followed on its way out, is `next` on its way back, and is then listed.
+    invariant every swing: Swing {
+      if swing.is_made_by(values, tolerance) and swing.from < i <= swing.at {
+        (heading_for == Kind.trough or swing.overtakes(top, values, tolerance))
+          and (heading_for == Kind.peak or swing.overtakes(bottom, values, tolerance))
+      }
+    }
+
+    invariant every swing: Swing {
+      if swing.is_made_by(values, tolerance) and swing.at < i <= swing.to {
+        heading_for == swing.kind and next.covers(swing, years, values)
+      }
+    }
+
+    invariant every swing: Swing {
+      if swing.is_made_by(values, tolerance) and anchor < swing.to < i {
+        any turn in turns { turn.covers(swing, years, values) }
+      }
+    }
+
     invariant heading_for == Kind.trough or top.is_held_by(years, values[..i], tolerance)
     invariant heading_for == Kind.peak or bottom.is_held_by(years, values[..i], tolerance)
 
@@ -71,13 +203,18 @@ fn find_unseen(years: [Year], values: [Int], anchor: Size, tolerance: Int) -> Li
     bottom.follow(years[i], value)
     if heading_for != Kind.trough and top.value - value > tolerance {
       if heading_for is not none and i > anchor { turns.push(top) }
+      spec from = top_at
       heading_for = Kind.trough
       bottom = Turn.at(:trough, years[i], value)
     } else if heading_for != Kind.peak and value - bottom.value > tolerance {
       if heading_for is not none and i > anchor { turns.push(bottom) }
+      spec from = bottom_at
       heading_for = Kind.peak
       top = Turn.at(:peak, years[i], value)
     }
+
+    spec top_at = if value == top.value { i } else { top_at }
+    spec bottom_at = if value == bottom.value { i } else { bottom_at }
   }
 
   turns
@@ -89,6 +226,19 @@ pub fn all_of(outcome: Outcome, line: [Int]) -> List<Turn> {
     turn.is_among(outcome.years) and turn.was_unseen(outcome, line)
   }
 
+  // Each is where the line really turns, and no such place is left out or listed twice.
+  claim every turn in result {
+    turn.is_made_by(outcome.years, line, outcome.axis.tolerance())
+  }
+
+  claim every swing: Swing {
+    if swing.is_made_by(line, outcome.axis.tolerance()) and swing.to > outcome.anchor {
+      any turn in result { turn.covers(swing, outcome.years, line) }
+    }
+  }
+
+  claim are_in_order(result)
+
   find_unseen(outcome.years, line, outcome.anchor, outcome.axis.tolerance())
 }
 
@@ -96,8 +246,40 @@ pub fn all_of(outcome: Outcome, line: [Int]) -> List<Turn> {
 // foresee each bump, so in such a line it takes a larger swing to count. It takes no more than
 // usual for a turn to be plain in the shown years.
 pub fn of_line(outcome: Outcome, line: [Int]) -> List<Turn> {
+  spec all = all_of(outcome, line)
+  spec large_swing = 3 * outcome.axis.tolerance()
+  claim are_in_order(result)
+  claim every turn in result {
+    any part in all { turn.includes(part) }
+  }
+
+  claim if all.size <= 3 { result == all }
+
+  // A jagged line is judged by its large turns, and by all of them.
+  claim if all.size > 3 {
+    every turn in result { turn.is_made_by(outcome.years, line, large_swing) }
+  }
+
+  claim all.size <= 3 or every swing: Swing {
+    if swing.is_made_by(line, large_swing) and swing.to > outcome.anchor {
+      every part in all {
+        if part.covers(swing, outcome.years, line) {
+          any turn in result { turn.includes(part) }
+        }
+      }
+    }
+  }
+
   found = all_of(outcome, line)
   if found.size <= few_turns { return found }
-  find_unseen(outcome.years, line, outcome.anchor, 3 * outcome.axis.tolerance())
-    .filter(large => found.any(turn => large.includes(turn)))
+  large = find_unseen(outcome.years, line, outcome.anchor, 3 * outcome.axis.tolerance())
+  prove every whole in large {
+    every part in found {
+      if whole.meets(part) { whole.includes(part) }
+    }
+  } by {
+    meeting_is_including(whole, part, outcome, line, outcome.axis.tolerance())
+  }
+
+  large.filter(whole => found.any(part => whole.includes(part)))
 }

@@ -1,0 +1,19 @@
+part of turns
+
+spec fn Turn.meets(self, other: Turn) -> Bool {
+  @kind == other.kind and @value == other.value and @first <= other.last and other.first <= @last
+}
+
+// A small turn can't stick out of a large one, since the large swing would have ended it.
+proof fn meeting_is_including(whole: Turn, part: Turn, outcome: Outcome, line: [Int], least: Int) {
+  require least >= 0 and whole.meets(part)
+  require whole.is_made_by(outcome.years, line, 3 * least)
+  require part.is_made_by(outcome.years, line, least)
+  claim whole.includes(part)
+
+  unfold whole.is_made_by(outcome.years, line, 3 * least)
+  unfold part.is_made_by(outcome.years, line, least)
+  prove every j in 0..outcome.years.size {
+    every k in 0..j { outcome.years[k] < outcome.years[j] }
+  }
+}
