@@ -8,8 +8,32 @@ pub type Verdict = close | high | low | mixed
 // `widest` is the first year in which the lines are furthest apart.
 pub data Level { verdict: Verdict, real_average: Int, drawn_average: Int, widest: Reading }
 
+pub spec fn Level.is_true_of(self, outcome: Outcome) -> Bool {
+  hidden = outcome.guessed_readings()
+  allowed = outcome.axis.tolerance() * hidden.size
+  over = hidden.sum(it => it.drawn - it.real)
+  (@verdict == :high) == (over > allowed)
+    and (@verdict == :low) == (over < -allowed)
+    and (@verdict == :close)
+      == (over.abs() <= allowed and hidden.sum(it => (it.drawn - it.real).abs()) <= allowed)
+    and hidden.has(@widest)
+    and every it in hidden {
+      (it.drawn - it.real).abs() <= (@widest.drawn - @widest.real).abs()
+    }
+}
+
 pub fn compare(outcome: Outcome) -> Level {
   claim outcome.years.has(result.widest.year)
+  claim result.is_true_of(outcome)
+
+  // Nobody is called too high who was never over the real line, or the other way round.
+  claim if result.verdict == :high {
+    any it in outcome.guessed_readings() { it.drawn > it.real }
+  }
+
+  claim if result.verdict == :low {
+    any it in outcome.guessed_readings() { it.drawn < it.real }
+  }
 
   readings = outcome.guessed_readings()
   grain = outcome.axis.grain()

@@ -194,11 +194,24 @@ pub data Reading { year: Year, real: Int, drawn: Int }
 
 pub fn Reading.gap(self) -> Int { @drawn - @real }
 
+// This is what the two lines hold in one of the data's years.
+pub spec fn Reading.is_of(self, outcome: Outcome) -> Bool {
+  any i, year in outcome.years {
+    year == @year and outcome.real[i] == @real and outcome.drawn[i] == @drawn
+  }
+}
+
 pub fn Outcome.reading(self, position: Size) -> Reading {
   Reading { year: @years[position], real: @real[position], drawn: @drawn[position] }
 }
 
 pub fn Outcome.guessed_readings(self) -> List<Reading> {
+  claim result.size == @years.size - @anchor - 1
+  claim every i, reading in result {
+    at = @anchor + 1 + i
+    reading.year == @years[at] and reading.real == @real[at] and reading.drawn == @drawn[at]
+  }
+
   List.filled_by(@years.size - @anchor - 1, i => @reading(@anchor + 1 + i))
 }
 

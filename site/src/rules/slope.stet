@@ -16,12 +16,83 @@ pub fn Stretch.is_among(self, years: [Year]) -> Bool {
   years.has(@from.year) and years.has(@to.year)
 }
 
+// What each verdict tells the reader about the two changes.
+spec fn Verdict.fits(self, real: Int, drawn: Int, tolerance: Int) -> Bool {
+  error = (drawn - real).abs()
+  (is_real_flat, is_drawn_flat) = (real.abs() <= tolerance, drawn.abs() <= tolerance)
+  is_match = error <= tolerance or 4 * error <= real.abs() or (is_real_flat and is_drawn_flat)
+  is_opposite = drawn < 0 < real or real < 0 < drawn
+  is_match == (self == :matched) and match self {
+    :matched => true
+    :exaggerated => not is_real_flat and not is_opposite and drawn.abs() > real.abs()
+    :understated => (is_drawn_flat or not is_opposite) and drawn.abs() < real.abs()
+    :reversed => not is_real_flat and not is_drawn_flat and is_opposite
+    :imagined => is_real_flat
+  }
+}
+
+// It's a part of what the reader drew, with both lines' own values and a verdict that fits them.
+pub spec fn Stretch.is_true_of(self, outcome: Outcome) -> Bool {
+  @from.is_of(outcome)
+    and @to.is_of(outcome)
+    and outcome.years[outcome.anchor] <= @from.year < @to.year
+    and @verdict.fits(@to.real - @from.real, @to.drawn - @from.drawn, outcome.axis.tolerance())
+}
+
+// The stretches divide the sketch at the real line's turns and nowhere else, or not at all if there
+// are more than three. They leave out only the years within a turn.
+pub spec fn divide(stretches: [Stretch], outcome: Outcome) -> Bool {
+  years = outcome.years
+  counted = turns.of_line(outcome, outcome.real)
+  breaks = counted[..if counted.size > 3 { 0 } else { counted.size }]
+  (every i in 1..stretches.size {
+    any turn in breaks {
+      stretches[i - 1].to.year == turn.first and stretches[i].from.year == turn.last
+    }
+  })
+    and (every stretch in stretches {
+      every turn in breaks {
+        stretch.to.year <= turn.first or turn.last <= stretch.from.year
+      }
+    })
+    and every year in years[outcome.anchor + 1..] {
+      (any stretch in stretches { stretch.from.year < year <= stretch.to.year })
+        or any turn in breaks { turn.first < year <= turn.last }
+    }
+}
+
 pub fn compare(outcome: Outcome) -> List<Stretch> {
   claim result.size > 0 and every stretch in result { stretch.is_among(outcome.years) }
+  claim every stretch in result { stretch.is_true_of(outcome) }
+  claim divide(result, outcome)
 
   var stretches = List<Stretch>()
   var from = outcome.years[outcome.anchor]
-  for turn in dividing_turns(outcome) {
+  breaks = dividing_turns(outcome)
+  for done, turn in breaks {
+    spec start = outcome.years[outcome.anchor]
+
+    invariant from == if done == 0 { start } else { max(start, breaks[done - 1].last) }
+    invariant every stretch in stretches { stretch.is_true_of(outcome) }
+    invariant stretches.is_empty()
+      or (done > 0 and stretches[stretches.size - 1].to.year == breaks[done - 1].first)
+    invariant every i in 1..stretches.size {
+      any it in breaks {
+        stretches[i - 1].to.year == it.first and stretches[i].from.year == it.last
+      }
+    }
+
+    invariant every stretch in stretches {
+      every it in breaks { stretch.to.year <= it.first or it.last <= stretch.from.year }
+    }
+
+    invariant every year: Year {
+      if start < year <= from {
+        (any stretch in stretches { stretch.from.year < year <= stretch.to.year })
+          or any it in breaks { it.first < year <= it.last }
+      }
+    }
+
     if turn.first > from { stretches.push(between(outcome, from, turn.first)) }
     from = max(from, turn.last)
   }
@@ -38,6 +109,8 @@ fn dividing_turns(outcome: Outcome) -> List<turns.Turn> {
 
 fn between(outcome: Outcome, first: Year, last: Year) -> Stretch {
   proved require outcome.years.has(first) and outcome.years.has(last)
+  proved require outcome.years[outcome.anchor] <= first < last
+  claim result.from.year == first and result.to.year == last and result.is_true_of(outcome)
 
   (from, to) = (outcome.reading_in(first), outcome.reading_in(last))
   verdict = judge(to.real - from.real, to.drawn - from.drawn, outcome.axis.tolerance())
@@ -53,6 +126,7 @@ fn judge(real: Int, drawn: Int, tolerance: Int) -> Verdict {
   claim if result == :understated { drawn.abs() < real.abs() }
   claim if result == :reversed { drawn < 0 < real or real < 0 < drawn }
   claim if drawn == real { result == :matched }
+  claim result.fits(real, drawn, tolerance)
 
   if (drawn - real).abs() <= max(tolerance, real.abs() / 4) { return :matched }
   is_drawn_flat = drawn.abs() <= tolerance

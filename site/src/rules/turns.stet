@@ -148,6 +148,7 @@ fn find_unseen(years: [Year], values: [Int], anchor: Size, tolerance: Int) -> Li
   }
 
   claim every turn in result { turn.is_among(years) }
+  claim every turn in result { turn.last < years[years.size - 1] }
   claim every turn in result { turn.is_held_by(years, values[..anchor + 1], tolerance) }
 
   var turns = List<Turn>()
@@ -238,6 +239,7 @@ pub fn all_of(outcome: Outcome, line: [Int]) -> List<Turn> {
   }
 
   claim are_in_order(result)
+  claim every turn in result { turn.last < outcome.years[outcome.years.size - 1] }
 
   find_unseen(outcome.years, line, outcome.anchor, outcome.axis.tolerance())
 }
@@ -251,6 +253,10 @@ pub fn of_line(outcome: Outcome, line: [Int]) -> List<Turn> {
   claim are_in_order(result)
   claim every turn in result {
     any part in all { turn.includes(part) }
+  }
+
+  claim every turn in result {
+    turn.is_among(outcome.years) and turn.last < outcome.years[outcome.years.size - 1]
   }
 
   claim if all.size <= 3 { result == all }
