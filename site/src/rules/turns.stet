@@ -97,6 +97,11 @@ pub fn Turn.includes(self, part: Turn) -> Bool {
   @kind == part.kind and @value == part.value and @first <= part.first and part.last <= @last
 }
 
+// They have a part in common.
+pub spec fn Turn.meets(self, other: Turn) -> Bool {
+  @kind == other.kind and @value == other.value and @first <= other.last and other.first <= @last
+}
+
 pub fn Turn.parts_in(self, turns: [Turn]) -> List<Turn> { turns.filter(part => @includes(part)) }
 
 // This begins with one of `parts`, and ends with one.

@@ -1,9 +1,5 @@
 part of turns
 
-spec fn Turn.meets(self, other: Turn) -> Bool {
-  @kind == other.kind and @value == other.value and @first <= other.last and other.first <= @last
-}
-
 // A small turn can't stick out of a large one, since the large swing would have ended it.
 proof fn meeting_is_including(whole: Turn, part: Turn, outcome: Outcome, line: [Int], least: Int) {
   require least >= 0 and whole.meets(part)
