@@ -3,6 +3,7 @@ import ./level { Level }
 import ./sketch { Outcome }
 import ./slope { Stretch }
 import ./timing { Timing }
+import ./timing_spec
 
 pub type Review {
   pub readonly outcome: Outcome,
@@ -20,6 +21,10 @@ pub type Review {
   claim @level.is_true_of(@outcome)
   claim every stretch in @stretches { stretch.is_true_of(@outcome) }
   claim @stretches.size > 0 and slope.divide(@stretches, @outcome)
+  // So is what's said of the timing, and no turn that counts goes unjudged.
+  claim every finding in @timings { timing_spec.is_true(finding, @outcome) }
+  claim timing_spec.are_complete(@timings, @outcome)
+  claim timing_spec.are_plain_if_smooth(@timings, @outcome)
 
 pub fn Review.new(outcome: Outcome) -> Review {
   claim result.outcome == outcome

@@ -1,7 +1,10 @@
 // Did the sketch turn when the real line did?
 import ./pairs { Pair }
 import ./sketch { Outcome, Year }
+import ./timing_spec { Side, are_partners, is_by_nearest, is_nearest, tenth_of_span }
 import ./turns { Turn }
+
+part proofs/timing
 
 pub type Timing =
   | on_time(real: Turn, drawn: Turn)
@@ -66,6 +69,9 @@ fn Timing.narrowed_to(self, real_turns: [Turn], drawn_turns: [Turn]) -> Timing {
 pub fn compare(outcome: Outcome) -> List<Timing> {
   claim every finding in result { finding.is_among(outcome.years) }
   claim every finding in result { finding.was_unseen(outcome) }
+  claim every finding in result { timing_spec.is_true(finding, outcome) }
+  claim timing_spec.are_complete(result, outcome)
+  claim timing_spec.are_plain_if_smooth(result, outcome)
 
   (real, drawn) = (turns.of_line(outcome, outcome.real), turns.of_line(outcome, outcome.drawn))
   on_time = pair_nearest(real, drawn, leeway(outcome)).filter_map(finding => finding.pair_on_time())
@@ -75,43 +81,97 @@ pub fn compare(outcome: Outcome) -> List<Timing> {
   is_jagged = all_real.size > turns.few_turns
   same = if is_jagged { pairs.find_same(outcome, on_time, leeway(outcome)) } else { [] }
 
+  rest = judge_the_rest(outcome, on_time, same)
+  spec others = rest
+  findings = rest + same.map(pair => Timing.on_time(pair.real, pair.drawn))
+  prove are_joined(findings, others, same)
+  proof joined_are_true(findings, others, same, outcome)
+  proof joined_are_complete(findings, others, same, outcome)
+  prove every finding in findings {
+    finding.is_among(outcome.years) and finding.was_unseen(outcome)
+  } by {
+    true_is_unseen(finding, outcome)
+  }
+
+  findings
+}
+
+// Judges the turns that count, apart from those that are excused by being the `same`.
+fn judge_the_rest(outcome: Outcome, on_time: [Pair], same: [Pair]) -> List<Timing> {
+  claim every finding in result { timing_spec.is_true(finding, outcome) }
+  claim is_judged_or_excused(:real, result, same, outcome)
+  claim is_judged_or_excused(:drawn, result, same, outcome)
+  claim if same.is_empty() { timing_spec.are_plain_if_smooth(result, outcome) }
+
   (same_real, same_drawn) = (same.map(pair => pair.real), same.map(pair => pair.drawn))
-  rest = pair_nearest(
-    left_to_judge(real, same_real, on_time.map(pair => pair.real)),
-    left_to_judge(drawn, same_drawn, on_time.map(pair => pair.drawn)),
-    leeway(outcome),
+  real =
+    left_to_judge(turns.of_line(outcome, outcome.real), same_real, on_time.map(pair => pair.real))
+  drawn = left_to_judge(
+    turns.of_line(outcome, outcome.drawn),
+    same_drawn,
+    on_time.map(pair => pair.drawn),
   )
+  wholes = pair_nearest(real, drawn, leeway(outcome))
 
   // A finding doesn't name a part of a large turn that was shown, or that has a finding of its own.
-  real_parts = all_real.filter(turn => not same_real.has(turn))
-  drawn_parts = turns.all_of(outcome, outcome.drawn).filter(turn => not same_drawn.has(turn))
-  narrowed = rest.map(finding => finding.narrowed_to(real_parts, drawn_parts))
-  prove every i, finding in narrowed { finding.narrows(rest[i], real_parts, drawn_parts) }
-  prove every finding in narrowed {
-    (finding.real()?.is_made_of(real_parts) else true)
-      and (finding.drawn()?.is_made_of(drawn_parts) else true)
+  real_parts = without(turns.all_of(outcome, outcome.real), same_real)
+  drawn_parts = without(turns.all_of(outcome, outcome.drawn), same_drawn)
+  findings = wholes.map(finding => finding.narrowed_to(real_parts, drawn_parts))
+  prove every i, finding in findings { finding.narrows(wholes[i], real_parts, drawn_parts) }
+  prove every i, finding in findings { timing_spec.is_part_of(finding, wholes[i]) }
+  prove every i, finding in findings { timing_spec.is_true(finding, outcome) } by {
+    narrowed_is_true(finding, wholes[i], outcome, real, drawn, real_parts, drawn_parts)
   }
 
-  prove every finding in narrowed {
-    finding.is_among(outcome.years) and finding.was_unseen(outcome)
-  }
+  proof narrowed_are_complete(:real, findings, wholes, real)
+  proof narrowed_are_complete(:drawn, findings, wholes, drawn)
+  findings
+}
 
-  narrowed + same.map(pair => Timing.on_time(pair.real, pair.drawn))
+fn without(all: [Turn], taken: [Turn]) -> List<Turn> {
+  proved require turns.are_in_order(all)
+  claim turns.are_in_order(result)
+  claim every turn in result { all.has(turn) and not taken.has(turn) }
+  claim every turn in all { result.has(turn) or taken.has(turn) }
+
+  all.filter(turn => not taken.has(turn))
 }
 
 // A turn is excused if both lines make any part of it. One that's on time keeps its finding anyway.
 fn left_to_judge(counted: [Turn], same: [Turn], on_time: [Turn]) -> List<Turn> {
+  proved require turns.are_in_order(counted)
+  claim turns.are_in_order(result)
+  claim if same.is_empty() { result == counted }
+  claim every turn in result {
+    counted.has(turn) and (on_time.has(turn) or every part in same { not turn.includes(part) })
+  }
+
+  claim every turn in counted {
+    result.has(turn) or (not on_time.has(turn) and any part in same { turn.includes(part) })
+  }
+
   counted.filter(turn => on_time.has(turn) or turn.parts_in(same).is_empty())
 }
 
 // Returns a finding for each real turn, and then one for each drawn turn that's left over.
 pub fn pair_nearest(real: [Turn], drawn: [Turn], leeway_years: Int) -> List<Timing> {
+  proved require turns.are_in_order(real) and turns.are_in_order(drawn) and leeway_years >= 0
+  claim every finding in result { is_by_nearest(finding, real, drawn, leeway_years) }
+  claim names_each(:real, result, real) and names_each(:drawn, result, drawn)
+
   var findings = List<Timing>()
-  for turn in real {
+  for done, turn in real {
+    invariant findings.size == done
+    invariant every i in 0..done { Side.real.turn_in(findings[i]) == real[i] }
+    invariant every finding in findings { is_by_nearest(finding, real, drawn, leeway_years) }
+
     findings.push(judge(turn, partner(turn, real, drawn), leeway_years))
   }
 
-  for turn in drawn {
+  for done, turn in drawn {
+    invariant names_each(:real, findings, real) and names_each(:drawn, findings, drawn[..done])
+    invariant every finding in findings { is_by_nearest(finding, real, drawn, leeway_years) }
+
     if partner(turn, drawn, real) is none { findings.push(:imagined(turn)) }
   }
 
@@ -120,6 +180,8 @@ pub fn pair_nearest(real: [Turn], drawn: [Turn], leeway_years: Int) -> List<Timi
 
 // A turn is on time if it's out by no more than a tenth of the hidden span.
 fn leeway(outcome: Outcome) -> Int {
+  claim result == tenth_of_span(outcome) >= 0
+
   (outcome.years[outcome.years.size - 1] - outcome.years[outcome.anchor]) / 10
 }
 
@@ -132,10 +194,24 @@ fn judge(real: Turn, matched: Turn?, leeway_years: Int) -> Timing {
 
 // Two turns are partners if each is the other's nearest, so one drawn peak can't answer for two.
 fn partner(turn: Turn, own_line: [Turn], other_line: [Turn]) -> Turn? {
+  proved require turns.are_in_order(own_line)
+    and turns.are_in_order(other_line)
+    and own_line.has(turn)
+  claim if result is some(other) { are_partners(turn, other, own_line, other_line) }
+  claim every other in other_line {
+    if are_partners(turn, other, own_line, other_line) { result == other }
+  }
+
   other = try nearest(turn, other_line)
   if nearest(other, own_line) == turn { other } else { none }
 }
 
 fn nearest(turn: Turn, others: [Turn]) -> Turn? {
+  proved require turns.are_in_order(others) and turn.first <= turn.last
+  claim if result is some(found) { is_nearest(found, turn, others) }
+  claim every other in others {
+    if is_nearest(other, turn, others) { result == other }
+  }
+
   others.filter(other => other.kind == turn.kind).min_by(other => other.years_after(turn).abs())
 }

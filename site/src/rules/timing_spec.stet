@@ -1,0 +1,140 @@
+// What the timing findings promise, in README.md's terms. None of this runs. It's kept apart from
+// the code that works them out, so that one slip can't change both.
+import ./pairs { Pair }
+import ./sketch { Outcome }
+import ./timing { Timing }
+import ./turns { Turn }
+
+pub type Side = real | drawn
+
+pub spec fn Side.all_turns(self, outcome: Outcome) -> [Turn] {
+  if self == :real {
+    turns.all_of(outcome, outcome.real)
+  } else {
+    turns.all_of(outcome, outcome.drawn)
+  }
+}
+
+pub spec fn Side.counted_turns(self, outcome: Outcome) -> [Turn] {
+  if self == :real {
+    turns.of_line(outcome, outcome.real)
+  } else {
+    turns.of_line(outcome, outcome.drawn)
+  }
+}
+
+pub spec fn Side.turn_in(self, finding: Timing) -> Turn? {
+  match finding {
+    :on_time(real, drawn) | :late(real, drawn) | :early(real, drawn) =>
+      some(if self == :real { real } else { drawn })
+    :missed(real) => if self == :real { some(real) } else { none }
+    :imagined(drawn) => if self == :drawn { some(drawn) } else { none }
+  }
+}
+
+pub spec fn tenth_of_span(outcome: Outcome) -> Int {
+  (outcome.years[outcome.years.size - 1] - outcome.years[outcome.anchor]) / 10
+}
+
+pub spec fn is_jagged(outcome: Outcome) -> Bool { Side.real.all_turns(outcome).size > 3 }
+
+spec fn years_between(a: Turn, b: Turn) -> Int { max(0, max(a.first - b.last, b.first - a.last)) }
+
+// Of two that are equally near, it's the earlier.
+pub spec fn is_nearest(found: Turn, to: Turn, among: [Turn]) -> Bool {
+  among.has(found) and found.kind == to.kind and every other in among {
+    other.kind != to.kind
+      or years_between(found, to) < years_between(other, to)
+      or (years_between(found, to) == years_between(other, to) and found.first <= other.first)
+  }
+}
+
+pub spec fn are_partners(real: Turn, drawn: Turn, all_real: [Turn], all_drawn: [Turn]) -> Bool {
+  is_nearest(drawn, real, all_drawn) and is_nearest(real, drawn, all_real)
+}
+
+// The finding follows from pairing the turns that are each other's nearest.
+pub spec fn is_by_nearest(
+  finding: Timing,
+  all_real: [Turn],
+  all_drawn: [Turn],
+  leeway: Int,
+) -> Bool {
+  match finding {
+    :on_time(real, drawn) =>
+      are_partners(real, drawn, all_real, all_drawn) and Pair { real, drawn }.is_within(leeway)
+    :late(real, drawn) =>
+      are_partners(real, drawn, all_real, all_drawn) and drawn.first - real.last > leeway
+    :early(real, drawn) =>
+      are_partners(real, drawn, all_real, all_drawn) and real.first - drawn.last > leeway
+    :missed(real) => all_real.has(real)
+      and every drawn in all_drawn { not are_partners(real, drawn, all_real, all_drawn) }
+    :imagined(drawn) => all_drawn.has(drawn)
+      and every real in all_real { not are_partners(real, drawn, all_real, all_drawn) }
+  }
+}
+
+// A finding names a place where the line turns, and a mistake is about a turn that counts.
+pub spec fn Side.is_named_truly(self, finding: Timing, outcome: Outcome) -> Bool {
+  turn = @turn_in(finding) else return true
+  turn.is_made_of(@all_turns(outcome))
+    and (finding is :on_time(_, _) or any whole in @counted_turns(outcome) { whole.includes(turn) })
+}
+
+// A late turn is later and an early one earlier, by more than a tenth of the span. Two that are on
+// time are the same turn, or else are parts of turns that count and are no further apart than that.
+pub spec fn is_timed_truly(finding: Timing, outcome: Outcome) -> Bool {
+  leeway = tenth_of_span(outcome)
+  match finding {
+    :late(real, drawn) => real.kind == drawn.kind and drawn.first - real.last > leeway >= 0
+    :early(real, drawn) => real.kind == drawn.kind and real.first - drawn.last > leeway >= 0
+    :on_time(real, drawn) => Pair { real, drawn }.is_same_turn(outcome, leeway)
+      or any whole_real in Side.real.counted_turns(outcome) {
+        any whole_drawn in Side.drawn.counted_turns(outcome) {
+          whole_real.includes(real)
+            and whole_drawn.includes(drawn)
+            and Pair { real: whole_real, drawn: whole_drawn }.is_within(leeway)
+        }
+      }
+    :missed(_) | :imagined(_) => true
+  }
+}
+
+pub spec fn is_true(finding: Timing, outcome: Outcome) -> Bool {
+  Side.real.is_named_truly(finding, outcome)
+    and Side.drawn.is_named_truly(finding, outcome)
+    and is_timed_truly(finding, outcome)
+}
+
+// Unless the real line is jagged, the turns that count are simply paired with their nearest.
+pub spec fn are_plain_if_smooth(findings: [Timing], outcome: Outcome) -> Bool {
+  (real, drawn) = (Side.real.counted_turns(outcome), Side.drawn.counted_turns(outcome))
+  is_jagged(outcome) or every finding in findings {
+    any whole: Timing {
+      is_by_nearest(whole, real, drawn, tenth_of_span(outcome)) and is_part_of(finding, whole)
+    }
+  }
+}
+
+// They say the same, though `part` may name only a part of a large turn.
+pub spec fn is_part_of(part: Timing, whole: Timing) -> Bool {
+  match (part, whole) {
+    (:on_time(real, drawn), :on_time(whole_real, whole_drawn))
+      | (:late(real, drawn), :late(whole_real, whole_drawn))
+      | (:early(real, drawn), :early(whole_real, whole_drawn)) =>
+        whole_real.includes(real) and whole_drawn.includes(drawn)
+    (:missed(turn), :missed(whole_turn)) | (:imagined(turn), :imagined(whole_turn)) =>
+      whole_turn.includes(turn)
+    else => false
+  }
+}
+
+pub spec fn Side.is_judged_in(self, whole: Turn, findings: [Timing]) -> Bool {
+  any finding in findings { @turn_in(finding) is some(turn) and whole.includes(turn) }
+}
+
+// Every turn that counts has a finding.
+pub spec fn are_complete(findings: [Timing], outcome: Outcome) -> Bool {
+  (every turn in Side.real.counted_turns(outcome) { Side.real.is_judged_in(turn, findings) })
+    and every turn in Side.drawn.counted_turns(outcome) { Side.drawn.is_judged_in(turn, findings) }
+}
