@@ -25,6 +25,10 @@ pub type Review {
   claim every finding in @timings { timing_spec.is_true(finding, @outcome) }
   claim timing_spec.are_complete(@timings, @outcome)
   claim timing_spec.are_plain_if_smooth(@timings, @outcome)
+  // A turn that both lines make isn't counted against the student, but one answers for only one.
+  claim timing_spec.are_fair(@timings, @outcome)
+  claim timing_spec.keep_those_on_time(@timings, @outcome)
+  claim timing_spec.are_one_for_one(@timings)
 
 pub fn Review.new(outcome: Outcome) -> Review {
   claim result.outcome == outcome

@@ -72,9 +72,11 @@ pub fn compare(outcome: Outcome) -> List<Timing> {
   claim every finding in result { timing_spec.is_true(finding, outcome) }
   claim timing_spec.are_complete(result, outcome)
   claim timing_spec.are_plain_if_smooth(result, outcome)
+  claim timing_spec.are_fair(result, outcome)
+  claim timing_spec.keep_those_on_time(result, outcome)
+  claim timing_spec.are_one_for_one(result)
 
-  (real, drawn) = (turns.of_line(outcome, outcome.real), turns.of_line(outcome, outcome.drawn))
-  on_time = pair_nearest(real, drawn, leeway(outcome)).filter_map(finding => finding.pair_on_time())
+  on_time = plainly_on_time(outcome)
 
   // Most of a jagged line's turns are too small to miss, but the reader may have drawn them.
   all_real = turns.all_of(outcome, outcome.real)
@@ -84,23 +86,31 @@ pub fn compare(outcome: Outcome) -> List<Timing> {
   rest = judge_the_rest(outcome, on_time, same)
   spec others = rest
   findings = rest + same.map(pair => Timing.on_time(pair.real, pair.drawn))
-  prove are_joined(findings, others, same)
-  proof joined_are_true(findings, others, same, outcome)
-  proof joined_are_complete(findings, others, same, outcome)
-  prove every finding in findings {
-    finding.is_among(outcome.years) and finding.was_unseen(outcome)
+  proof joined_keep_their_promises(findings, others, Paired { outcome, on_time, same })
+  findings
+}
+
+fn plainly_on_time(outcome: Outcome) -> List<Pair> {
+  claim lists_those_on_time(result, outcome)
+
+  (real, drawn) = (turns.of_line(outcome, outcome.real), turns.of_line(outcome, outcome.drawn))
+  findings = pair_nearest(real, drawn, leeway(outcome))
+  prove every pair: Pair {
+    if timing_spec.is_plainly_on_time(pair, outcome) {
+      findings.has(:on_time(pair.real, pair.drawn))
+    }
   } by {
-    true_is_unseen(finding, outcome)
+    close_partners_are_on_time(pair, findings, real, drawn, tenth_of_span(outcome))
   }
 
-  findings
+  findings.filter_map(finding => finding.pair_on_time())
 }
 
 // Judges the turns that count, apart from those that are excused by being the `same`.
 fn judge_the_rest(outcome: Outcome, on_time: [Pair], same: [Pair]) -> List<Timing> {
-  claim every finding in result { timing_spec.is_true(finding, outcome) }
-  claim is_judged_or_excused(:real, result, same, outcome)
-  claim is_judged_or_excused(:drawn, result, same, outcome)
+  spec paired = Paired { outcome, on_time, same }
+  proved require lists_those_on_time(on_time, outcome)
+  claim are_the_rest(result, paired)
   claim if same.is_empty() { timing_spec.are_plain_if_smooth(result, outcome) }
 
   (same_real, same_drawn) = (same.map(pair => pair.real), same.map(pair => pair.drawn))
@@ -116,16 +126,20 @@ fn judge_the_rest(outcome: Outcome, on_time: [Pair], same: [Pair]) -> List<Timin
   // A finding doesn't name a part of a large turn that was shown, or that has a finding of its own.
   real_parts = without(turns.all_of(outcome, outcome.real), same_real)
   drawn_parts = without(turns.all_of(outcome, outcome.drawn), same_drawn)
-  findings = wholes.map(finding => finding.narrowed_to(real_parts, drawn_parts))
-  prove every i, finding in findings { finding.narrows(wholes[i], real_parts, drawn_parts) }
-  prove every i, finding in findings { timing_spec.is_part_of(finding, wholes[i]) }
-  prove every i, finding in findings { timing_spec.is_true(finding, outcome) } by {
-    narrowed_is_true(finding, wholes[i], outcome, real, drawn, real_parts, drawn_parts)
-  }
+  findings = narrow_each(wholes, real_parts, drawn_parts)
 
-  proof narrowed_are_complete(:real, findings, wholes, real)
-  proof narrowed_are_complete(:drawn, findings, wholes, drawn)
+  prove is_left(:real, real, real_parts, paired) and is_left(:drawn, drawn, drawn_parts, paired)
+  proof rest_are_true(findings, wholes, Left { real, drawn, real_parts, drawn_parts }, paired)
+  proof rest_are_fair(findings, wholes, Left { real, drawn, real_parts, drawn_parts }, paired)
   findings
+}
+
+fn narrow_each(wholes: [Timing], real_parts: [Turn], drawn_parts: [Turn]) -> List<Timing> {
+  proved require turns.are_in_order(real_parts) and turns.are_in_order(drawn_parts)
+  claim result.size == wholes.size
+  claim every i, finding in result { finding.narrows(wholes[i], real_parts, drawn_parts) }
+
+  wholes.map(finding => finding.narrowed_to(real_parts, drawn_parts))
 }
 
 fn without(all: [Turn], taken: [Turn]) -> List<Turn> {
@@ -158,10 +172,12 @@ pub fn pair_nearest(real: [Turn], drawn: [Turn], leeway_years: Int) -> List<Timi
   proved require turns.are_in_order(real) and turns.are_in_order(drawn) and leeway_years >= 0
   claim every finding in result { is_by_nearest(finding, real, drawn, leeway_years) }
   claim names_each(:real, result, real) and names_each(:drawn, result, drawn)
+  claim are_apart(:real, result) and are_apart(:drawn, result)
 
   var findings = List<Timing>()
   for done, turn in real {
     invariant findings.size == done
+    invariant are_apart(:real, findings) and are_apart(:drawn, findings)
     invariant every i in 0..done { Side.real.turn_in(findings[i]) == real[i] }
     invariant every finding in findings { is_by_nearest(finding, real, drawn, leeway_years) }
 
@@ -170,6 +186,11 @@ pub fn pair_nearest(real: [Turn], drawn: [Turn], leeway_years: Int) -> List<Timi
 
   for done, turn in drawn {
     invariant names_each(:real, findings, real) and names_each(:drawn, findings, drawn[..done])
+    invariant are_apart(:real, findings) and are_apart(:drawn, findings)
+    invariant every finding in findings {
+      if finding is :imagined(earlier) { drawn[..done].has(earlier) }
+    }
+
     invariant every finding in findings { is_by_nearest(finding, real, drawn, leeway_years) }
 
     if partner(turn, drawn, real) is none { findings.push(:imagined(turn)) }

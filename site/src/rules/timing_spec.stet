@@ -138,3 +138,61 @@ pub spec fn are_complete(findings: [Timing], outcome: Outcome) -> Bool {
   (every turn in Side.real.counted_turns(outcome) { Side.real.is_judged_in(turn, findings) })
     and every turn in Side.drawn.counted_turns(outcome) { Side.drawn.is_judged_in(turn, findings) }
 }
+
+// A turn is in two findings only if it's the middle of a large one, and both are on time.
+pub spec fn Side.keeps_apart(self, one: Timing, other: Timing) -> Bool {
+  a = @turn_in(one) else return true
+  b = @turn_in(other) else return true
+  not a.meets(b)
+    or (one is :on_time(_, _) and other is :on_time(_, _) and a.first < b.first and b.last < a.last)
+}
+
+// One turn answers for only one.
+pub spec fn are_one_for_one(findings: [Timing]) -> Bool {
+  every later in 0..findings.size {
+    every earlier in 0..later {
+      Side.real.keeps_apart(findings[earlier], findings[later])
+        and Side.drawn.keeps_apart(findings[earlier], findings[later])
+    }
+  }
+}
+
+pub spec fn Side.is_blamed(self, part: Turn, findings: [Timing]) -> Bool {
+  any finding in findings {
+    finding is not :on_time(_, _) and @turn_in(finding) is some(turn) and turn.includes(part)
+  }
+}
+
+pub spec fn Side.is_on_time(self, part: Turn, findings: [Timing]) -> Bool {
+  any finding in findings {
+    finding is :on_time(_, _) and @turn_in(finding) is some(turn) and turn.includes(part)
+  }
+}
+
+// On a jagged series, a turn that both lines make isn't counted against the student, unless its
+// counterpart is already on time with another.
+pub spec fn are_fair(findings: [Timing], outcome: Outcome) -> Bool {
+  not is_jagged(outcome) or every pair: Pair {
+    if pair.is_same_turn(outcome, tenth_of_span(outcome)) { is_treated_fairly(pair, findings) }
+  }
+}
+
+pub spec fn is_treated_fairly(pair: Pair, findings: [Timing]) -> Bool {
+  (if Side.real.is_blamed(pair.real, findings) { Side.drawn.is_on_time(pair.drawn, findings) })
+    and if Side.drawn.is_blamed(pair.drawn, findings) { Side.real.is_on_time(pair.real, findings) }
+}
+
+// Two turns that count are each other's nearest, and are close enough.
+pub spec fn is_plainly_on_time(pair: Pair, outcome: Outcome) -> Bool {
+  (real, drawn) = (Side.real.counted_turns(outcome), Side.drawn.counted_turns(outcome))
+  are_partners(pair.real, pair.drawn, real, drawn) and pair.is_within(tenth_of_span(outcome))
+}
+
+// Such a pair is called on time, whatever the small turns around it do.
+pub spec fn keep_those_on_time(findings: [Timing], outcome: Outcome) -> Bool {
+  every pair: Pair {
+    if is_plainly_on_time(pair, outcome) {
+      any finding in findings { is_part_of(finding, :on_time(pair.real, pair.drawn)) }
+    }
+  }
+}

@@ -264,6 +264,12 @@ pub fn of_line(outcome: Outcome, line: [Int]) -> List<Turn> {
     turn.is_among(outcome.years) and turn.last < outcome.years[outcome.years.size - 1]
   }
 
+  claim every turn in result {
+    every part in all {
+      if turn.meets(part) { turn.includes(part) }
+    }
+  }
+
   claim if all.size <= 3 { result == all }
 
   // A jagged line is judged by its large turns, and by all of them.
