@@ -144,3 +144,20 @@ test "a pair that's on time moves to its other twin, though it couldn't give way
   expect found.has("2013 on time in 2011-2013") and found.has("2016-2019 missed")
   expect found.has("2010-2011 on time in 2007-2008")
 }
+
+test "of two peaks drawn beside one real peak, one is still imagined" {
+  real = [60, 52, 62, 54, 60, 70, 90, 70, 60, 50]
+  expect summary(outcome(real, [55, 60, 65, 70, 80, 90, 80, 89, 60, 50]))
+    == ["2008 on time in 2007", "2008 imagined", "2009 imagined"]
+}
+
+test "a peak that's drawn midway between two answers for the earlier" {
+  expect summary(outcome([70, 40, 80, 50], [60, 70, 60, 50]))
+    == ["2002 late in 2003", "2003 missed", "2004 missed"]
+}
+
+test "a peak between twins is on time, though only the far twin is named" {
+  (known, real) = ([30, 60, 50], [52, 55, 60, 20, 26, 19, 25, 18])
+  expect summary(outcome_after(known, real, [80, 60, 50, 40, 30, 30, 30, 30]))
+    .has("2005 on time in 2003")
+}
