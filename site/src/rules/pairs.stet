@@ -111,6 +111,8 @@ pub fn find_same(outcome: Outcome, on_time: [Pair], leeway_years: Int) -> List<P
   found = chosen
     .filter(pair => same.has(pair) and not on_time.any(whole => whole.includes(pair)))
     .sorted_by(pair => pair.real.first)
+
+  // A chosen pair is left out only if it's within one that's already on time.
   prove every pair in chosen {
     any other in found + on_time { other.includes(pair) }
   }

@@ -73,7 +73,6 @@ pub fn compare(outcome: Outcome) -> List<Stretch> {
     spec start = outcome.years[outcome.anchor]
 
     invariant from == if done == 0 { start } else { max(start, breaks[done - 1].last) }
-    invariant every stretch in stretches { stretch.is_true_of(outcome) }
     invariant stretches.is_empty()
       or (done > 0 and stretches[stretches.size - 1].to.year == breaks[done - 1].first)
     invariant every i in 1..stretches.size {

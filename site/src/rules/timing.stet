@@ -177,7 +177,6 @@ pub fn pair_nearest(real: [Turn], drawn: [Turn], leeway_years: Int) -> List<Timi
   var findings = List<Timing>()
   for done, turn in real {
     invariant findings.size == done
-    invariant are_apart(:real, findings) and are_apart(:drawn, findings)
     invariant every i in 0..done { Side.real.turn_in(findings[i]) == real[i] }
     invariant every finding in findings { is_by_nearest(finding, real, drawn, leeway_years) }
 

@@ -124,7 +124,6 @@ pub fn Turn.narrowed_to(self, kept: [Turn]) -> Turn {
   claim result.narrows(self, kept)
 
   parts = @parts_in(kept)
-  prove are_in_order(parts)
   Turn { ..parts[0], last: parts[parts.size - 1].last }
 }
 
@@ -179,10 +178,9 @@ fn find_unseen(years: [Year], values: [Int], anchor: Size, tolerance: Int) -> Li
     invariant heading_for is not none or turns.is_empty()
     invariant heading_for is none or next.stands_out(years, values, tolerance, from, i)
     invariant every turn in turns { turn.last < next.first }
-    invariant are_in_order(turns)
     invariant every turn in turns { turn.is_made_by(years, values, tolerance) }
 
-    // Any swing is followed on its way out, is `next` on its way back, and is then listed.
+    // Any swing is followed on its way out, and is `next` on its way back.
     invariant every swing: Swing {
       if swing.is_made_by(values, tolerance) and swing.from < i <= swing.at {
         (heading_for == Kind.trough or swing.overtakes(top, values, tolerance))
@@ -196,6 +194,7 @@ fn find_unseen(years: [Year], values: [Int], anchor: Size, tolerance: Int) -> Li
       }
     }
 
+    // Once it's back, it's in the list.
     invariant every swing: Swing {
       if swing.is_made_by(values, tolerance) and anchor < swing.to < i {
         any turn in turns { turn.covers(swing, years, values) }

@@ -13,7 +13,4 @@ proof fn wider_pairs_overlook_no_more(
   }
 
   claim pair.is_not_overlooked(real, drawn, wholes)
-
-  unfold pair.is_not_overlooked(real, drawn, parts)
-  unfold pair.is_not_overlooked(real, drawn, wholes)
 }

@@ -61,12 +61,6 @@ proof fn narrowed_is_true(
   claim timing_spec.is_true(finding, outcome)
 }
 
-proof fn narrowed_are_complete(side: Side, findings: [Timing], wholes: [Timing], left: [Turn]) {
-  require findings.size == wholes.size and names_each(side, wholes, left)
-  require every i, whole in wholes { timing_spec.is_part_of(findings[i], whole) }
-  claim every turn in left { side.is_judged_in(turn, findings) }
-}
-
 proof fn joined_are_true(findings: [Timing], rest: [Timing], same: [Pair], outcome: Outcome) {
   require are_joined(findings, rest, same)
   require every finding in rest { timing_spec.is_true(finding, outcome) }
@@ -224,7 +218,6 @@ proof fn rest_are_true(findings: [Timing], wholes: [Timing], left: Left, paired:
   claim is_judged_or_excused(:real, findings, paired.same, paired.outcome)
   claim is_judged_or_excused(:drawn, findings, paired.same, paired.outcome)
 
-  prove every i, finding in findings { timing_spec.is_part_of(finding, wholes[i]) }
   prove every i, finding in findings { timing_spec.is_true(finding, paired.outcome) } by {
     narrowed_is_true(
       finding,
@@ -236,9 +229,6 @@ proof fn rest_are_true(findings: [Timing], wholes: [Timing], left: Left, paired:
       left.drawn_parts,
     )
   }
-
-  narrowed_are_complete(:real, findings, wholes, left.real)
-  narrowed_are_complete(:drawn, findings, wholes, left.drawn)
 }
 
 proof fn rest_are_fair(findings: [Timing], wholes: [Timing], left: Left, paired: Paired) {
@@ -254,10 +244,9 @@ proof fn rest_are_fair(findings: [Timing], wholes: [Timing], left: Left, paired:
     any finding in findings { is_kept(pair, finding, paired.same, paired.outcome) }
   }
 
-  prove every i, finding in findings { timing_spec.is_part_of(finding, wholes[i]) }
-
-  narrowed_are_apart(:real, findings, wholes)
+  // Narrowing only takes years away, on either line.
   narrowed_are_apart(:drawn, findings, wholes)
+  narrowed_are_apart(:real, findings, wholes)
 
   // Two turns are still each other's nearest when others have been set aside.
   prove every pair in paired.on_time { are_partners(pair.real, pair.drawn, left.real, left.drawn) }
@@ -299,9 +288,6 @@ proof fn joined_are_one_for_one(findings: [Timing], rest: [Timing], paired: Pair
   require are_joined(findings, rest, paired.same) and pairs.are_one_for_one(paired.same)
   require is_ready(:real, rest, paired) and is_ready(:drawn, rest, paired)
   claim timing_spec.are_one_for_one(findings)
-
-  side_is_one_for_one(:real, findings, rest, paired)
-  side_is_one_for_one(:drawn, findings, rest, paired)
 }
 
 // What's known of one line when the `rest` of the findings are joined to the `same` turns.
@@ -311,18 +297,6 @@ spec fn is_ready(side: Side, rest: [Timing], paired: Paired) -> Bool {
     and (every finding in rest { spares(side, finding, paired) })
     and (every pair in paired.same { side.all_turns(paired.outcome).has(turn_of(side, pair)) })
     and every pair in paired.on_time { side.counted_turns(paired.outcome).has(turn_of(side, pair)) }
-}
-
-proof fn side_is_one_for_one(side: Side, findings: [Timing], rest: [Timing], paired: Paired) {
-  require are_joined(findings, rest, paired.same) and pairs.are_one_for_one(paired.same)
-  require is_ready(side, rest, paired)
-  claim every later in 0..findings.size {
-    every earlier in 0..later { side.keeps_apart(findings[earlier], findings[later]) }
-  }
-
-  prove every finding in rest {
-    every pair in paired.same { side.keeps_apart(finding, :on_time(pair.real, pair.drawn)) }
-  }
 }
 
 proof fn joined_keep_those_on_time(findings: [Timing], rest: [Timing], paired: Paired) {

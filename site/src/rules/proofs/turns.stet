@@ -7,8 +7,6 @@ proof fn meeting_is_including(whole: Turn, part: Turn, outcome: Outcome, line: [
   require part.is_made_by(outcome.years, line, least)
   claim whole.includes(part)
 
-  unfold whole.is_made_by(outcome.years, line, 3 * least)
-  unfold part.is_made_by(outcome.years, line, least)
   prove every j in 0..outcome.years.size {
     every k in 0..j { outcome.years[k] < outcome.years[j] }
   }
