@@ -12,3 +12,19 @@ test "a habit is counted against the revealed sketches" {
   reviews: List<Review?> = [high, low, none, high]
   expect how_often(habits.find(reviews)[0], reviews) == "In 2 of your 3 sketches"
 }
+
+fn habits_named(real: [Int], drawn: [Int]) -> List<Text> {
+  review = Review(outcome(real, drawn))
+  habits.find([review, review]).map(pattern => Text(name_of(pattern.habit)))
+}
+
+test "each mistake that's made twice is given its own name" {
+  expect habits_named([60, 70], [70, 90]) == ["You exaggerate rises", "You guess too high"]
+  expect habits_named([60, 70], [52, 54]) == ["You play down change", "You guess too low"]
+  expect habits_named([70, 68, 50], [68, 70, 50]) == ["You expect turns too late"]
+  expect habits_named([68, 70, 50], [70, 68, 50]) == ["You expect turns too soon"]
+  expect habits_named([50, 50], [30, 10])
+    == ["You expect turns that never come", "You exaggerate falls", "You guess too low"]
+  expect habits_named([60, 50], [60, 70])
+    == ["You miss turning points", "You back the wrong direction", "You guess too high"]
+}

@@ -31,6 +31,31 @@ test "the timing is headed by a mistake, if there's one" {
   ]
 }
 
+test "an early turn is called early, and one that never came imagined" {
+  expect said(:timing, [60, 70, 80, 50], [80, 70, 60, 50])
+    == ["Placed the peak early", "The real peak came in 2004, and yours in 2002, 2 years earlier."]
+  expect said(:timing, [60, 70], [70, 60])
+    == ["Imagined a peak", "Your line has a peak in 2002. The real line has none to match."]
+}
+
+test "an imagined change is named for the way that the sketch went" {
+  expect said(:slope, [50, 48], [60, 70]) == [
+    "Imagined a rise",
+    "From 2001 to 2003 it fell by 2 cm, and your line rose by 20 cm: too steep.",
+  ]
+  expect said(:slope, [50, 52], [40, 30])[0] == "Imagined a fall"
+}
+
+test "a sketch that goes the wrong way, or is right only on average, is told so" {
+  expect said(:slope, [60, 70], [40, 30]) == [
+    "Went the wrong way",
+    "From 2001 to 2003 it rose by 20 cm, and your line fell by 20 cm: the wrong way.",
+  ]
+
+  note = describe(Review(outcome([60, 70], [30, 100])), :level, "")
+  expect note.headline == "Right only on average" and not note.is_right
+}
+
 data Row { gap: u8, real: Amount, drawn: Amount }
 
 // The years are at least two apart, so a midpoint or a neighbor would seldom be one of them.
