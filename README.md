@@ -9,6 +9,7 @@ tried only in Chromium.
 
     stet run --watch    # serves it, with Node 22.15 or later
     stet test           # some of the tests need Chromium
+    stet prove          # proves the claims
     stet release        # writes a site that works in any folder, to site/dist
 
 ## Using it
@@ -26,26 +27,47 @@ tried only in Chromium.
 
 | Rule | Proved | Only tested |
 |-|-|-|
-| The answer stays hidden until every missing year has a guess. | A sketch gives out the real values just when it's revealed, and a reveal works just when it's complete. | That nothing else on the page shows the answer, the explanation included. |
-| A revealed guess can't be changed. | Nothing that's done to the notebook of sketches changes or removes a revealed one. | That the notebook outlasts a reload, a second tab and a reworded lesson. |
-| Feedback names only years in the data. | Every year in a finding is one of the series' years. | Putting the findings into sentences. |
+| The answer stays hidden until every missing year has a guess. | A sketch gives out the real values just when it's revealed, and a reveal works just when it's complete. Until then, the axis is all that a chart reads from it that depends on them, and that tells [two things](#what-the-axis-gives-away). Earlier readers' lines wait for the reveal too. | That nothing else on the page shows the answer, the explanation included. Whole pages are compared for two answers that have the same axis. |
+| A revealed guess can't be changed. | None of the notebook's methods changes or removes a revealed sketch. The page reveals one only by a step in the notebook, and no handler calls for a new notebook. | That nothing writes over the saved notebook, and that it outlasts a reload, a second tab and a reworded lesson. |
+| What's judged is what the student drew. | Until the reveal, drawing, erasing and revealing each take effect, on that chart alone. Both lines begin with the known part, and go on with the guesses or the real values. | Turning a drag or a key into guesses. |
+| The next reader starts blank. | Handing over waits for a yes, and leaves every chart blank and hidden. What's given to draw in gray is just the earlier readers' revealed sketches of that series. | Drawing them. |
+| Feedback names only years in the data. | Every year in a finding is one of the series' years. | Putting the findings into sentences and rings. |
+| What's said of level and slope is true. | Each verdict fits the two lines' values, by the numbers below, and the widest gap is the widest. The stretches divide the sketch at the real turns, and leave out only the years within a turn. | The two averages that are quoted, and which stretch gets the headline. |
+| What's said of timing is true. | The turns that are found are just those that the hidden years show, and each that counts gets a finding. A late turn is later, and an early one earlier, by more than a tenth of the span. Unless the real line is jagged, turns are paired just when each is the other's nearest. | On a jagged series, whether a turn that isn't excused is called late or early, or else missed or imagined. |
+| No finding blames a student for a turn that was already plain in the years shown. | No timing finding is about a turn, of either line, that a later shown value is more than the overlooked twentieth away from. | |
+| On a jagged series, a turn that both lines make is never counted against the student. | It's a mistake only if its counterpart is already called on time with another turn. One turn answers for only one, a pair that's on time without this rule stays so, and a jagged line's small turn is never a mistake. | That no other pairing would excuse one more, as by freeing the spare half of a twin peak. Random sketches are checked against every way to pair their turns. |
 | A habit is reported only if it's in two of the reader's sketches. | A habit is listed just when it appears in two or more reviews. Each review is of the present reader's revealed sketch of a different series. | Which findings count as which habit, and showing the list. |
-| No finding blames a student for a turn that was already plain in the years shown. | No timing finding is about a turn, of either line, that a later shown value is more than the overlooked twentieth away from. | That a turn which took the hidden years to show still counts. |
-| On a jagged series, a turn that both lines make is never counted against the student. | Nothing. | All of it. Random sketches are checked against every way to pair their turns. |
 
-Whether a verdict is the right one is only tested, and so are drawing, pasting and links. The rules
-are in site/src/rules, which has no vars or views.
+The rules are in site/src/rules, which has no vars or views. Start with the claims on `Review`, and
+with timing_spec.stet. The proofs stop in these places:
+
+- **They're about calls that return.** That judging a sketch never panics is only tested.
+- **No claim says what a view draws,** and pasting and links are only tested too.
+- **`only_the_axis_tells` lists today's ways to read a sketch,** so a new one has to be added there.
+  It leaves out comparing or saving a whole series, as the notebook and a link do.
+- **A saved notebook or a link is checked as it's read,** and refused if it breaks its type's claims.
 
 These rules keep an honest reader honest. With no server, the answers are in the page's code or in
 the link, where they're encoded but not encrypted. Someone can also clear the browser's storage, or
 pose as the next reader. *For teachers* has no password, and shows the rows that were pasted in that
 browser.
 
+### What the axis gives away
+
+The axis has to fit the answer, so it's worked out from the hidden values. It's proved to depend on
+just two things about them:
+
+- **How far the line gets from the last known value.** A tall axis over a calm known part tells of a
+  large change. There's as much room below as above, so as not to tell which way, unless the axis
+  stops at zero. So a very large rise does show.
+- **Whether any value is negative.** The axis goes below zero just when the data do. Under a known
+  part that doesn't, that tells of a hidden negative value.
+
+A teacher sees the axis in her preview. If it tells too much, she can show more of the years.
+
 ## How a sketch is judged
 
-A difference of up to a twentieth of the chart's height is overlooked. The axis leaves about as much
-room above the last known value as below it, so as not to hint at the direction. It stops at zero
-unless the data go lower, so a very large rise does show in the axis.
+A difference of up to a twentieth of the chart's height is overlooked.
 
 - **Level** compares the averages of the hidden years, and says so if errors only cancel out.
 - **Slope** compares each stretch between the real line's turning points, or the whole span if there
@@ -79,7 +101,8 @@ are paired as usual. The rule has limits:
 
 A large turn may reach the very same height twice, with a small dip between. It's named by both
 years, but each part can answer for a turn of its own, and a part that was plain in the shown years
-isn't named.
+isn't named. A turn that's drawn between the two is on time, even if the part that's named is more
+than a tenth of the span away.
 
 ## Stet's parts
 

@@ -13,7 +13,7 @@ import ./saltmere
 
 const config = site.Config { base: "./" }
 
-// The notebook's methods keep a revealed guess, and no handler can swap it for a blank notebook.
+// The notebook's methods keep a revealed guess, and no handler makes a new one to replace it.
 claim never uses Notebook.new
 
 // Handing over can't be undone, so the reader has to agree to it.
