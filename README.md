@@ -58,7 +58,7 @@ The axis has to fit the answer, so it's worked out from the hidden values. It's 
 just two things about them:
 
 - **How far the line gets from the last known value.** A tall axis over a calm known part tells of a
-  large change. There's as much room below as above, so as not to tell which way, unless the axis
+  large change. The room below and above is about equal, so as not to tell which way, unless the axis
   stops at zero. So a very large rise does show.
 - **Whether any value is negative.** The axis goes below zero just when the data do. Under a known
   part that doesn't, that tells of a hidden negative value.
