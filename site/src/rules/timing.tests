@@ -161,3 +161,11 @@ test "a peak between twins is on time, though only the far twin is named" {
   expect summary(outcome_after(known, real, [80, 60, 50, 40, 30, 30, 30, 30]))
     .has("2005 on time in 2003")
 }
+
+test "a peak that's drawn ten years early is early, though a shown peak had the same height" {
+  real = [58, 51, 57, 50, 57, 51, 58, 52, 58, 52, 60, 20]
+  drawn = [80, 75, 70, 65, 60, 55, 50, 45, 40, 35, 30, 20]
+  for shown_peak in [59, 60] {
+    expect summary(outcome_after([20, shown_peak, 50], real, drawn)).has("2013 early in 2003")
+  }
+}
