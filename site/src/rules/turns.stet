@@ -255,9 +255,9 @@ pub fn of_line(outcome: Outcome, line: [Int]) -> List<Turn> {
   spec all = all_of(outcome, line)
   spec large_swing = 3 * outcome.axis.tolerance()
   claim are_in_order(result)
-  claim every turn in result {
-    any part in all { turn.includes(part) }
-  }
+
+  // A sketch is judged by no year of a turn that was plain in the shown years.
+  claim every turn in result { turn.is_made_of(all) and turn.was_unseen(outcome, line) }
 
   claim every turn in result {
     turn.is_among(outcome.years) and turn.last < outcome.years[outcome.years.size - 1]
