@@ -100,9 +100,9 @@ are paired as usual. The rule has limits:
   miss its peak, though one of the scribble's small bumps lies on it.
 
 A large turn may reach the very same height twice, with a small dip between. It's named by both
-years, but each part can answer for a turn of its own, and a part that was plain in the shown years
-isn't named. A turn that's drawn between the two is on time, even if the part that's named is more
-than a tenth of the span away.
+years, but each part can answer for a turn of its own. A part that was plain in the shown years
+doesn't count at all. If both parts count, a turn that's drawn between them is on time. It stays so
+when one part answers for another turn, even if the other is more than a tenth of the span away.
 
 ## Stet's parts
 

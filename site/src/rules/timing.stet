@@ -123,7 +123,7 @@ fn judge_the_rest(outcome: Outcome, on_time: [Pair], same: [Pair]) -> List<Timin
   )
   wholes = pair_nearest(real, drawn, leeway(outcome))
 
-  // A finding doesn't name a part of a large turn that was shown, or that has a finding of its own.
+  // A finding doesn't name a part of a large turn that has a finding of its own.
   real_parts = without(turns.all_of(outcome, outcome.real), same_real)
   drawn_parts = without(turns.all_of(outcome, outcome.drawn), same_drawn)
   findings = narrow_each(wholes, real_parts, drawn_parts)

@@ -156,10 +156,16 @@ test "a peak that's drawn midway between two answers for the earlier" {
     == ["2002 late in 2003", "2003 missed", "2004 missed"]
 }
 
-test "a peak between twins is on time, though only the far twin is named" {
+test "a peak between a shown twin and a hidden one is timed by the hidden one" {
   (known, real) = ([30, 60, 50], [52, 55, 60, 20, 26, 19, 25, 18])
   expect summary(outcome_after(known, real, [80, 60, 50, 40, 30, 30, 30, 30]))
-    .has("2005 on time in 2003")
+    .has("2005 early in 2003")
+}
+
+test "a peak between hidden twins stays on time when one of them answers for another" {
+  real = [60, 80, 72, 74, 76, 78, 80, 60, 40, 47, 30]
+  expect summary(outcome(real, [60, 70, 80, 95, 85, 60, 79, 50, 40, 35, 30]))
+    == ["2003 on time in 2005", "2007 imagined", "2008 on time in 2008"]
 }
 
 test "a peak that's drawn ten years early is early, though a shown peak had the same height" {

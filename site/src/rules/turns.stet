@@ -271,9 +271,11 @@ pub fn of_line(outcome: Outcome, line: [Int]) -> List<Turn> {
 
   claim if all.size <= 3 { result == all }
 
-  // A jagged line is judged by its large turns, and by all of them.
-  claim if all.size > 3 {
-    every turn in result { turn.is_made_by(outcome.years, line, large_swing) }
+  // A jagged line is judged by the unseen parts of its large turns, and by all of them.
+  claim all.size <= 3 or every turn in result {
+    any whole: Turn {
+      whole.is_made_by(outcome.years, line, large_swing) and turn.narrows(whole, all)
+    }
   }
 
   claim all.size <= 3 or every swing: Swing {
@@ -297,5 +299,7 @@ pub fn of_line(outcome: Outcome, line: [Int]) -> List<Turn> {
     meeting_is_including(whole, part, outcome, line, outcome.axis.tolerance())
   }
 
-  large.filter(whole => found.any(part => whole.includes(part)))
+  large
+    .filter(whole => found.any(part => whole.includes(part)))
+    .map(whole => whole.narrowed_to(found))
 }
