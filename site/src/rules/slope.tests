@@ -35,3 +35,9 @@ test "a turn that was shown isn't one of the swings" {
   found = compare(outcome_after([30, 60, 54], [20, 70, 20, 50, 43, 80], [50; 6]))
   expect found.map(it => it.to.year) == [2003, 2004, 2005, 2008]
 }
+
+test "a rise that's drawn while the real line rests on its floor is exaggerated" {
+  real = [5, 5, 5, 5, 5, 5, 15, 25]
+  found = compare(outcome_after([50, 40, 5], real, [15, 25, 35, 45, 55, 65, 75, 85]))
+  expect found.map(it => (it.from.year, it.to.year, it.verdict)) == [(2002, 2010, :exaggerated)]
+}
