@@ -17,7 +17,11 @@ pub type Review {
   claim every finding in @timings { finding.is_among(@outcome.years) }
   // No finding is about a turn that was already plain in the years shown.
   claim every finding in @timings { finding.was_unseen(@outcome) }
-  // What's said of the level and the slope is true, and no part of the sketch goes unjudged.
+  // No year of the sketch goes unjudged, whatever the real line does there.
+  claim every year in @outcome.years[@outcome.anchor + 1..] {
+    any stretch in @stretches { stretch.from.year < year <= stretch.to.year }
+  }
+  // What's said of the level and the slope is true.
   claim @level.is_true_of(@outcome)
   claim every stretch in @stretches { stretch.is_true_of(@outcome) }
   claim @stretches.size > 0 and slope.divide(@stretches, @outcome)
