@@ -39,25 +39,21 @@ pub spec fn Stretch.is_true_of(self, outcome: Outcome) -> Bool {
     and @verdict.fits(@to.real - @from.real, @to.drawn - @from.drawn, outcome.axis.tolerance())
 }
 
-// The stretches divide the sketch at the real line's turns and nowhere else, or not at all if there
-// are more than three. They leave out only the years within a turn.
+// The stretches divide the whole sketch at the first year of each real turn and nowhere else, or
+// not at all if there are more than three.
 pub spec fn divide(stretches: [Stretch], outcome: Outcome) -> Bool {
-  years = outcome.years
   counted = turns.of_line(outcome, outcome.real)
   breaks = counted[..if counted.size > 3 { 0 } else { counted.size }]
   (every i in 1..stretches.size {
     any turn in breaks {
-      stretches[i - 1].to.year == turn.first and stretches[i].from.year == turn.last
+      stretches[i - 1].to.year == turn.first == stretches[i].from.year
     }
   })
     and (every stretch in stretches {
-      every turn in breaks {
-        stretch.to.year <= turn.first or turn.last <= stretch.from.year
-      }
+      every turn in breaks { not (stretch.from.year < turn.first < stretch.to.year) }
     })
-    and every year in years[outcome.anchor + 1..] {
-      (any stretch in stretches { stretch.from.year < year <= stretch.to.year })
-        or any turn in breaks { turn.first < year <= turn.last }
+    and every year in outcome.years[outcome.anchor + 1..] {
+      any stretch in stretches { stretch.from.year < year <= stretch.to.year }
     }
 }
 
@@ -72,28 +68,28 @@ pub fn compare(outcome: Outcome) -> List<Stretch> {
   for done, turn in breaks {
     spec start = outcome.years[outcome.anchor]
 
-    invariant from == if done == 0 { start } else { max(start, breaks[done - 1].last) }
+    invariant from == if done == 0 { start } else { max(start, breaks[done - 1].first) }
     invariant stretches.is_empty()
       or (done > 0 and stretches[stretches.size - 1].to.year == breaks[done - 1].first)
     invariant every i in 1..stretches.size {
       any it in breaks {
-        stretches[i - 1].to.year == it.first and stretches[i].from.year == it.last
+        stretches[i - 1].to.year == it.first == stretches[i].from.year
       }
     }
 
     invariant every stretch in stretches {
-      every it in breaks { stretch.to.year <= it.first or it.last <= stretch.from.year }
+      every it in breaks { not (stretch.from.year < it.first < stretch.to.year) }
     }
 
     invariant every year: Year {
       if start < year <= from {
-        (any stretch in stretches { stretch.from.year < year <= stretch.to.year })
-          or any it in breaks { it.first < year <= it.last }
+        any stretch in stretches { stretch.from.year < year <= stretch.to.year }
       }
     }
 
-    if turn.first > from { stretches.push(between(outcome, from, turn.first)) }
-    from = max(from, turn.last)
+    if turn.first <= from { continue }
+    stretches.push(between(outcome, from, turn.first))
+    from = turn.first
   }
 
   stretches.push(between(outcome, from, outcome.years[outcome.years.size - 1]))

@@ -23,8 +23,8 @@ test "a turn where the sketch begins makes no empty stretch" {
   expect summary([40, 30], [60, 70]) == [(2001, 2003, :reversed)]
 }
 
-test "a flat top belongs to neither stretch" {
-  expect summary([70, 70, 30], [70, 70, 60]) == [(2001, 2002, :matched), (2003, 2004, :understated)]
+test "a flat top belongs to the stretch after it" {
+  expect summary([70, 70, 30], [70, 70, 60]) == [(2001, 2002, :matched), (2002, 2004, :understated)]
 }
 
 test "a line that swings many times is one stretch" {
