@@ -1,3 +1,5 @@
+import ./bumpy { rows_from, through }
+import ./plan { Draft }
 import ./samples { outcome }
 
 test "the averages leave out the years that were shown" {
@@ -18,4 +20,9 @@ test "a gap within the tolerance is close" {
 test "errors that cancel out aren't called close" {
   level = compare(outcome([60, 70], [30, 100]))
   expect level.verdict == :mixed and level.widest.year == 2002
+}
+
+test "an average is rounded to the nearest, and isn't cut short" {
+  series = Draft { rows: rows_from(2000, "0.3 0.32 0.34 0.345 0.346 0.346") }.series()
+  expect compare(through(series, [(2005, 0.34)])).real_average == 346
 }
