@@ -77,7 +77,11 @@ pub fn Axis.ticks(self) -> List<Int> {
 }
 
 // Guesses and averages are rounded to this, since a hand can't draw more finely.
-pub fn Axis.grain(self) -> Int { power_of_ten_within(@height() / 100) }
+pub fn Axis.grain(self) -> Int {
+  claim 1 <= result <= max(1, (@high - @low) / 100)
+
+  power_of_ten_within(@height() / 100)
+}
 
 // Returns the nearest value that can be drawn.
 pub fn Axis.snap(self, value: Int) -> Int { amounts.round_to(value, @grain()).clamp(@low, @high) }

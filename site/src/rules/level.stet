@@ -16,10 +16,17 @@ pub spec fn Level.is_true_of(self, outcome: Outcome) -> Bool {
     and (@verdict == :low) == (over < -allowed)
     and (@verdict == :close)
       == (over.abs() <= allowed and hidden.sum(it => (it.drawn - it.real).abs()) <= allowed)
+    and is_average(@real_average, hidden.sum(it => it.real), hidden.size, outcome.axis.grain())
+    and is_average(@drawn_average, hidden.sum(it => it.drawn), hidden.size, outcome.axis.grain())
     and hidden.has(@widest)
     and every it in hidden {
       (it.drawn - it.real).abs() <= (@widest.drawn - @widest.real).abs()
     }
+}
+
+// `quoted` is within half a grain of the exact average.
+spec fn is_average(quoted: Int, total: Int, count: Int, grain: Int) -> Bool {
+  2 * (quoted * count - total).abs() <= grain * count
 }
 
 pub fn compare(outcome: Outcome) -> Level {
