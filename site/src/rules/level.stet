@@ -46,10 +46,17 @@ pub fn compare(outcome: Outcome) -> Level {
   grain = outcome.axis.grain()
   Level {
     verdict: judge(readings, outcome.axis.tolerance()),
-    real_average: amounts.round_to(readings.sum(reading => reading.real) / readings.size, grain),
-    drawn_average: amounts.round_to(readings.sum(reading => reading.drawn) / readings.size, grain),
+    real_average: average(readings.sum(reading => reading.real), readings.size, grain),
+    drawn_average: average(readings.sum(reading => reading.drawn), readings.size, grain),
     widest: readings.min_by(reading => -reading.gap().abs()) else panic("some years are guessed"),
   }
+}
+
+fn average(total: Int, count: Int, grain: Int) -> Int {
+  require count > 0 and grain > 0
+  claim is_average(result, total, count, grain)
+
+  amounts.round_to(total, grain * count) / count
 }
 
 fn judge(readings: [Reading], tolerance: Int) -> Verdict {
