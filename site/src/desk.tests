@@ -112,3 +112,22 @@ test "the desk opens at its top, from far down the article" {
   tab.click("For teachers")
   expect becomes_true(5s, () => tab.bounding_box(css("h1")).y > 0.0)
 }
+
+test "a half-written chart is still there after its tab is closed" {
+  tab = open_tab("/#teach")
+  tab.type("Headline", "Half done")
+  tab.close()
+  expect open_tab("/#teach").value("Headline") == "Half done"
+}
+
+test "saving a chart in one tab doesn't erase the story that was saved in another" {
+  (first, second) = (open_tab("/#teach"), open_tab("/#teach"))
+  add_chart(first, "Swifts", rows)
+  for tab in [first, second] { tab.press_in("Edit Swifts", "enter") }
+
+  second.type("Story, shown before they draw", "The roof was mended.")
+  for tab in [second, first] { tab.press_in("Headline", "enter") }
+
+  first.press_in("Edit Swifts", "enter")
+  expect first.value("Story, shown before they draw") == "The roof was mended."
+}
