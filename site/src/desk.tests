@@ -131,3 +131,51 @@ test "saving a chart in one tab doesn't erase the story that was saved in anothe
   first.press_in("Edit Swifts", "enter")
   expect first.value("Story, shown before they draw") == "The roof was mended."
 }
+
+table Field    | label: Str {
+  headline     | "Headline"
+  measure      | "What’s measured"
+  story        | "Story, shown before they draw"
+  explanation  | "Explanation, shown after the reveal"
+  title        | "Lesson title"
+  introduction | "Introduction"
+}
+
+type Side = left | right
+type Move = write(Field) | save | reload | reopen | try_out
+type Moves = List<(Side, Move)> where it.size <= 12
+
+fn begin_editing(tab: BrowserTab) {
+  if not tab.is_visible("Save changes") { tab.press_in(css(".planned .end"), "enter") }
+}
+
+test "each field keeps what was last typed in it, whatever two tabs do" (moves: Moves) {
+  set_time_limit(120s)
+  var tabs = [open_tab("/#teach"), open_tab("/#teach")], typed = Map<Field, Text>()
+  add_chart(tabs[0], "Swifts", rows)
+  for i, (side, move) in moves {
+    tab = copy tabs[Int(side)]
+    begin_editing(tab)
+    match move {
+      :write(field) => {
+        tab.type(field.label, "Words {i}")
+        typed[field] = "Words {i}"
+      }
+      :save => tab.press_in("Save changes", "enter")
+      :reload => tab.reload()
+      :reopen => {
+        tab.close()
+        tabs[Int(side)] = open_tab("/#teach")
+      }
+      :try_out => {
+        tab.press_in("Try it as a student", "enter")
+        tab.back()
+      }
+    }
+  }
+
+  for tab in tabs {
+    begin_editing(tab)
+    for field, words in typed { expect tab.value(field.label) == words }
+  }
+}
