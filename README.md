@@ -19,7 +19,8 @@ tried only in Chromium.
   value is written under its year, where it can't hide a line or a ring.
 - **Teachers** open *For teachers*, paste two columns of years and values, and copy a link that
   carries the whole lesson. A series has 4 to 250 years, which may have gaps. Values go up to a
-  trillion either way, and are rounded to three decimals.
+  trillion either way, and are rounded to three decimals. The lesson and a half-written chart are
+  kept in the browser, and are the same in every tab.
 - **On a shared computer,** *Hand over to the next reader* gives blank charts under a new reader's
   number. Earlier lines are kept, and show in gray once the new reader has revealed that chart.
 

@@ -1,11 +1,12 @@
-// The teacher's plan, and the chart that she's typing. Both outlast a reload.
+// The teacher's plan, and the chart that she's typing. Both outlast their tab. All tabs share one
+// form, since a stale copy of a chart could be saved over newer work.
 import storage
 import extra/sortable
 import widgets/dialog
 import ./rules/plan { Draft, Plan }
 
 live saved_plan = storage.slot("plan", Plan {})
-live saved_draft = storage.slot("draft", Draft {}, area: :session)
+live saved_draft = storage.slot("draft", Draft {})
 
 pub live current = @saved_plan.value
 pub live draft = @saved_draft.value
