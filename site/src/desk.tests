@@ -1,3 +1,4 @@
+import random
 import test_tabs { BrowserTab, becomes_true, css, open_tab, wait }
 import ./gestures { sketch_and_reveal }
 
@@ -141,21 +142,28 @@ table Field    | label: Str {
   introduction | "Introduction"
 }
 
-type Side = left | right
 type Move = write(Field) | save | reload | reopen | try_out
-type Moves = List<(Side, Move)> where it.size <= 12
 
-fn begin_editing(tab: BrowserTab) {
-  if not tab.is_visible("Save changes") { tab.press_in(css(".planned .end"), "enter") }
+// Each of two tabs makes every move once.
+fn shuffled_moves(seed: u64) -> List<(Int, Move)> {
+  kinds = Field.all.map(field => Move.write(field)) + [:save, :reload, :reopen, :try_out]
+  var moves = kinds.flat_map(move => [(0, move), (1, move)]), rng = random.new(seed)
+  rng.shuffle(edit moves)
+  moves
 }
 
-test "each field keeps what was last typed in it, whatever two tabs do" (moves: Moves) {
+fn expect_to_find(typed: Map<Field, Text>, tab: BrowserTab) {
+  if not tab.is_visible("Save changes") { tab.press_in(css(".planned .end"), "enter") }
+  for field, words in typed { expect tab.value(field.label) == words }
+}
+
+test "each field keeps what was last typed in it, whatever two tabs do" {
   set_time_limit(120s)
   var tabs = [open_tab("/#teach"), open_tab("/#teach")], typed = Map<Field, Text>()
   add_chart(tabs[0], "Swifts", rows)
-  for i, (side, move) in moves {
-    tab = copy tabs[Int(side)]
-    begin_editing(tab)
+  for i, (side, move) in shuffled_moves(each(1, 2, 3)) {
+    tab = copy tabs[side]
+    expect_to_find(typed, tab)
     match move {
       :write(field) => {
         tab.type(field.label, "Words {i}")
@@ -165,7 +173,7 @@ test "each field keeps what was last typed in it, whatever two tabs do" (moves: 
       :reload => tab.reload()
       :reopen => {
         tab.close()
-        tabs[Int(side)] = open_tab("/#teach")
+        tabs[side] = open_tab("/#teach")
       }
       :try_out => {
         tab.press_in("Try it as a student", "enter")
@@ -174,8 +182,5 @@ test "each field keeps what was last typed in it, whatever two tabs do" (moves: 
     }
   }
 
-  for tab in tabs {
-    begin_editing(tab)
-    for field, words in typed { expect tab.value(field.label) == words }
-  }
+  for tab in tabs { expect_to_find(typed, tab) }
 }
