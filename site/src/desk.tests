@@ -184,3 +184,13 @@ test "each field keeps what was last typed in it, whatever two tabs do" {
 
   for tab in tabs { expect_to_find(typed, tab) }
 }
+
+test "a complaint about a discarded form isn't left under the next chart" {
+  tab = open_tab("/#teach")
+  add_chart(tab, "Swifts", rows)
+  add_chart(tab, "Martins", "1990\tlots")
+  expect tab.texts(css("form .danger")) == ["A chart needs 4 to 250 years, and this has 1."]
+  tab.press_in("Edit Swifts", "enter")
+  tab.click("Discard")
+  expect not tab.screen().contains("A chart needs")
+}
