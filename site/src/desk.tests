@@ -194,3 +194,20 @@ test "a complaint about a discarded form isn't left under the next chart" {
   tab.click("Discard")
   expect not tab.screen().contains("A chart needs")
 }
+
+test "a complaint ends however the form comes to change, and from whichever tab" {
+  (tab, other) = (open_tab("/#teach"), open_tab("/#teach"))
+  for _ in 0..2 { add_chart(tab, "Swifts", rows) }
+
+  expect tab.screen().contains("already has these rows")
+  acting = each(tab, other)
+  match each("Headline", "Edit Swifts", "Clear the form") {
+    "Headline" => acting.type("Headline", "Martins")
+    button => {
+      acting.press_in(button, "enter")
+      acting.click("Discard")
+    }
+  }
+
+  expect not tab.screen().contains("already has these rows")
+}
