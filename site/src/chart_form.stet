@@ -26,9 +26,10 @@ pub view ChartForm() {
   live draft = teacher.draft
   live preview = preview_of(@draft)
 
-  fn update(typed: Draft) {
+  task forget_refusal {
+    restart on @draft
+
     @refusal = ""
-    teacher.set_draft(typed)
   }
 
   <form
@@ -43,11 +44,11 @@ pub view ChartForm() {
           spellcheck="false"
           placeholder="1990, 15\n1995, 26\n2000, 33\n2005, 36"
           value={@draft.rows}
-          on.input={update(Draft { ..@draft, rows: value })}
+          on.input={teacher.set_draft(Draft { ..@draft, rows: value })}
         ></textarea>
       </label>
       if @draft == Draft {} {
-        <button type="button" on.click={update(example)}>"Fill in an example"</button>
+        <button type="button" on.click={teacher.set_draft(example)}>"Fill in an example"</button>
       }
     </div>
     <div class="preview">
@@ -62,7 +63,7 @@ pub view ChartForm() {
             "Last year that students see"
             <select
               value={series.anchor().year}
-              on.change={update(Draft { ..@draft, last_shown: value })}
+              on.change={teacher.set_draft(Draft { ..@draft, last_shown: value })}
             >
               for year in plan.stopping_years(series.years) {
                 <option value="{year}">"{year}"</option>
@@ -72,20 +73,13 @@ pub view ChartForm() {
         }
       }
     </div>
-    <Words draft={@draft} on.write={update(value)}/>
+    <Words draft={@draft} on.write={teacher.set_draft(value)}/>
     <footer>
       <button class="primary">
         if @draft.id is none { "Add to the lesson" } else { "Save changes" }
       </button>
       if @draft != Draft {} {
-        <button
-          type="button"
-          class="ghost"
-          on.click={
-            @refusal = ""
-            teacher.open_draft(Draft {})
-          }
-        >
+        <button type="button" class="ghost" on.click={teacher.open_draft(Draft {})}>
           "Clear the form"
         </button>
       }
