@@ -211,3 +211,17 @@ test "a complaint ends however the form comes to change, and from whichever tab"
 
   expect not tab.screen().contains("already has these rows")
 }
+
+test "a saved chart that no longer reads is named, and can be mended" {
+  tab = open_tab("/#teach")
+  tab.store(:local, "plan", `{"charts":[{"id":1,"title":"Swifts","rows":"1990"}],"next_id":2}`)
+  expect tab.is_visible(
+    "There’s no link until you edit “Swifts”. Line 1: give a year and just one value."
+  )
+  expect not tab.is_visible("Try it as a student")
+
+  tab.press_in("Edit Swifts", "enter")
+  tab.type("Years and values", rows)
+  tab.press_in("Save changes", "enter")
+  expect tab.is_visible("Try it as a student")
+}
