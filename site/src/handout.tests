@@ -52,3 +52,12 @@ test "the longest series is drawn in one sweep" {
   sketch_and_reveal(tab, 1, [])
   expect tab.count(css(".finding")) == 3
 }
+
+test "any saved chart goes into the link, or else is named" (chart: Draft) {
+  code = pack(Plan { charts: [swifts, chart] }) catch problem {
+    expect problem.message.contains("“{chart.title}”")
+    return
+  }
+
+  expect unpack(code)?.passages.size == 2
+}
