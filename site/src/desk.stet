@@ -7,6 +7,7 @@ import widgets/toasts
 import ./chart_form { ChartForm }
 import ./handout
 import ./masthead { Masthead }
+import ./rules/plan { Plan }
 import ./teacher
 
 pub view Desk() {
@@ -35,14 +36,28 @@ pub view Desk() {
   </main>
 }
 
+type Link = ready(Text) | refused(Text)
+
+fn link_for(plan: Plan) -> Link {
+  :ready(handout.pack(plan) catch problem { return :refused(problem.message) })
+}
+
 view Sharing() {
-  live code = handout.pack(teacher.current)
-  live size = handout.unpack(@code)?.passages.size else 0
+  live link = link_for(teacher.current)
+
+  match @link {
+    :ready(code) => <LinkButtons code={code}/>
+    :refused(message) => <p class="alert warning" role="status">{message}</p>
+  }
+}
+
+view LinkButtons(code: Str) {
+  live size = handout.unpack(code)?.passages.size else 0
 
   action copy_link() {
     skip if running
 
-    if await Clipboard.write("{window.origin}{router.url.cut('#').0}#lesson={@code}") {
+    if await Clipboard.write("{window.origin}{router.url.cut('#').0}#lesson={code}") {
       toasts.show("Copied. If you change the lesson, copy its link again.")
     } else {
       toasts.show("This browser wouldn’t copy it. Try it as a student, and copy the address there.")
@@ -54,7 +69,7 @@ view Sharing() {
       <button class="primary" on.click={copy_link()}>
         <Icon name={icons.link}/>"Copy the link for students"
       </button>
-      <a class="button" href="#lesson={@code}">
+      <a class="button" href="#lesson={code}">
         <Icon name={icons.pencil_line}/>"Try it as a student"
       </a>
       <span class="muted size">

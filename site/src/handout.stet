@@ -2,6 +2,7 @@
 import codec
 import json { Json }
 import ./rules/lesson { Lesson, Passage }
+import ./rules/paste { Problem }
 import ./rules/plan { Plan }
 import ./saltmere
 
@@ -13,8 +14,9 @@ pub const default_introduction =
 data Handout { title: Text, introduction: Text, has_saltmere: Bool, passages: List<Passage> }
 Handout is Json
 
-// Base64 also keeps the answers from being read off the address bar.
-pub fn pack(plan: Plan) -> Text {
+// Base64 also keeps the answers from being read off the address bar. This fails if an earlier
+// version of the page saved a chart that today's would refuse.
+pub fn pack(plan: Plan) -> Text fails Problem {
   handout = Handout {
     title: if plan.title.is_blank() { default_title } else { plan.title.trim() },
     introduction: if plan.introduction.is_blank() {
@@ -23,8 +25,8 @@ pub fn pack(plan: Plan) -> Text {
       plan.introduction.trim()
     },
     has_saltmere: plan.has_saltmere,
-    passages: plan.charts.map(chart => chart.passage() catch _ {
-      panic("a plan takes only charts that read")
+    passages: plan.charts.map(chart => chart.passage() catch problem {
+      fail Problem { message: "There’s no link until you edit “{chart.title}”. {problem.message}" }
     }),
   }
 
