@@ -1,6 +1,7 @@
 import random
 import test_tabs { BrowserTab, becomes_true, css, open_tab, wait }
 import ./gestures { sketch_and_reveal }
+import ./rules/bumpy { rows_from }
 
 with test_tabs
 
@@ -224,4 +225,14 @@ test "a saved chart that no longer reads is named, and can be mended" {
   tab.type("Years and values", rows)
   tab.press_in("Save changes", "enter")
   expect tab.is_visible("Try it as a student")
+}
+
+test "a chart with Saltmere's own figures isn't dropped from the link without a word" {
+  tab = open_tab("/#teach")
+  otters = "92 90 85 83 78 76 70 67 65 59 56 52 48 43 37 33 28 24 22 20 23 28 35 44 55"
+  add_chart(tab, "Les loutres", rows_from(2000, otters))
+  tab.click("Begin with the six Saltmere charts")
+  expect tab.texts(css(".alert")) == [
+    "There’s no link until you edit “Les loutres”. “The last day of the dye works” already has these rows.",
+  ]
 }
