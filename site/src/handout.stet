@@ -14,8 +14,7 @@ pub const default_introduction =
 data Handout { title: Text, introduction: Text, has_saltmere: Bool, passages: List<Passage> }
 Handout is Json
 
-// Base64 also keeps the answers from being read off the address bar. This fails if an earlier
-// version of the page saved a chart that today's would refuse.
+// Base64 also keeps the answers from being read off the address bar.
 pub fn pack(plan: Plan) -> Text fails Problem {
   handout = Handout {
     title: if plan.title.is_blank() { default_title } else { plan.title.trim() },
@@ -25,20 +24,42 @@ pub fn pack(plan: Plan) -> Text fails Problem {
       plan.introduction.trim()
     },
     has_saltmere: plan.has_saltmere,
-    passages: plan.charts.map(chart => chart.passage() catch problem {
-      fail Problem { message: "There’s no link until you edit “{chart.title}”. {problem.message}" }
-    }),
+    passages: passages_of(plan),
   }
 
   codec.base64_url(json.encode(handout))
+}
+
+// A chart that was accepted may have been saved by an earlier version of the page, or may repeat
+// one of Saltmere's, which a lesson would leave out.
+fn passages_of(plan: Plan) -> List<Passage> fails Problem {
+  var passages = List<Passage>()
+  for chart in plan.charts {
+    passage = chart.passage() catch problem { fail blocked_by(chart.title, problem.message) }
+    earlier = opening(plan.has_saltmere) + passages
+    if earlier.first_where(it => it.series == passage.series) is some(twin) {
+      fail blocked_by(chart.title, "“{twin.title}” already has these rows.")
+    }
+
+    passages.push(passage)
+  }
+
+  passages
+}
+
+fn blocked_by(title: Str, why: Str) -> Problem {
+  Problem { message: "There’s no link until you edit “{title}”. {why}" }
+}
+
+fn opening(has_saltmere: Bool) -> List<Passage> {
+  if has_saltmere { saltmere.article.passages } else { [] }
 }
 
 // Returns none if the link was cut short or tampered with.
 pub fn unpack(code: Str) -> Lesson? {
   bytes = try codec.from_base64(code)
   handout = try json.try_decode<Handout>(try bytes.utf8())
-  opening = if handout.has_saltmere { saltmere.article.passages } else { [] }
-  passages = opening + handout.passages
+  passages = opening(handout.has_saltmere) + handout.passages
   if passages.is_empty() { return none }
   Lesson(handout.title, handout.introduction, passages)
 }
