@@ -54,3 +54,18 @@ test "no text makes the reader panic" (text: Text) {
   _ = first_value(text)
   _ = first_value("2000\t{text}")
 }
+
+fn values_in(text: Str) -> List<Text> { read_rows(text).map(row => amounts.show(row.value)) }
+
+test "a space before the comma doesn't make it a decimal one" {
+  expect values_in("2000 ,9\n2001 ,10\n2002 ,11\n2003 ,12") == ["9", "10", "11", "12"]
+}
+
+test "a comma at the end of one row doesn't shrink the others" {
+  expect values_in("2000, 950,\n2001, 1,600\n2002, 1,250\n2003, 2,000")
+    == ["950", "1,600", "1,250", "2,000"]
+}
+
+test "digits aren't joined across a currency's sign" {
+  expect first_value("2000\t1€50") == "Line 1: “1€50” isn’t a number like the others."
+}
