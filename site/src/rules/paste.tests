@@ -1,3 +1,5 @@
+import random { Rng }
+
 // Three plain rows follow the one that's tried.
 fn first_value(line: Str) -> Text {
   rows = read_rows("{line}\n2001,1\n2002,2\n2003,3") catch problem { return problem.message }
@@ -68,4 +70,48 @@ test "a comma at the end of one row doesn't shrink the others" {
 
 test "digits aren't joined across a currency's sign" {
   expect first_value("2000\t1€50") == "Line 1: “1€50” isn’t a number like the others."
+}
+
+fn pick(edit rng: Rng, choices: [Str]) -> Text { choices[rng.below(choices.size)] }
+
+test "untidy rows read as they were meant, or are refused if a value holds the separator" (
+  seed: u64,
+) {
+  var rng = random.new(seed)
+  var rows = List<Row>(), text = "", is_unclear = false
+  for year in 2000..2004 {
+    value = Amount((rng.below(2000) - 500) * 10.pow(rng.below(6)))
+    cell = pick(edit rng, ["", "$", "€ "]) + amounts.show(value) + pick(edit rng, ["", "%", " €"])
+    between = pick(edit rng, ["\t", " \t ", ";", " ; ", " ", "   ", ",", ", ", " ,", " , "])
+    end = pick(edit rng, ["", " ", ",", " ,", ", ", ",,", "\t", "\r"])
+    rows.push(Row { year: Year(year), value })
+    text += "{year}{between}{cell}{end}\n"
+    if between.ends_with(",") and cell.has(',') { is_unclear = true }
+    if between.replace(" ", "").is_empty() and cell.has(' ') { is_unclear = true }
+  }
+
+  if is_unclear {
+    expect read_rows(text) fails Problem { .. }
+  } else {
+    expect read_rows(text) == rows
+  }
+}
+
+test "only a decimal mark joins 1 and 50 into a number" {
+  ascii = List.filled_by(95, i => "{Char(u8(32 + i))}")
+  marks = ascii.filter(mark => mark.to_int() is none) + ["£", "€", "¥", "₹", "−", "\u{a0}"]
+  expect marks.filter(mark => not first_value("2000\t1{mark}50").starts_with("Line 1:"))
+    == [",", "."]
+}
+
+test "a stray comma beside one value changes no other" {
+  stray = each(",950", "950,", "950,%", "$,950", `"950,"`)
+  rows = read_rows(
+    "2000{each("\t", ";", ", ")}{stray}\n2001\t1,600\n2002\t5\n2003\t7"
+  ) catch problem {
+    expect problem.message.starts_with("Line 1:") and stray != "950,"
+    return
+  }
+
+  expect rows.map(row => amounts.show(row.value)) == ["950", "1,600", "5", "7"]
 }
