@@ -42,7 +42,7 @@ fn read_lines(text: Str) -> List<Line> fails Problem {
   var lines = List<Line>()
   for index, line in text.replace("\u{feff}", "").lines() {
     number = index + 1
-    cells = split_cells(unicode.trim(line))
+    cells = split_cells(without_last_commas(line))
     first = cells.first() else continue
 
     // A heading has no digits, so a mistyped first year isn't taken for one.
@@ -55,9 +55,16 @@ fn read_lines(text: Str) -> List<Line> fails Problem {
   lines
 }
 
+fn without_last_commas(line: Str) -> Str {
+  var rest = unicode.trim(line)
+  while rest.strip_suffix(",") is some(shorter) { rest = unicode.trim(shorter) }
+
+  rest
+}
+
 // Returns the cells that aren't blank. A bare comma is tried last, since it may be inside a number.
 fn split_cells(line: Str) -> List<Text> {
-  is_spaced = line.cut(' ').0.to_int() is not none
+  is_spaced = line.cut(' ').0.to_int() is not none and line.cut(',').0.trim().to_int() is none
   tidy = if line.has('"') { Text(line) } else { line.replace(", ", "\t") }
   separator: csv.Separator = if tidy.has('\t') {
     '\t'
@@ -96,14 +103,20 @@ fn read_values(lines: [Line]) -> List<Amount> fails Problem {
   values
 }
 
+// One such cell changes how all the others are read, so a stray comma isn't enough.
 fn needs_decimal_comma(cell: Str) -> Bool {
-  read_number(cell, false) is none and read_number(cell, true) is not none
+  is_between_digits(",", cell)
+    and read_number(cell, false) is none
+    and read_number(cell, true) is not none
 }
 
 fn read_number(cell: Str, has_decimal_comma: Bool) -> F64? {
   if not has_digit(cell) { return none }
   var bare = cell.replace("−", "-")
-  for mark in ["$", "£", "€", "¥", "₹", "%"] { bare = bare.replace(mark, "") }
+  for mark in ["$", "£", "€", "¥", "₹", "%"] {
+    if is_between_digits(mark, bare) { return none }
+    bare = bare.replace(mark, "")
+  }
 
   (point, grouping) = if has_decimal_comma { (",", ".") } else { (".", ",") }
   bare = Text(unicode.trim(bare))
@@ -116,6 +129,10 @@ fn read_number(cell: Str, has_decimal_comma: Bool) -> F64? {
 }
 
 fn has_digit(cell: Str) -> Bool { cell.bytes.any(byte => byte.is_digit()) }
+
+fn is_between_digits(mark: Str, cell: Str) -> Bool {
+  cell.split_text(mark).list().count(has_digit) > 1
+}
 
 fn are_thousands(groups: [Str]) -> Bool {
   leading = groups[0].to_int() else return false
