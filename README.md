@@ -12,6 +12,24 @@ tried only in Chromium.
     stet prove          # proves the claims
     stet release        # writes a site that works in any folder, to site/dist
 
+## Open questions
+
+The spec doesn't settle these. Each says what the page does today.
+
+1. **Should the axis hide which way the line goes?** It [tells](#what-the-axis-gives-away) of a
+   negative value or a very large rise. It wouldn't if it went below zero whenever an equal fall
+   would, but then any series that more than doubles gets a negative scale and a wider tolerance.
+2. **Should a smooth series get the rule for [jagged lines](#jagged-lines)?** A sketch with four small
+   wobbles can trace a modest peak exactly, and be told that it missed it.
+3. **Should a long flat top be on time?** A sketch that stays level and then drops in its last year
+   catches a peak in any of the level years, if the shown years were rising.
+4. **Should one chart be allowed to show another's answer?** Only the very same rows are refused, so
+   a chart of 1990 to 2020 can show the hidden half of one of 1990 to 2005.
+5. **Should the teacher say which mark is her decimal one?** From a German spreadsheet, 950 and 1.050
+   are read as 950 and 1.05, and her preview doesn't draw the hidden years.
+6. **Should a browser that can't save refuse to reveal?** It reveals, and says that it couldn't save.
+   A reload then unlocks the guess.
+
 ## Using it
 
 - **Students** drag across the shaded years, or use the arrow keys, and press *Lock in and reveal*.
@@ -21,6 +39,10 @@ tried only in Chromium.
   carries the whole lesson. A series has 4 to 250 years, which may have gaps. Values go up to a
   trillion either way, and are rounded to three decimals. The lesson and a half-written chart are
   kept in the browser, and are the same in every tab.
+- **A pasted comma** groups thousands, unless one of the values, such as 2,5, can only have a decimal
+  comma. Then they're all read that way. A comma at the end of a row is ignored.
+- **There's no link** while a saved chart can't be read, or repeats a Saltmere chart that's in the
+  lesson. The desk names that chart.
 - **On a shared computer,** *Hand over to the next reader* gives blank charts under a new reader's
   number. Earlier lines are kept, and show in gray once the new reader has revealed that chart.
 
@@ -35,7 +57,7 @@ tried only in Chromium.
 | Feedback names only years in the data. | Every year in a finding is one of the series' years. | Putting the findings into sentences and rings. |
 | What's said of level and slope is true. | Each verdict fits the two lines' values, by the numbers below, and the widest gap is the widest. The two averages are right, to within a two-hundredth of the chart's height or else to three decimals. The stretches divide the sketch at the real turns, and leave out no year. | Which stretch gets the headline. |
 | What's said of timing is true. | The turns that are found are just those that the hidden years show, and each that counts gets a finding. A late turn is later, and an early one earlier, by more than a tenth of the span. Unless the real line is jagged, turns are paired just when each is the other's nearest. | On a jagged series, whether a turn that isn't excused is called late or early, or else missed or imagined. |
-| No finding blames a student for a turn that was already plain in the years shown. | No timing finding is about a turn, of either line, that a later shown value is more than the overlooked twentieth away from. | |
+| No finding blames a student for a turn that was already plain in the years shown. | No timing finding is about a turn, of either line, that a later shown value is more than the overlooked twentieth away from. Nor is any turn timed by one. | |
 | On a jagged series, a turn that both lines make is never counted against the student. | It's a mistake only if its counterpart is already called on time with another turn. One turn answers for only one, a pair that's on time without this rule stays so, and a jagged line's small turn is never a mistake. | That no other pairing would excuse one more, as by freeing the spare half of a twin peak. Random sketches are checked against every way to pair their turns. |
 | A habit is reported only if it's in two of the reader's sketches. | A habit is listed just when it appears in two or more reviews. Each review is of the present reader's revealed sketch of a different series. | Which findings count as which habit, and showing the list. |
 
@@ -46,6 +68,8 @@ with timing_spec.stet. The proofs stop in these places:
 - **No claim says what a view draws,** and pasting and links are only tested too.
 - **`only_the_axis_tells` lists today's ways to read a sketch,** so a new one has to be added there.
   It leaves out comparing or saving a whole series, as the notebook and a link do.
+- **A sketch is filed under its exact series.** If a teacher changes a value or the last year shown,
+  that chart starts blank in her new link.
 - **A saved notebook or a link is checked as it's read,** and refused if it breaks its type's claims.
 
 These rules keep an honest reader honest. With no server, the answers are in the page's code or in
