@@ -33,18 +33,18 @@ pub fn pack(plan: Plan) -> Text fails Problem {
 // A chart that was accepted may have been saved by an earlier version of the page, or may repeat
 // one of Saltmere's, which a lesson would leave out.
 fn passages_of(plan: Plan) -> List<Passage> fails Problem {
-  var passages = List<Passage>()
+  var passages = opening(plan.has_saltmere)
+  first_of_hers = passages.size
   for chart in plan.charts {
     passage = chart.passage() catch problem { fail blocked_by(chart.title, problem.message) }
-    earlier = opening(plan.has_saltmere) + passages
-    if earlier.first_where(it => it.series == passage.series) is some(twin) {
+    if passages.first_where(it => it.series == passage.series) is some(twin) {
       fail blocked_by(chart.title, "“{twin.title}” already has these rows.")
     }
 
     passages.push(passage)
   }
 
-  passages
+  passages[first_of_hers..]
 }
 
 fn blocked_by(title: Str, why: Str) -> Problem {
