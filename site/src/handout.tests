@@ -53,7 +53,8 @@ test "the longest series is drawn in one sweep" {
   expect tab.count(css(".finding")) == 3
 }
 
-test "any saved chart goes into the link, or else is named" (chart: Draft) {
+test "any saved chart goes into the link, or else is named" (saved: Draft) {
+  chart = Draft { ..saved, rows: each(saved.rows, swifts.rows, "{swifts.rows}0") }
   code = pack(Plan { charts: [swifts, chart] }) catch problem {
     expect problem.message.contains("“{chart.title}”")
     return
