@@ -77,6 +77,7 @@ pub fn compare(outcome: Outcome) -> List<Stretch> {
       }
     }
 
+    // The turns are in order, so a later one never falls inside a stretch that is done.
     invariant every stretch in stretches {
       every it in breaks { not (stretch.from.year < it.first < stretch.to.year) }
     }

@@ -185,6 +185,8 @@ pub fn pair_nearest(real: [Turn], drawn: [Turn], leeway_years: Int) -> List<Timi
 
   for done, turn in drawn {
     invariant names_each(:real, findings, real) and names_each(:drawn, findings, drawn[..done])
+
+    // A drawn turn is added here only if it has no partner, so no finding has it yet.
     invariant are_apart(:real, findings) and are_apart(:drawn, findings)
     invariant every finding in findings {
       if finding is :imagined(earlier) { drawn[..done].has(earlier) }
