@@ -12,23 +12,18 @@ tried only in Chromium.
     stet prove          # proves the claims
     stet release        # writes a site that works in any folder, to site/dist
 
-## Open questions
+## Rules and limits
 
-The spec doesn't settle these. Each says what the page does today.
-
-1. **Should the axis hide which way the line goes?** It [tells](#what-the-axis-gives-away) of a
-   negative value or a very large rise. It wouldn't if it went below zero whenever an equal fall
-   would, but then any series that more than doubles gets a negative scale and a wider tolerance.
-2. **Should a smooth series get the rule for [jagged lines](#jagged-lines)?** A sketch with four small
-   wobbles can trace a modest peak exactly, and be told that it missed it.
-3. **Should a long flat top be on time?** A sketch that stays level and then drops in its last year
-   catches a peak in any of the level years, if the shown years were rising.
-4. **Should one chart be allowed to show another's answer?** Only the very same rows are refused, so
-   a chart of 1990 to 2020 can show the hidden half of one of 1990 to 2005.
-5. **Should the teacher say which mark is her decimal one?** From a German spreadsheet, 950 and 1.050
-   are read as 950 and 1.05, and her preview doesn't draw the hidden years.
-6. **Should a browser that can't save refuse to reveal?** It reveals, and says that it couldn't save.
-   A reload then unlocks the guess.
+- **The axis stops at zero unless the data go below it.** So it can
+  [tell](#what-the-axis-gives-away) of a negative value or a very large rise.
+- **A smooth series doesn't get the rule for [jagged lines](#jagged-lines).** A sketch with four small
+  wobbles can trace a modest peak exactly, and be told that it missed it.
+- **Overlapping series are allowed,** since a teacher may want a sequel, and one can show another's
+  answer. Only the very same rows are refused.
+- **A browser that can't save still reveals and warns.** A reload then unlocks the guess.
+- **A shown turn counts for nothing,** in the slope or the timing, and a half-shown twin goes by its
+  hidden year.
+- **A peak drawn between hidden twins is on time.**
 
 ## Using it
 
