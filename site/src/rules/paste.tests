@@ -115,3 +115,10 @@ test "a stray comma beside one value changes no other" {
 
   expect rows.map(row => amounts.show(row.value)) == ["950", "1,600", "5", "7"]
 }
+
+test "an exponent needs no decimal mark before it" {
+  expect values_in("2000,1E+11\n2001,1.1E+11\n2002,1.2E+11\n2003,2e11")
+    == ["100,000,000,000", "110,000,000,000", "120,000,000,000", "200,000,000,000"]
+  expect first_value("2000,1E+13") == "Line 1: that’s over a trillion. Use a larger unit."
+  expect first_value("2000,1E") == "Line 1: “1E” isn’t a number like the others."
+}
