@@ -122,3 +122,24 @@ test "an exponent needs no decimal mark before it" {
   expect first_value("2000,1E+13") == "Line 1: that’s over a trillion. Use a larger unit."
   expect first_value("2000,1E") == "Line 1: “1E” isn’t a number like the others."
 }
+
+test "any value reads back from a spreadsheet's scientific form" (seed: u64) {
+  var rng = random.new(seed)
+  (places, power) = (rng.below(3), rng.below(13) - 1)
+  digits = 1 + rng.below(10.pow(places + 1) - 1)
+  sign = pick(edit rng, ["", "-"])
+  var cell = "{sign}{digits / 10.pow(places)}"
+  if places > 0 {
+    cell += pick(edit rng, [".", ","]) + (digits % 10.pow(places)).zero_pad(places)
+  }
+
+  cell += pick(edit rng, ["E", "e"]) + if power < 0 { "-" } else { pick(edit rng, ["", "+"]) }
+  cell += power.abs().zero_pad(1 + rng.below(2))
+  meant = digits * 10.pow(3 + power - places)
+  expect first_value("2000\t{cell}") == amounts.show(if sign == "" { meant } else { -meant })
+}
+
+test "an exponent isn't taken for a group of thousands" {
+  expect first_value("2000\t1,5E3") == "1,500"
+  expect first_value("2000\t1 E+3") == "Line 1: “1 E+3” isn’t a number like the others."
+}
