@@ -32,8 +32,8 @@ tried only in Chromium.
   value is written under its year, where it can't hide a line or a ring.
 - **Teachers** open *For teachers*, paste two columns of years and values, and copy a link that
   carries the whole lesson. A series has 4 to 250 years, which may have gaps. Values go up to a
-  trillion either way, and are rounded to three decimals. The lesson and a half-written chart are
-  kept in the browser, and are the same in every tab.
+  trillion either way, may be written as 1E+11 or 1.1E+11, and are rounded to three decimals. The
+  lesson and a half-written chart are kept in the browser, and are the same in every tab.
 - **A pasted comma** groups thousands, unless one of the values, such as 2,5, can only have a decimal
   comma. Then they're all read that way. A comma at the end of a row is ignored.
 - **There's no link** while a saved chart can't be read, or repeats a Saltmere chart that's in the

@@ -125,7 +125,8 @@ fn read_number(cell: Str, has_decimal_comma: Bool) -> F64? {
   (whole, fraction) = bare.cut_text(point)
   groups = whole.split_text(grouping).list()
   if groups.size > 1 and not are_thousands(groups) { return none }
-  "{groups.join("")}.{fraction else "0"}".to_float()
+  decimals = if fraction is some(digits) { ".{digits}" } else { "" }
+  "{groups.join("")}{decimals}".to_float()
 }
 
 fn has_digit(cell: Str) -> Bool { cell.bytes.any(byte => byte.is_digit()) }
@@ -136,5 +137,7 @@ fn is_between_digits(mark: Str, cell: Str) -> Bool {
 
 fn are_thousands(groups: [Str]) -> Bool {
   leading = groups[0].to_int() else return false
-  leading != 0 and -999 <= leading <= 999 and groups[1..].all(group => group.size == 3)
+  leading != 0
+    and -999 <= leading <= 999
+    and groups[1..].all(group => group.size == 3 and group.parse_digits(10) is not none)
 }
