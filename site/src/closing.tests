@@ -73,3 +73,11 @@ test "small turns that did come make no habit" {
     "No mistake comes up twice in your 2 sketches.\n\n1. Jobless"
   )
 }
+
+test "two level lines that turn at the very end are a habit" {
+  tab = open_tab("/")
+  sketch_and_reveal(tab, 1, List.filled(11, 0) + [8])
+  sketch_and_reveal(tab, 3, List.filled(11, 0) + [-5])
+  expect tab.texts(css(".timing h3")) == ["Placed the low point late", "Placed the peak late"]
+  expect tab.texts(css(".habits h3")).has("You expect turns too late")
+}

@@ -175,3 +175,22 @@ test "a peak that's drawn ten years early is early, though a shown peak had the 
     expect summary(outcome_after([20, shown_peak, 50], real, drawn)).has("2013 early in 2003")
   }
 }
+
+test "a flat top's last year is timed against the whole of a real one" {
+  (known, real) = ([10, 20, 30], [40, 60, 60, 60, 60, 40, 20])
+  expect summary(outcome_after(known, real, real)) == ["2004-2007 on time in 2004-2007"]
+  expect summary(outcome_after(known, real, [40, 50, 60, 50, 40, 30, 20]))
+    == ["2004-2007 on time in 2005"]
+  expect summary(outcome_after(known, real, [40, 60, 60, 60, 60, 60, 20]))
+    == ["2004-2007 late in 2004-2008"]
+}
+
+test "a level line is late on a jagged series too, and answers for the first peak under it" {
+  expect summary(through(jobless.series(), [(2022, 4.7), (2023, 3.6)]))
+    == ["2010 late in 2001-2022", "2019 missed", "2020 missed"]
+}
+
+test "a level line that's drawn by a shaky hand is still timed by its last year" {
+  expect summary(outcome([60, 70, 60, 50, 40, 30], [60, 59, 58, 59, 60, 30]))
+    == ["2003 late in 2002-2006"]
+}
