@@ -170,3 +170,22 @@ test "small turns undo no pair that's on time, and make one only of the same tur
     }
   }
 }
+
+test "between smooth lines, a drawn turn is timed by the year when it's left" (seed: u64) {
+  for outcome in random_outcomes(seed) {
+    if [outcome.real, outcome.drawn].any(line => swings(outcome, line).size > 3) { continue }
+    for finding in timing.compare(outcome) {
+      real = finding.real() else continue
+      drawn = finding.drawn() else continue
+      expect (finding is :late(_, _)) == (drawn.last > real.last + leeway(outcome))
+      expect (finding is :early(_, _)) == (drawn.last < real.first - leeway(outcome))
+    }
+  }
+}
+
+test "an exact tracing is on time, whatever flat tops and twins it has" (seed: u64) {
+  for outcome in random_outcomes(seed) {
+    findings = timing.compare(Outcome { ..outcome, drawn: outcome.real })
+    expect findings.all(finding => finding is :on_time(_, _))
+  }
+}

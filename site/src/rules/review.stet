@@ -27,6 +27,7 @@ pub type Review {
   claim @stretches.size > 0 and slope.divide(@stretches, @outcome)
   // So is what's said of the timing, and no turn that counts goes unjudged.
   claim every finding in @timings { timing_spec.is_true(finding, @outcome) }
+  claim every finding in @timings { timing_spec.is_not_caught_by_waiting(finding, @outcome) }
   claim timing_spec.are_complete(@timings, @outcome)
   claim timing_spec.are_plain_if_smooth(@timings, @outcome)
   // A turn that both lines make isn't counted against the student, but one answers for only one.

@@ -70,6 +70,7 @@ pub fn compare(outcome: Outcome) -> List<Timing> {
   claim every finding in result { finding.is_among(outcome.years) }
   claim every finding in result { finding.was_unseen(outcome) }
   claim every finding in result { timing_spec.is_true(finding, outcome) }
+  claim every finding in result { timing_spec.is_not_caught_by_waiting(finding, outcome) }
   claim timing_spec.are_complete(result, outcome)
   claim timing_spec.are_plain_if_smooth(result, outcome)
   claim timing_spec.are_fair(result, outcome)

@@ -100,6 +100,18 @@ pub spec fn is_timed_truly(finding: Timing, outcome: Outcome) -> Bool {
   }
 }
 
+// A sketch can't catch a turn by staying level. Unless it has twins there, or makes the same turn
+// as a jagged line, it has to leave its top or bottom at about the time of the real one.
+pub spec fn is_not_caught_by_waiting(finding: Timing, outcome: Outcome) -> Bool {
+  :on_time(real, drawn) = finding else return true
+  leeway = tenth_of_span(outcome)
+  not (Side.drawn.all_turns(outcome).has(drawn) and Side.drawn.counted_turns(outcome).has(drawn))
+    or (is_jagged(outcome) and Pair { real, drawn }.is_same_turn(outcome, leeway))
+    or any whole in Side.real.counted_turns(outcome) {
+      whole.includes(real) and whole.first - leeway <= drawn.last <= whole.last + leeway
+    }
+}
+
 pub spec fn is_true(finding: Timing, outcome: Outcome) -> Bool {
   Side.real.is_named_truly(finding, outcome)
     and Side.drawn.is_named_truly(finding, outcome)
