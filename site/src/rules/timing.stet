@@ -202,7 +202,7 @@ pub fn pair_nearest(real: [Turn], drawn: [Turn], leeway_years: Int) -> List<Timi
 }
 
 // A turn is on time if it's out by no more than a tenth of the hidden span.
-fn leeway(outcome: Outcome) -> Int {
+pub fn leeway(outcome: Outcome) -> Int {
   claim result == tenth_of_span(outcome) >= 0
 
   (outcome.years[outcome.years.size - 1] - outcome.years[outcome.anchor]) / 10
@@ -210,7 +210,7 @@ fn leeway(outcome: Outcome) -> Int {
 
 fn judge(real: Turn, matched: Turn?, leeway_years: Int) -> Timing {
   drawn = matched else return :missed(real)
-  delay = drawn.years_after(real)
+  delay = drawn.delay_after(real)
   if delay.abs() <= leeway_years { return :on_time(real, drawn) }
   if delay > 0 { :late(real, drawn) } else { :early(real, drawn) }
 }

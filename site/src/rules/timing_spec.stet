@@ -53,6 +53,15 @@ pub spec fn are_partners(real: Turn, drawn: Turn, all_real: [Turn], all_drawn: [
   is_nearest(drawn, real, all_drawn) and is_nearest(real, drawn, all_real)
 }
 
+// A flat top or bottom in the sketch is late by its last year, and a twin only if all of it is.
+spec fn is_late(real: Turn, drawn: Turn, leeway: Int) -> Bool {
+  (if drawn.is_twin { drawn.first } else { drawn.last }) - real.last > leeway
+}
+
+pub spec fn is_timely(real: Turn, drawn: Turn, leeway: Int) -> Bool {
+  Pair { real, drawn }.is_within(leeway) and not is_late(real, drawn, leeway)
+}
+
 // The finding follows from pairing the turns that are each other's nearest.
 pub spec fn is_by_nearest(
   finding: Timing,
@@ -62,9 +71,9 @@ pub spec fn is_by_nearest(
 ) -> Bool {
   match finding {
     :on_time(real, drawn) =>
-      are_partners(real, drawn, all_real, all_drawn) and Pair { real, drawn }.is_within(leeway)
+      are_partners(real, drawn, all_real, all_drawn) and is_timely(real, drawn, leeway)
     :late(real, drawn) =>
-      are_partners(real, drawn, all_real, all_drawn) and drawn.first - real.last > leeway
+      are_partners(real, drawn, all_real, all_drawn) and is_late(real, drawn, leeway)
     :early(real, drawn) =>
       are_partners(real, drawn, all_real, all_drawn) and real.first - drawn.last > leeway
     :missed(real) => all_real.has(real)
@@ -86,14 +95,14 @@ pub spec fn Side.is_named_truly(self, finding: Timing, outcome: Outcome) -> Bool
 pub spec fn is_timed_truly(finding: Timing, outcome: Outcome) -> Bool {
   leeway = tenth_of_span(outcome)
   match finding {
-    :late(real, drawn) => real.kind == drawn.kind and drawn.first - real.last > leeway >= 0
+    :late(real, drawn) => real.kind == drawn.kind and is_late(real, drawn, leeway) and leeway >= 0
     :early(real, drawn) => real.kind == drawn.kind and real.first - drawn.last > leeway >= 0
     :on_time(real, drawn) => Pair { real, drawn }.is_same_turn(outcome, leeway)
       or any whole_real in Side.real.counted_turns(outcome) {
         any whole_drawn in Side.drawn.counted_turns(outcome) {
           whole_real.includes(real)
             and whole_drawn.includes(drawn)
-            and Pair { real: whole_real, drawn: whole_drawn }.is_within(leeway)
+            and is_timely(whole_real, whole_drawn, leeway)
         }
       }
     :missed(_) | :imagined(_) => true
@@ -197,7 +206,7 @@ pub spec fn is_treated_fairly(pair: Pair, findings: [Timing]) -> Bool {
 // Two turns that count are each other's nearest, and are close enough.
 pub spec fn is_plainly_on_time(pair: Pair, outcome: Outcome) -> Bool {
   (real, drawn) = (Side.real.counted_turns(outcome), Side.drawn.counted_turns(outcome))
-  are_partners(pair.real, pair.drawn, real, drawn) and pair.is_within(tenth_of_span(outcome))
+  are_partners(pair.real, pair.drawn, real, drawn) and is_timely(pair.real, pair.drawn, tenth_of_span(outcome))
 }
 
 // Such a pair is called on time, whatever the small turns around it do.

@@ -8,8 +8,9 @@ pub const few_turns = 3
 
 pub type Kind = peak | trough
 
-// `first` and `last` differ if the line had its extreme value in more than one year.
-pub data Turn { kind: Kind, value: Int, first: Year, last: Year }
+// `first` and `last` differ if the line had its extreme value in more than one year. It's a twin if
+// the line made a turn the other way in between, and otherwise it's a flat top or bottom.
+pub data Turn { kind: Kind, value: Int, first: Year, last: Year, is_twin: Bool = false }
 
 pub fn Turn.is_among(self, years: [Year]) -> Bool { years.has(@first) and years.has(@last) }
 
@@ -92,6 +93,11 @@ pub fn Turn.years_after(self, other: Turn) -> Int {
   if @first > other.last { @first - other.last } else { min(0, @last - other.first) }
 }
 
+// How late this drawn turn is for `real`. A flat top or bottom is timed by its last year.
+pub fn Turn.delay_after(self, real: Turn) -> Int {
+  if @is_twin { @years_after(real) } else { Turn.at(@kind, @last, @value).years_after(real) }
+}
+
 // A large turn is made of several small ones if the line came back to the very same height.
 pub fn Turn.includes(self, part: Turn) -> Bool {
   @kind == part.kind and @value == part.value and @first <= part.first and part.last <= @last
@@ -104,10 +110,11 @@ pub spec fn Turn.meets(self, other: Turn) -> Bool {
 
 pub fn Turn.parts_in(self, turns: [Turn]) -> List<Turn> { turns.filter(part => @includes(part)) }
 
-// This begins with one of `parts`, and ends with one.
+// This begins with one of `parts`, and ends with one. It's a twin just if they differ.
 pub spec fn Turn.is_made_of(self, parts: [Turn]) -> Bool {
-  (any part in parts { @includes(part) and part.first == @first })
-    and any part in parts { @includes(part) and part.last == @last }
+  (any part in parts {
+    @includes(part) and part.first == @first and @is_twin == (part.last < @last)
+  }) and any part in parts { @includes(part) and part.last == @last }
 }
 
 pub spec fn Turn.narrows(self, whole: Turn, kept: [Turn]) -> Bool {
@@ -124,7 +131,7 @@ pub fn Turn.narrowed_to(self, kept: [Turn]) -> Turn {
   claim result.narrows(self, kept)
 
   parts = @parts_in(kept)
-  Turn { ..parts[0], last: parts[parts.size - 1].last }
+  Turn { ..parts[0], last: parts[parts.size - 1].last, is_twin: parts.size > 1 }
 }
 
 fn Turn.at(kind: Kind, year: Year, value: Int) -> Turn {
@@ -151,7 +158,7 @@ fn find_unseen(years: [Year], values: [Int], anchor: Size, tolerance: Int) -> Li
     }
   }
 
-  claim every turn in result { turn.is_among(years) }
+  claim every turn in result { turn.is_among(years) and not turn.is_twin }
   claim every turn in result { turn.last < years[years.size - 1] }
   claim every turn in result { turn.is_held_by(years, values[..anchor + 1], tolerance) }
 
@@ -228,7 +235,7 @@ fn find_unseen(years: [Year], values: [Int], anchor: Size, tolerance: Int) -> Li
 // Each turn, large or small, that it took the hidden years to show in one of an outcome's lines.
 pub fn all_of(outcome: Outcome, line: [Int]) -> List<Turn> {
   claim every turn in result {
-    turn.is_among(outcome.years) and turn.was_unseen(outcome, line)
+    turn.is_among(outcome.years) and turn.was_unseen(outcome, line) and not turn.is_twin
   }
 
   // Each is where the line really turns, and no such place is left out or listed twice.

@@ -18,7 +18,7 @@ pub fn describe(review: Review, aspect: Aspect, unit: Str) -> Note {
   match aspect {
     :level => describe_level(review.level, unit)
     :slope => describe_slope(review.stretches, unit)
-    :timing => describe_timing(review.timings)
+    :timing => describe_timing(review.timings, timing.leeway(review.outcome))
   }
 }
 
@@ -90,7 +90,7 @@ fn movement(change: Int, unit: Str) -> Text {
   "{if change > 0 { "rose" } else { "fell" }} by {difference(change, unit)}"
 }
 
-fn describe_timing(timings: [Timing]) -> Note {
+fn describe_timing(timings: [Timing], leeway_years: Int) -> Note {
   if timings.is_empty() {
     sentence = "The real line had no clear turning point, and nor did yours."
     return Note { headline: "No turn to catch", sentences: [sentence], is_right: true }
@@ -99,7 +99,7 @@ fn describe_timing(timings: [Timing]) -> Note {
   lead = timings.first_where(finding => finding is not :on_time(_, _)) else timings[0]
   Note {
     headline: timing_headline(lead),
-    sentences: timings.map(timing_sentence),
+    sentences: timings.map(finding => timing_sentence(finding, leeway_years)),
     is_right: lead is :on_time(_, _),
   }
 }
@@ -119,11 +119,20 @@ fn timing_headline(finding: Timing) -> Text {
   }
 }
 
-fn timing_sentence(finding: Timing) -> Text {
+fn timing_sentence(finding: Timing, leeway_years: Int) -> Text {
   match finding {
     :on_time(real, drawn) | :late(real, drawn) | :early(real, drawn) => {
-      yours = "yours {when(drawn)}, {lateness(drawn.years_after(real))}"
-      "The real {turn_name(real.kind)} came {when(real)}, and {yours}."
+      both = "The real {turn_name(real.kind)} came {when(real)}, and yours {when(drawn)}"
+      (delay, apart) = (drawn.delay_after(real), drawn.years_after(real))
+      if drawn.first == drawn.last or drawn.is_twin { return "{both}, {lateness(delay)}." }
+
+      // On a jagged series, any year of a flat top can make it the same turn as a real one.
+      if finding is :on_time(_, _) and apart <= leeway_years < delay {
+        year = max(drawn.first, real.last)
+        return "{both}. Timed by its nearest year, {year}, yours is {lateness(apart)}."
+      }
+
+      "{both}. Timed by its last year, {drawn.last}, yours is {lateness(delay)}."
     }
     :missed(real) =>
       "The real {turn_name(real.kind)} came {when(real)}. Your line has none to match."

@@ -27,7 +27,35 @@ test "the timing is headed by a mistake, if there's one" {
   expect said(:timing, [70, 30, 40, 50, 60], [70, 40, 20, 20, 60]) == [
     "Placed the low point late",
     "The real peak came in 2002, and yours in 2002, right on time.",
-    "The real low point came in 2003, and yours between 2004 and 2005, 1 year later.",
+    "The real low point came in 2003, and yours between 2004 and 2005. Timed by its last year, 2005, yours is 2 years later.",
+  ]
+}
+
+test "a flat top that outlasts a real one is late by the years after it" {
+  expect said(:timing, [55, 60, 60, 60, 60, 40, 20], [55, 60, 60, 60, 60, 60, 20]) == [
+    "Placed the peak late",
+    "The real peak came between 2003 and 2006, and yours between 2003 and 2007. Timed by its last year, 2007, yours is 1 year later.",
+  ]
+}
+
+test "a flat top that's the same turn as a jagged line's is on time, and says by which year" {
+  real = [60, 52, 90, 54, 62, 55, 40, 30]
+  expect said(:timing, real, [70, 88, 88, 88, 88, 88, 88, 30]) == [
+    "Caught the peak",
+    "The real peak came in 2004, and yours between 2003 and 2008. Timed by its nearest year, 2004, yours is right on time.",
+  ]
+  expect said(:timing, real, [70, 84, 84, 84, 84, 84, 84, 30])[0] == "Placed the peak late"
+}
+
+test "a sketch's twin peaks are timed by the nearer one" {
+  twins = [60, 70, 80, 72, 80, 50, 57, 30]
+  expect said(:timing, [60, 70, 80, 70, 60, 50, 40, 30], twins) == [
+    "Caught the peak",
+    "The real peak came in 2004, and yours between 2004 and 2006, right on time.",
+  ]
+  expect said(:timing, [60, 80, 75, 70, 60, 50, 40, 30], twins) == [
+    "Placed the peak late",
+    "The real peak came in 2003, and yours between 2004 and 2006, 1 year later.",
   ]
 }
 

@@ -181,7 +181,8 @@ proof fn close_partners_are_on_time(
 ) {
   require turns.are_in_order(drawn) and names_each(:real, findings, real)
   require every finding in findings { is_by_nearest(finding, real, drawn, leeway_years) }
-  require are_partners(pair.real, pair.drawn, real, drawn) and pair.is_within(leeway_years)
+  require are_partners(pair.real, pair.drawn, real, drawn)
+  require timing_spec.is_timely(pair.real, pair.drawn, leeway_years)
   claim findings.has(:on_time(pair.real, pair.drawn))
 }
 
