@@ -34,6 +34,12 @@ pub type Review {
   claim timing_spec.are_fair(@timings, @outcome)
   claim timing_spec.keep_those_on_time(@timings, @outcome)
   claim timing_spec.are_one_for_one(@timings)
+  // A sketch that traces the real line exactly has no mistake.
+  claim if @outcome.drawn == @outcome.real {
+    @level.verdict == :close
+      and (every stretch in @stretches { stretch.verdict == :matched })
+      and every finding in @timings { finding is :on_time(_, _) }
+  }
 
 pub fn Review.new(outcome: Outcome) -> Review {
   claim result.outcome == outcome

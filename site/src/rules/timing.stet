@@ -76,6 +76,7 @@ pub fn compare(outcome: Outcome) -> List<Timing> {
   claim timing_spec.are_fair(result, outcome)
   claim timing_spec.keep_those_on_time(result, outcome)
   claim timing_spec.are_one_for_one(result)
+  claim outcome.drawn != outcome.real or every finding in result { finding is :on_time(_, _) }
 
   on_time = plainly_on_time(outcome)
 
@@ -86,6 +87,7 @@ pub fn compare(outcome: Outcome) -> List<Timing> {
 
   rest = judge_the_rest(outcome, on_time, same)
   spec others = rest
+  proof tracing_is_on_time(others, Paired { outcome, on_time, same })
   findings = rest + same.map(pair => Timing.on_time(pair.real, pair.drawn))
   proof joined_keep_their_promises(findings, others, Paired { outcome, on_time, same })
   findings

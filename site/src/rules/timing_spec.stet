@@ -206,7 +206,8 @@ pub spec fn is_treated_fairly(pair: Pair, findings: [Timing]) -> Bool {
 // Two turns that count are each other's nearest, and are close enough.
 pub spec fn is_plainly_on_time(pair: Pair, outcome: Outcome) -> Bool {
   (real, drawn) = (Side.real.counted_turns(outcome), Side.drawn.counted_turns(outcome))
-  are_partners(pair.real, pair.drawn, real, drawn) and is_timely(pair.real, pair.drawn, tenth_of_span(outcome))
+  are_partners(pair.real, pair.drawn, real, drawn)
+    and is_timely(pair.real, pair.drawn, tenth_of_span(outcome))
 }
 
 // Such a pair is called on time, whatever the small turns around it do.

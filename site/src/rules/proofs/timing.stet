@@ -420,3 +420,24 @@ proof fn joined_keep_their_promises(findings: [Timing], rest: [Timing], paired: 
     true_is_unseen(finding, outcome)
   }
 }
+
+// In an exact tracing each turn is its own partner, and a mistake is about a turn that has none.
+proof fn tracing_is_on_time(rest: [Timing], paired: Paired) {
+  outcome = paired.outcome
+
+  require are_the_rest(rest, paired) and lists_those_on_time(paired.on_time, outcome)
+  require tenth_of_span(outcome) >= 0
+
+  claim outcome.drawn != outcome.real or every finding in rest { finding is :on_time(_, _) }
+
+  if outcome.drawn == outcome.real {
+    prove Side.drawn.counted_turns(outcome) == Side.real.counted_turns(outcome)
+    prove every turn in Side.real.counted_turns(outcome) {
+      timing_spec.is_plainly_on_time(Pair { real: turn, drawn: turn }, outcome)
+    }
+
+    prove every turn in Side.real.counted_turns(outcome) {
+      paired.on_time.has(Pair { real: turn, drawn: turn })
+    }
+  }
+}
