@@ -34,6 +34,9 @@ tried only in Chromium.
   carries the whole lesson. A series has 4 to 250 years, which may have gaps. Values go up to a
   trillion either way, may be written as 1E+11 or 1.1E+11, and are rounded to three decimals. The
   lesson and a half-written chart are kept in the browser, and are the same in every tab.
+- **A half-written chart is folded away** whenever the desk is opened or reloaded, and when another tab
+  fills a form that was empty. *Continue your chart*, or *Edit*, unfolds it in that tab alone. Until
+  then the page holds none of its rows, explanation or preview.
 - **A pasted comma** groups thousands, unless one of the values, such as 2,5, can only have a decimal
   comma. Then they're all read that way. A comma at the end of a row is ignored.
 - **There's no link** while a saved chart can't be read, or repeats a Saltmere chart that's in the
@@ -46,6 +49,7 @@ tried only in Chromium.
 | Rule | Proved | Only tested |
 |-|-|-|
 | The answer stays hidden until every missing year has a guess. | A sketch gives out the real values just when it's revealed, and a reveal works just when it's complete. Until then, the axis is all that a chart reads from it that depends on them, and that tells [two things](#what-the-axis-gives-away). Earlier readers' lines wait for the reveal too. | That nothing else on the page shows the answer, the explanation included. Whole pages are compared for two answers that have the same axis. |
+| Opening *For teachers* never by itself shows a hidden value or an explanation. | | All of it. Two tabs are used at random, and each has to show the form just if it asked for it. |
 | A revealed guess can't be changed. | None of the notebook's methods changes or removes a revealed sketch. The page reveals one only by a step in the notebook, and no handler calls for a new notebook. | That nothing writes over the saved notebook, and that it outlasts a reload, a second tab and a reworded lesson. |
 | What's judged is what the student drew. | Until the reveal, drawing, erasing and revealing each take effect, on that chart alone. Both lines begin with the known part, and go on with the guesses or the real values. | Turning a drag or a key into guesses. |
 | The next reader starts blank. | Handing over waits for a yes, and leaves every chart blank and hidden. What's given to draw in gray is just the earlier readers' revealed sketches of that series. | Drawing them. |
@@ -70,8 +74,8 @@ with timing_spec.stet. The proofs stop in these places:
 
 These rules keep an honest reader honest. With no server, the answers are in the page's code or in
 the link, where they're encoded but not encrypted. Someone can also clear the browser's storage, or
-pose as the next reader. *For teachers* has no password, and shows the rows that were pasted in that
-browser.
+pose as the next reader. *For teachers* has no password, so anyone can unfold the rows that were pasted
+in that browser.
 
 ### What the axis gives away
 

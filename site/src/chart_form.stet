@@ -20,7 +20,7 @@ fn preview_of(draft: Draft) -> Preview {
   :ready(draft.series() catch problem { return :refused(problem.message) })
 }
 
-pub view ChartForm() {
+pub view ChartForm(on.write: Draft) {
   var refusal = ""
 
   live draft = teacher.draft
@@ -44,11 +44,11 @@ pub view ChartForm() {
           spellcheck="false"
           placeholder="1990, 15\n1995, 26\n2000, 33\n2005, 36"
           value={@draft.rows}
-          on.input={teacher.set_draft(Draft { ..@draft, rows: value })}
+          on.input={on.write(Draft { ..@draft, rows: value })}
         ></textarea>
       </label>
       if @draft == Draft {} {
-        <button type="button" on.click={teacher.set_draft(example)}>"Fill in an example"</button>
+        <button type="button" on.click={on.write(example)}>"Fill in an example"</button>
       }
     </div>
     <div class="preview">
@@ -63,7 +63,7 @@ pub view ChartForm() {
             "Last year that students see"
             <select
               value={series.anchor().year}
-              on.change={teacher.set_draft(Draft { ..@draft, last_shown: value })}
+              on.change={on.write(Draft { ..@draft, last_shown: value })}
             >
               for year in plan.stopping_years(series.years) {
                 <option value="{year}">"{year}"</option>
@@ -73,13 +73,13 @@ pub view ChartForm() {
         }
       }
     </div>
-    <Words draft={@draft} on.write={teacher.set_draft(value)}/>
+    <Words draft={@draft} on.write={on.write(value)}/>
     <footer>
       <button class="primary">
         if @draft.id is none { "Add to the lesson" } else { "Save changes" }
       </button>
       if @draft != Draft {} {
-        <button type="button" class="ghost" on.click={teacher.open_draft(Draft {})}>
+        <button type="button" class="ghost" on.click={_ = await teacher.open_draft(Draft {})}>
           "Clear the form"
         </button>
       }

@@ -7,10 +7,37 @@ import widgets/toasts
 import ./chart_form { ChartForm }
 import ./handout
 import ./masthead { Masthead }
-import ./rules/plan { Plan }
+import ./rules/plan { Draft, Plan }
 import ./teacher
 
 pub view Desk() {
+  // A student may be the one who opens the desk, so a filled form shows only where it's asked for.
+  var is_unfolded = false
+
+  task fold_once_empty {
+    run while @is_unfolded and teacher.draft.is_empty()
+
+    @is_unfolded = false
+  }
+
+  // Going back from another site can bring the page back just as it was left.
+  task fold_on_leaving {
+    run while @is_unfolded
+
+    await Window.wait_for(["pagehide"])
+    @is_unfolded = false
+  }
+
+  fn unfold() {
+    @is_unfolded = true
+    Window.focus("rows")
+  }
+
+  fn write(typed: Draft) {
+    teacher.set_draft(typed)
+    @is_unfolded = true
+  }
+
   <Masthead><a href="#">"Back to Saltmere"</a></Masthead>
   <main id="top" tabindex="-1" class="article desk">
     <header class="opening">
@@ -25,11 +52,18 @@ pub view Desk() {
       <h2>
         if teacher.draft.id is none { "Add a chart" } else { "Edit a chart" }
       </h2>
-      <ChartForm/>
+      if @is_unfolded or teacher.draft.is_empty() {
+        <ChartForm on.write={write(value)}/>
+      } else {
+        <div class="row folded">
+          <button on.click={unfold()}>"Continue your chart"</button>
+          <span class="muted">"It’s folded away, so that students don’t see its answer."</span>
+        </div>
+      }
     </section>
     <section class="sheet-of-paper stack">
       <h2>"Your lesson"</h2>
-      <ChartList/>
+      <ChartList on.open={if await teacher.open_draft(value) { unfold() }}/>
       <Settings/>
       <Sharing/>
     </section>
@@ -80,7 +114,7 @@ view LinkButtons(code: Str) {
   }
 }
 
-view ChartList() {
+view ChartList(on.open: Draft) {
   if teacher.current.charts.is_empty() {
     <p class="muted">"The charts that you add will be listed here."</p>
   } else {
@@ -94,11 +128,7 @@ view ChartList() {
       view row(chart) {
         <div class="row planned">
           <strong>{chart.title}</strong>
-          <button
-            class="ghost small end"
-            aria-label="Edit {chart.title}"
-            on.click={teacher.open_draft(chart)}
-          >
+          <button class="ghost small end" aria-label="Edit {chart.title}" on.click={on.open(chart)}>
             "Edit"
           </button>
           <button

@@ -41,6 +41,7 @@ test "a form with a mistake says what's wrong, and keeps its text through a relo
   add_chart(tab, "Swifts", "{rows}\n2021\tlots")
   expect tab.texts(css("form .danger")) == ["Line 7: “lots” isn’t a number like the others."]
   tab.reload()
+  tab.click("Continue your chart")
   expect tab.value("Headline") == "Swifts" and not tab.is_visible("Try it as a student")
   add_chart(tab, " ", rows)
   expect tab.texts(css("form .danger")) == ["Give the chart a headline."]
@@ -119,7 +120,9 @@ test "a half-written chart is still there after its tab is closed" {
   tab = open_tab("/#teach")
   tab.type("Headline", "Half done")
   tab.close()
-  expect open_tab("/#teach").value("Headline") == "Half done"
+  later = open_tab("/#teach")
+  later.click("Continue your chart")
+  expect later.value("Headline") == "Half done"
 }
 
 test "saving a chart in one tab doesn't erase the story that was saved in another" {
@@ -154,6 +157,7 @@ fn shuffled_moves(seed: u64) -> List<(Int, Move)> {
 }
 
 fn expect_to_find(typed: Map<Field, Text>, tab: BrowserTab) {
+  if tab.is_visible("Continue your chart") { tab.press_in("Continue your chart", "enter") }
   if not tab.is_visible("Save changes") { tab.press_in(css(".planned .end"), "enter") }
   for field, words in typed { expect tab.value(field.label) == words }
 }
@@ -201,6 +205,7 @@ test "a complaint ends however the form comes to change, and from whichever tab"
   for _ in 0..2 { add_chart(tab, "Swifts", rows) }
 
   expect tab.screen().contains("already has these rows")
+  other.click("Continue your chart")
   acting = each(tab, other)
   match each("Headline", "Edit Swifts", "Clear the form") {
     "Headline" => acting.type("Headline", "Martins")

@@ -20,17 +20,16 @@ pub fn save_draft() {
   set_draft(Draft {})
 }
 
-// Puts `next` in the form, but asks first if that would lose some typing.
-pub action open_draft(next: Draft) {
-  skip if running
-
+// Puts `next` in the form, but asks first if that would lose some typing. Returns whether it did.
+pub fn open_draft(next: Draft) -> Bool {
   if @draft != Draft {} and not @current.charts.has(@draft) {
     question = "Discard what you’ve typed?"
-    if not await dialog.confirm(question, accept: "Discard", is_destructive: true) { return }
+    if not await dialog.confirm(question, accept: "Discard", is_destructive: true) { return false }
   }
 
   set_draft(next)
   Window.focus("rows")
+  true
 }
 
 pub action remove_chart(chart: Draft) {

@@ -110,3 +110,21 @@ test "Edit asks before it discards a folded form, and a no leaves that folded" {
   tab.click(continue_button)
   expect tab.value("Headline") == "Swifts"
 }
+
+test "the form folds as its page is left, since a browser may keep the page for Back" {
+  tab = open_tab("/#teach")
+  fill_in(tab)
+  tab.fire_event(css("main"), "pagehide")
+  expect is_folded(tab)
+}
+
+test "a tab in the background folds a form that was emptied and filled again meanwhile" {
+  (tab, other) = (open_tab("/#teach"), open_tab("/#teach"))
+  tab.click("Fill in an example")
+  tab.hide()
+  other.click(continue_button)
+  other.press_in("Add to the lesson", "enter")
+  fill_in(other)
+  tab.show()
+  expect is_folded(tab)
+}

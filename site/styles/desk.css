@@ -1,6 +1,8 @@
 .desk > section { margin-top: 2rem; }
 .desk h2 { margin: 0; font-size: 1.6rem; }
 
+.folded { margin-top: 1rem; }
+
 .chart-form { display: grid; gap: 1rem 1.5rem; max-width: none; margin-top: 1rem; --column-width: 13rem; --gap: 1rem; }
 .chart-form > :is(.columns, footer) { grid-column: 1 / -1; }
 #rows { height: 16.5rem; font-family: ui-monospace, monospace; field-sizing: fixed; }

@@ -19,6 +19,9 @@ pub data Draft {
 
 Draft is Json
 
+// Nothing is typed in it. The chosen year has no field while there are no rows.
+pub fn Draft.is_empty(self) -> Bool { self == Draft { id: @id, last_shown: @last_shown } }
+
 // The years at which a chart's known part could end.
 pub fn stopping_years(years: [Year]) -> [Year] {
   years[fewest_in_each_part - 1..years.size - fewest_in_each_part]
