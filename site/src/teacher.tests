@@ -128,3 +128,15 @@ test "a tab in the background folds a form that was emptied and filled again mea
   tab.show()
   expect is_folded(tab)
 }
+
+test "the desk names a saved chart that no longer reads, without quoting its answer" {
+  tab = open_tab("/")
+  chart = `{"id":1,"title":"Fares","rows":"2000,1\n2001,1\n2002,2\n2003,7€50"}`
+  tab.store(:local, "plan", `{"charts":[` + chart + `],"next_id":2}`)
+  tab.click("For teachers")
+  expect tab.texts(css(".alert"))
+    == ["There’s no link until you edit “Fares”. Line 4: a cell isn’t a number like the others."]
+
+  tab.press_in("Edit Fares", "enter")
+  expect tab.is_visible("Line 4: “7€50” isn’t a number like the others.")
+}
