@@ -62,3 +62,10 @@ test "any saved chart goes into the link, or else is named" (saved: Draft) {
 
   expect unpack(code)?.passages.size == 2
 }
+
+test "a refused link doesn't tell a hidden value, however its row is spoiled" (junk: Text) {
+  row = each("2030,31415{junk}", "2030{junk}31415", "{junk}2030,31415", "2030\t{junk}31415")
+  _ = pack(Plan { charts: [Draft { ..swifts, rows: "{swifts.rows}\n{row}" }] }) catch problem {
+    expect not problem.message.contains("31415")
+  }
+}
