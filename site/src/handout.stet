@@ -36,7 +36,10 @@ fn passages_of(plan: Plan) -> List<Passage> fails Problem {
   var passages = opening(plan.has_saltmere)
   first_of_hers = passages.size
   for chart in plan.charts {
-    passage = chart.passage() catch problem { fail blocked_by(chart.title, problem.message) }
+    passage = chart.passage() catch problem {
+      fail blocked_by(chart.title, problem.unquoted else problem.message)
+    }
+
     if passages.first_where(it => it.series == passage.series) is some(twin) {
       fail blocked_by(chart.title, "“{twin.title}” already has these rows.")
     }

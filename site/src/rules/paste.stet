@@ -10,8 +10,9 @@ const fewest_rows = 2 * sketch.fewest_in_each_part
 
 pub data Row { year: Year, value: Amount }
 
-// Why something that the teacher entered can't be used, in words for her.
-pub data Problem { message: Text }
+// Why something that the teacher entered can't be used, in words for her. If they quote a cell,
+// `unquoted` says the same where a student might read it.
+pub data Problem { message: Text, unquoted: Text? = none }
 
 data Line { number: Int, year: Year, value: Text }
 
@@ -38,6 +39,10 @@ pub fn read_rows(text: Str) -> List<Row> fails Problem {
 
 fn on_line(number: Int, what: Str) -> Problem { Problem { message: "Line {number}: {what}" } }
 
+fn in_cell(number: Int, cell: Str, what: Str) -> Problem {
+  Problem { message: "Line {number}: “{cell}” {what}", unquoted: "Line {number}: a cell {what}" }
+}
+
 fn read_lines(text: Str) -> List<Line> fails Problem {
   var lines = List<Line>()
   for index, line in text.replace("\u{feff}", "").lines() {
@@ -47,7 +52,7 @@ fn read_lines(text: Str) -> List<Line> fails Problem {
 
     // A heading has no digits, so a mistyped first year isn't taken for one.
     if lines.is_empty() and not has_digit(first) { continue }
-    year = Year.of(first.to_int() else -1) else fail on_line(number, "“{first}” isn’t a year.")
+    year = Year.of(first.to_int() else -1) else fail in_cell(number, first, "isn’t a year.")
     if cells.size != 2 { fail on_line(number, "give a year and just one value.") }
     lines.push(Line { number, year, value: cells[1] })
   }
@@ -87,7 +92,7 @@ fn read_values(lines: [Line]) -> List<Amount> fails Problem {
   var values = List<Amount>(), is_rounded = false
   for line in lines {
     number = read_number(line.value, has_decimal_comma)
-      else fail on_line(line.number, "“{line.value}” isn’t a number like the others.")
+      else fail in_cell(line.number, line.value, "isn’t a number like the others.")
     exact = number * F64(amounts.one)
     value = Amount.of(exact.round().to_int() else Int.max_value())
       else fail on_line(line.number, "that’s over a trillion. Use a larger unit.")

@@ -10,11 +10,13 @@ test "a chart is added once, and then edited in its place" {
   var plan = Plan {}
   expect plan.put(Draft { ..swifts, title: " " }) fails Problem {
     message: "Give the chart a headline.",
+    unquoted: none,
   }
 
   plan.put(swifts)
   expect plan.put(Draft { ..swifts, last_shown: 2004 }) fails Problem {
     message: "“Swifts” already has these rows.",
+    unquoted: none,
   }
 
   plan.put(Draft { title: "Martins", rows: "{swifts.rows}0" })
