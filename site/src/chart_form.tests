@@ -1,4 +1,6 @@
+import random
 import test_tabs { css, open_tab }
+import ./rules/bumpy { rows_from }
 
 with test_tabs
 
@@ -17,4 +19,29 @@ test "the preview shows a misread paste, and the students' page doesn't" {
   tab.press_in("Try it as a student", "enter")
   expect tab.count(css("#chart-1 .line")) == 1 and tab.count(css("#chart-1 .line.known")) == 1
   expect not tab.screen().contains("1.05")
+}
+
+test "the preview has every value, and the earliest of the lowest and of the highest" {
+  tab = open_tab("/#teach")
+  tab.type("Unit", "%")
+  var rng = random.new(1)
+  for size in 4..24 {
+    values = List.filled_by(size, _ => rng.below(5))
+    shown = 2 + rng.below(size - 3)
+    var rows = rows_from(2000, values.map(it => "{it}").join(" ")).lines().map(it => Text(it))
+    rng.shuffle(edit rows)
+    tab.type("Years and values", rows.join("\n"))
+    tab.type("Last year that students see", "{1999 + shown}")
+
+    spoken = List.filled_by(size, i => "{2000 + i}: {values[i]}%")
+    expect tab.attribute(css("svg:has(.known)"), "aria-label") == spoken[..shown].join("; ")
+    expect tab.attribute(css("svg:has(.withheld)"), "aria-label")
+      == "Hidden from students: {spoken[shown..].join("; ")}"
+
+    positions = List.filled_by(size, i => i)
+    (low, high) = (positions.sorted_by(i => values[i])[0], positions.sorted_by(i => -values[i])[0])
+    expect tab.texts(css(".extremes")) == [
+      "As read, the lowest is {values[low]}% in {2000 + low}, and the highest {values[high]}% in {2000 + high}.",
+    ]
+  }
 }
