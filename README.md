@@ -38,7 +38,12 @@ tried only in Chromium.
   fills a form that was empty. *Continue your chart*, or *Edit*, unfolds it in that tab alone. Until
   then the page holds none of its rows, explanation or preview.
 - **A pasted comma** groups thousands, unless one of the values, such as 2,5, can only have a decimal
-  comma. Then they're all read that way. A comma at the end of a row is ignored.
+  comma. Then they're all read that way. A comma at the end of a row is ignored. That rule can't
+  tell a point that groups thousands from a decimal one, so if no value has a decimal comma, a German
+  spreadsheet's 950 and 1.050 are read as 950 and 1.05. Likewise 1,050 is 1050 unless another value
+  shows otherwise.
+- **The preview** is where to spot that. It draws the hidden years too, dotted and labeled as hidden
+  from students, and states the lowest and highest values as read, each with its earliest year.
 - **There's no link** while a saved chart can't be read, or repeats a Saltmere chart that's in the
   lesson. The desk names that chart.
 - **On a shared computer,** *Hand over to the next reader* gives blank charts under a new reader's

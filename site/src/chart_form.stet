@@ -1,7 +1,10 @@
 // The form in which a teacher pastes a series, and writes its passage.
-import ./plot { Plot }
+import ./frame { Frame }
+import ./plot { Layer, Plot }
+import ./rules/amounts { with_unit }
+import ./rules/paste { Row }
 import ./rules/plan { Draft }
-import ./rules/sketch { Series }
+import ./rules/sketch { Point, Series }
 import ./teacher
 
 const example = Draft {
@@ -13,11 +16,14 @@ const example = Draft {
   explanation: "The discs were light enough to mail, and soon films needed no discs at all.",
 }
 
-type Preview = empty | refused(Text) | ready(Series)
+// A series keeps its hidden values to itself, so the preview takes them from the rows.
+type Preview = empty | refused(Text) | ready(series: Series, rows: List<Row>)
 
 fn preview_of(draft: Draft) -> Preview {
   if draft.rows.is_blank() { return :empty }
-  :ready(draft.series() catch problem { return :refused(problem.message) })
+  (Preview.ready(draft.series(), paste.read_rows(draft.rows))) catch problem {
+    :refused(problem.message)
+  }
 }
 
 pub view ChartForm(on.write: Draft) {
@@ -54,11 +60,11 @@ pub view ChartForm(on.write: Draft) {
     <div class="preview">
       match @preview {
         :empty => <p class="empty">
-          "Paste two columns from a spreadsheet, and you’ll see the chart as your students will."
+          "Paste two columns from a spreadsheet, and you’ll see the whole chart here."
         </p>
         :refused(message) => <p class="alert warning" role="status">{message}</p>
-        :ready(series) => {
-          <Plot series={series} unit={@draft.unit.trim()}/>
+        :ready(series, rows) => {
+          <WholeChart series={series} rows={rows} unit={@draft.unit.trim()}/>
           <label>
             "Last year that students see"
             <select
@@ -86,6 +92,24 @@ pub view ChartForm(on.write: Draft) {
       <span class="danger" role="alert">{@refusal}</span>
     </footer>
   </form>
+}
+
+// Shows every value as it was read, so that the teacher can spot one that was misread.
+view WholeChart(series: Series, rows: [Row], unit: Str) {
+  live hidden = rows[series.known.size..].map(row => Point { year: row.year, value: row.value })
+  live extremes = paste.extremes(rows)
+
+  fn cite(row: Row) -> Text { "{with_unit(row.value, unit)} in {row.year}" }
+
+  <Plot series={series} unit={unit}>
+    <Layer role="img" aria-label="Hidden from students: {plot.spoken(@hidden, unit)}">
+      <polyline class="line withheld" points={Frame(series).trace([series.anchor()] + @hidden)}/>
+    </Layer>
+    <span class="tag withheld">"Hidden from students"</span>
+  </Plot>
+  <p class="extremes">
+    "As read, the lowest is {cite(@extremes.0)}, and the highest {cite(@extremes.1)}."
+  </p>
 }
 
 view Words(draft: Draft, on.write: Draft) {

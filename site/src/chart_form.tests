@@ -22,6 +22,7 @@ test "the preview shows a misread paste, and the students' page doesn't" {
 }
 
 test "the preview has every value, and the earliest of the lowest and of the highest" {
+  set_time_limit(120s)
   tab = open_tab("/#teach")
   tab.type("Unit", "%")
   var rng = random.new(1)

@@ -60,4 +60,4 @@ pub fn label(point: Point, unit: Str) -> Text {
   "{point.year}: {amounts.with_unit(point.value, unit)}"
 }
 
-fn spoken(points: [Point], unit: Str) -> Text { points.map(it => label(it, unit)).join("; ") }
+pub fn spoken(points: [Point], unit: Str) -> Text { points.map(it => label(it, unit)).join("; ") }

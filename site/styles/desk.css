@@ -8,6 +8,9 @@
 #rows { height: 16.5rem; font-family: ui-monospace, monospace; field-sizing: fixed; }
 
 .preview { --plot-height: 12rem; align-self: center; min-width: 0; }
+.line.withheld { stroke-dasharray: 0 7; }
+.tag.withheld { bottom: 100%; font-size: 0.8rem; }
+.extremes { margin: 0.5rem 0 0.75rem; font-size: 0.9rem; }
 
 @media (min-width: 48rem) {
   .chart-form { grid-template-columns: 1fr 2.1fr; }

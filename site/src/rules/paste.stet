@@ -37,6 +37,19 @@ pub fn read_rows(text: Str) -> List<Row> fails Problem {
   List.filled_by(lines.size, i => Row { year: lines[i].year, value: values[i] })
 }
 
+// The lowest row and the highest. Of several with one value, it's the earliest.
+pub fn extremes(rows: [Row]) -> (Row, Row) {
+  require rows.size > 0
+  claim rows.has(result.0) and rows.has(result.1)
+  claim every row in rows { result.0.value <= row.value <= result.1.value }
+  claim every row in rows { row.value != result.0.value or result.0.year <= row.year }
+  claim every row in rows { row.value != result.1.value or result.1.year <= row.year }
+
+  lowest = rows.min_by(row => (row.value, row.year)) else panic("there's a row")
+  highest = rows.min_by(row => (-row.value, row.year)) else panic("there's a row")
+  (lowest, highest)
+}
+
 fn on_line(number: Int, what: Str) -> Problem { Problem { message: "Line {number}: {what}" } }
 
 fn in_cell(number: Int, cell: Str, what: Str) -> Problem {
