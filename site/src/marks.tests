@@ -1,6 +1,8 @@
+import random
 import test_tabs { BrowserTab }
 import ./gestures { open_lesson, part, reveal_through }
-import ./rules/bumpy { prices }
+import ./rules/bumpy { prices, rows_from }
+import ./rules/plan { Draft }
 
 with test_tabs
 
@@ -23,5 +25,26 @@ test "ten rings and their years all stay clear of each other, even on a phone" {
     expect_clear_years(tab)
     expect tab.texts(part(1, ".real .ring .tag")).sorted()
       == ["2008", "2009", "2011", "2015", "2022"]
+  }
+}
+
+// With few heights, the lines have flat tops, whose labels are twice as wide.
+test "no ring's year covers a year or a ring, whatever the lines and the screen" {
+  set_time_limit(120s)
+  size = each(12, 20, 30, 44, 70)
+  var rng = random.new(u64(size))
+  values = List.filled_by(size, _ => "{3 * rng.below(5)}")
+  draft = Draft { title: "Noise", rows: rows_from(1950, values.join(" ")) }
+  (years, axis) = (draft.series().missing_years(), draft.series().axis())
+  var scribble = years.map(year => (year, 0.0))
+  for edit point in scribble { point.1 = F64(axis.high * rng.below(5)) / 4000.0 }
+
+  tab = open_lesson([draft])
+  reveal_through(tab, 1, draft, scribble)
+  rings = tab.count(part(1, ".ring"))
+  for (width, height) in [(320, 568), (390, 800), (768, 400), (1280, 1000)] {
+    tab.resize(width, height)
+    expect tab.count(part(1, ".ring")) == rings and tab.count(part(1, ".real .ring .tag")) > 0
+    expect_clear_years(tab)
   }
 }
