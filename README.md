@@ -30,6 +30,8 @@ tried only in Chromium.
 - **Students** drag across the shaded years, or use the arrow keys, and press *Lock in and reveal*.
   Choosing a finding marks it on the chart. *Copy my results* gives a text to hand in. The last known
   value is written under its year, where it can't hide a line or a ring.
+- **A ring's year** never covers another year or a ring. It's moved, or left out where there's no room
+  beside its ring, and the sketch's years give way to the real line's. Every ring is drawn.
 - **Teachers** open *For teachers*, paste two columns of years and values, and copy a link that
   carries the whole lesson. A series has 4 to 250 years, which may have gaps. Values go up to a
   trillion either way, may be written as 1E+11 or 1.1E+11, and are rounded to three decimals. The
@@ -65,6 +67,8 @@ tried only in Chromium.
 | No finding blames a student for a turn that was already plain in the years shown. | No timing finding is about a turn, of either line, that a later shown value is more than the overlooked twentieth away from. Nor is any turn timed by one. | |
 | On a jagged series, a turn that both lines make is never counted against the student. | It's a mistake only if its counterpart is already called on time with another turn. One turn answers for only one, a pair that's on time without this rule stays so, and a jagged line's small turn is never a mistake. | That no other pairing would excuse one more, as by freeing the spare half of a twin peak. Random sketches are checked against every way to pair their turns. |
 | A habit is reported only if it's in two of the reader's sketches. | A habit is listed just when it appears in two or more reviews. Each review is of the present reader's revealed sketch of a different series. | Which findings count as which habit, and showing the list. |
+| A ring's year covers no other year, and no ring. | The places that are chosen overlap no ring and none of each other. A year is left out only if each of its spots is taken by a ring, or by a year that chose earlier. | Measuring the chart, listing the spots, letting the real line choose first, and drawing each year in its place. |
+| The preview states the lowest and highest values. | They're the lowest and highest of the rows, and the earliest on a tie. | Reading the rows, and drawing the preview. |
 
 The rules are in site/src/rules, which has no vars or views. Start with the claims on `Review`, and
 with timing_spec.stet. The proofs stop in these places:

@@ -1,10 +1,15 @@
 // Shows on the chart what a finding is talking about.
+import browser
 import ./frame { Frame }
 import ./plot { Dot, Layer }
+import ./rules/labels { Area, Label }
 import ./rules/review { Review }
 import ./rules/sketch { Point }
 import ./rules/turns { Turn }
 import ./rules/wording { Aspect }
+
+// In pixels, as answer.css has it.
+const ring_width = 18
 
 pub view Marks(frame: Frame, review: Review, aspect: Aspect) {
   <div class="marks" aria-hidden="true">
@@ -45,43 +50,62 @@ view Slopes(frame: Frame, review: Review) {
   </Layer>
 }
 
+// Whether two years collide depends on the screen and the font, so both are measured.
 view Turns(frame: Frame, review: Review) {
-  for i, finding in review.timings key i {
-    if finding is :on_time(real, drawn)
-        and (real.value - drawn.value).abs() <= frame.axis.tolerance() {
-      <CloseRings frame={frame} real={real} drawn={drawn}/>
-      continue
-    }
-    if finding.real() is some(turn) {
-      <div class="real"><Ring frame={frame} turn={turn}/></div>
-    }
-    if finding.drawn() is some(turn) {
-      <div class="drawn"><Ring frame={frame} turn={turn}/></div>
-    }
+  var whole_plot = Area { width: 0, height: 0 }
+  var digit = Area { width: 0, height: 0 }
+
+  // The real line's turns come first, so that their years get the first choice of room.
+  live real = review.timings.filter_map(finding => finding.real())
+  live ringed = @real + review.timings.filter_map(finding => finding.drawn())
+  live wanted = @ringed.map(turn => label_for(turn, frame, @whole_plot, @digit))
+  live places = labels.place(@wanted)
+
+  fn measure_plot(element: HTMLElement) {
+    ResizeObserver(_ => @whole_plot = area_of(element)).observe(element)
   }
+
+  fn measure_digit(element: HTMLElement) {
+    ResizeObserver(_ => @digit = area_of(element)).observe(element)
+  }
+
+  <div class="layer" on.mount={measure_plot(element)}>
+    <span class="tag digit" on.mount={measure_digit(element)}></span>
+    for i, turn in @ringed key i {
+      ring = @wanted[i].ring
+      <div class={if i < @real.size { "real" } else { "drawn" }}>
+        <Dot class="ring" frame={frame} point={Point { year: turn.first, value: turn.value }}>
+          if @places[i] is some(spot) {
+            <span
+              class="tag"
+              style.width="{spot.width}px"
+              style.translate="{spot.x - ring.x}px {spot.y - ring.y}px"
+            >
+              {years_of(turn)}
+            </span>
+          }
+        </Dot>
+      </div>
+    }
+  </div>
 }
 
-// Both labels go beyond the outer ring, and take a row each unless they say the same.
-view CloseRings(frame: Frame, real: Turn, drawn: Turn) {
-  live rise = frame.y(real.value) - frame.y(drawn.value)
-  live overshoot = if real.kind == :peak { @rise } else { -@rise }
+fn pixels(length: F64) -> Int { length.round().to_int() else panic("it fits on a screen") }
 
-  <div class="real" style.--clearance="{max(@overshoot, 0.0)}cqh">
-    <Ring frame={frame} turn={real}/>
-  </div>
-  <div
-    class="drawn"
-    class.second-row={years_of(drawn) != years_of(real)}
-    style.--clearance="{max(-@overshoot, 0.0)}cqh"
-  >
-    <Ring frame={frame} turn={drawn}/>
-  </div>
+fn area_of(element: HTMLElement) -> Area {
+  Area { width: element.offset_width, height: element.offset_height }
 }
 
-view Ring(frame: Frame, turn: Turn) {
-  <Dot class="ring" frame={frame} point={Point { year: turn.first, value: turn.value }}>
-    <span class="tag" class.below={turn.kind == :trough}>{years_of(turn)}</span>
-  </Dot>
+fn label_for(turn: Turn, frame: Frame, whole_plot: Area, digit: Area) -> Label {
+  ring = Area {
+    x: pixels(frame.x(turn.first) * F64(whole_plot.width) / 100.0) - ring_width / 2,
+    y: pixels(frame.y(turn.value) * F64(whole_plot.height) / 100.0) - ring_width / 2,
+    width: ring_width,
+    height: ring_width,
+  }
+
+  width = (years_of(turn).char_count() + 1) * digit.width
+  Label(ring, turn.kind == :peak, width, digit.height, whole_plot)
 }
 
 fn years_of(turn: Turn) -> Text {

@@ -1,6 +1,7 @@
 import random
 import test_tabs { BrowserTab }
-import ./gestures { open_lesson, part, reveal_through }
+import ./frame { Frame }
+import ./gestures { drag_along, open_lesson, part, reveal_through, sketch_and_reveal }
 import ./rules/bumpy { prices, rows_from }
 import ./rules/plan { Draft }
 
@@ -35,12 +36,11 @@ test "no ring's year covers a year or a ring, whatever the lines and the screen"
   var rng = random.new(u64(size))
   values = List.filled_by(size, _ => "{3 * rng.below(5)}")
   draft = Draft { title: "Noise", rows: rows_from(1950, values.join(" ")) }
-  (years, axis) = (draft.series().missing_years(), draft.series().axis())
-  var scribble = years.map(year => (year, 0.0))
-  for edit point in scribble { point.1 = F64(axis.high * rng.below(5)) / 4000.0 }
-
+  series = draft.series()
+  scribble = series.missing_years().map(year => (Frame(series).x(year), 25.0 * F64(rng.below(5))))
   tab = open_lesson([draft])
-  reveal_through(tab, 1, draft, scribble)
+  drag_along(tab, 1, [(25.0, 50.0)] + scribble)
+  sketch_and_reveal(tab, 1, [])
   rings = tab.count(part(1, ".ring"))
   for (width, height) in [(320, 568), (390, 800), (768, 400), (1280, 1000)] {
     tab.resize(width, height)

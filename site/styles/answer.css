@@ -69,11 +69,11 @@ figure { outline: none; scroll-margin-top: 4.5rem; }
 .finding:has([aria-pressed="true"]) { border-color: var(--muted-foreground); background: var(--paper); }
 .finding details { position: relative; z-index: 1; }
 
-.marks { position: absolute; inset: 0; container-type: size; }
+.marks { position: absolute; inset: 0; }
 .band { fill: none; stroke: currentColor; stroke-width: 10px; stroke-linecap: round; opacity: 0.3; }
 .dot.ring { width: 18px; height: 18px; border: 3px solid; background: var(--sheet); }
-.ring .tag { right: 50%; margin-block: var(--clearance, 0px); translate: 50%; }
-.second-row .tag { margin-block: calc(var(--clearance) + 1lh + 1px); }
+.ring .tag { inset: -3px auto auto -3px; padding: 0; line-height: 1.15; text-align: center; }
+.tag.digit { width: 1ch; height: 1.15em; padding: 0; visibility: hidden; }
 
 .numbers { --background: var(--sheet); max-width: 42rem; margin: 0.75rem auto 0; font-size: 0.875rem; }
 .numbers summary { color: var(--muted-foreground); }
