@@ -57,7 +57,7 @@ tried only in Chromium.
 |-|-|-|
 | The answer stays hidden until every missing year has a guess. | A sketch gives out the real values just when it's revealed, and a reveal works just when it's complete. Until then, the axis is all that a chart reads from it that depends on them, and that tells [two things](#what-the-axis-gives-away). Earlier readers' lines wait for the reveal too. | That nothing else on the page shows the answer, the explanation included. Whole pages are compared for two answers that have the same axis. |
 | Opening *For teachers* never by itself shows a hidden value or an explanation. | | All of it. Two tabs are used at random, and each has to show the form just if it asked for it. |
-| A revealed guess can't be changed. | None of the notebook's methods changes or removes a revealed sketch. The page reveals one only by a step in the notebook, and no handler calls for a new notebook. | That nothing writes over the saved notebook, and that it outlasts a reload, a second tab and a reworded lesson. |
+| A revealed guess can't be changed. | None of the notebook's methods changes or removes a revealed sketch. The page reveals one only by a step in the notebook, and no handler calls for a new notebook. No control saves anything except through four one-line functions, which app.stet lists. | That those four don't write over the saved notebook, and that it outlasts a reload, a second tab and a reworded lesson. |
 | What's judged is what the student drew. | Until the reveal, drawing, erasing and revealing each take effect, on that chart alone. Both lines begin with the known part, and go on with the guesses or the real values. | Turning a drag or a key into guesses. |
 | The next reader starts blank. | Handing over waits for a yes, and leaves every chart blank and hidden. What's given to draw in gray is just the earlier readers' revealed sketches of that series. | Drawing them. |
 | Feedback names only years in the data. | Every year in a finding is one of the series' years. | Putting the findings into sentences and rings. |

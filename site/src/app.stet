@@ -10,11 +10,21 @@ import ./reader
 import ./rules/notebook { Notebook }
 import ./rules/sketch { Sketch }
 import ./saltmere
+import ./teacher
 
 const config = site.Config { base: "./" }
 
 // The notebook's methods keep a revealed guess, and no handler makes a new one to replace it.
 claim never uses Notebook.new
+
+// Nor can a handler save another over it. Each of these is one line long, since it's let off all
+// that it calls. A new control goes through one of them, and doesn't join the list.
+claim never uses Storage.set except [
+  reader.take_step,
+  reader.hand_on,
+  teacher.set_draft,
+  teacher.change_plan,
+]
 
 // Handing over can't be undone, so the reader has to agree to it.
 claim before Notebook.hand_on(_) { dialog.confirm returned true }

@@ -13,6 +13,8 @@ pub live book = @saved.value
 // The step is applied to the newest saved notebook, so a stale tab can't undo another's reveal.
 pub fn take_step(series: Series, step: Step) { @saved.change(it => it.apply(series, step)) }
 
+fn hand_on() { @saved.change(it => it.hand_on()) }
+
 // Returns whether the reader went through with it.
 pub fn ask_to_hand_on() -> Bool {
   detail = "The next reader starts with blank charts, and you can’t come back to your results. "
@@ -25,6 +27,6 @@ pub fn ask_to_hand_on() -> Bool {
     return false
   }
 
-  @saved.change(it => it.hand_on())
+  hand_on()
   true
 }

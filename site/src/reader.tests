@@ -1,5 +1,5 @@
 import test_tabs { open_tab }
-import ./gestures { part, sketch_and_reveal }
+import ./gestures { part, sketch_and_reveal, sketch_by_keys }
 
 with test_tabs
 
@@ -21,4 +21,50 @@ test "a revealed guess outlasts trying a lesson as a student, and a reload" {
   expect tab.attribute(part(6, ".revealed .line.drawn"), "points") == guess
   tab.reload()
   expect tab.attribute(part(6, ".revealed .line.drawn"), "points") == guess
+}
+
+// app.stet claims that only four functions save anything. These controls go through them all.
+test "no control that saves anything changes a revealed guess" {
+  set_time_limit(120s)
+  tab = open_tab("/")
+  tab.set_reduced_motion(true)
+  sketch_and_reveal(tab, 6, [1, 2, -1, -1, 0, 0, 0])
+  guess = tab.attribute(part(6, ".line.drawn"), "points")
+
+  sketch_by_keys(tab, 1, [1])
+  tab.press_in(part(1, ".controls .ghost"), "enter")
+  sketch_and_reveal(tab, 1, [0; 12])
+  for control in [
+    "For teachers",
+    "Fill in an example",
+    "Add to the lesson",
+    "Edit Be kind, rewind",
+    "Save changes",
+    "Fill in an example",
+    "Clear the form",
+    "Discard",
+    "Remove Be kind, rewind",
+    "Remove",
+  ] {
+    tab.press_in(control, "enter")
+  }
+
+  tab.press_in("Begin with the six Saltmere charts", "space")
+  for field in ["Years and values", "Lesson title", "Introduction"] { tab.type(field, "Words") }
+
+  for control in ["Try it as a student", "Hand over to the next reader", "Hand over"] {
+    tab.press_in(control, "enter")
+  }
+
+  sketch_and_reveal(tab, 6, [0; 7])
+  expect tab.attribute(part(6, ".earlier"), "points") == guess
+}
+
+test "a guess that couldn't be saved stays revealed while other charts are drawn" {
+  tab = open_tab("/")
+  sketch_by_keys(tab, 6, [1])
+  tab.set_storage_full(true)
+  sketch_and_reveal(tab, 6, [0; 6])
+  sketch_by_keys(tab, 1, [1])
+  expect tab.count(part(6, ".revealed")) == 1
 }

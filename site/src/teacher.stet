@@ -13,10 +13,12 @@ pub live draft = @saved_draft.value
 
 pub fn set_draft(typed: Draft) { @saved_draft.set(typed) }
 
+fn change_plan<E>(change: pure fn(edit Plan) fails E) fails E { @saved_plan.change(change) }
+
 // A draft that's refused stays in the form.
 pub fn save_draft() {
   typed = copy @draft
-  @saved_plan.change(it => it.put(typed))
+  change_plan(it => it.put(typed))
   set_draft(Draft {})
 }
 
@@ -37,14 +39,14 @@ pub action remove_chart(chart: Draft) {
 
   question = "Remove “{chart.title}” from the lesson?"
   if await dialog.confirm(question, accept: "Remove", is_destructive: true) {
-    @saved_plan.change(it => it.charts.retain(other => other.id != chart.id))
+    change_plan(it => it.charts.retain(other => other.id != chart.id))
   }
 }
 
 pub fn move_chart(move: sortable.Move<Int?>) {
-  @saved_plan.change(it => move.apply(edit it.charts, chart => chart.id))
+  change_plan(it => move.apply(edit it.charts, chart => chart.id))
 }
 
-pub fn set_title(title: Str) { @saved_plan.change(it => it.title = title) }
-pub fn set_introduction(words: Str) { @saved_plan.change(it => it.introduction = words) }
-pub fn set_has_saltmere(is_wanted: Bool) { @saved_plan.change(it => it.has_saltmere = is_wanted) }
+pub fn set_title(title: Str) { change_plan(it => it.title = title) }
+pub fn set_introduction(words: Str) { change_plan(it => it.introduction = words) }
+pub fn set_has_saltmere(is_wanted: Bool) { change_plan(it => it.has_saltmere = is_wanted) }
