@@ -9,7 +9,7 @@
 
 .preview { --plot-height: 12rem; align-self: center; min-width: 0; }
 .line.withheld { stroke-dasharray: 0 7; }
-.tag.withheld { bottom: 100%; font-size: 0.8rem; }
+.tag.withheld { font-size: 0.8rem; }
 .extremes { margin: 0.5rem 0 0.75rem; font-size: 0.9rem; }
 
 @media (min-width: 48rem) {
