@@ -80,6 +80,18 @@ proof fn true_is_unseen(finding: Timing, outcome: Outcome) {
   claim finding.is_among(outcome.years) and finding.was_unseen(outcome)
 }
 
+// A turn that counts is a part of no other that does, so it was timed by its own last year.
+proof fn true_is_not_by_waiting(finding: Timing, outcome: Outcome) {
+  require timing_spec.is_true(finding, outcome)
+  require timing_spec.are_plain_if_smooth([finding], outcome)
+  claim timing_spec.is_not_caught_by_waiting(finding, outcome)
+
+  counted = Side.drawn.counted_turns(outcome)
+  if finding is :on_time(_, drawn) and counted.has(drawn) {
+    prove every whole in counted { not whole.includes(drawn) or whole == drawn }
+  }
+}
+
 spec fn lists_those_on_time(on_time: [Pair], outcome: Outcome) -> Bool {
   (every pair in on_time { timing_spec.is_plainly_on_time(pair, outcome) }) and every pair: Pair {
     if timing_spec.is_plainly_on_time(pair, outcome) { on_time.has(pair) }
