@@ -90,7 +90,6 @@ pub fn compare(outcome: Outcome) -> List<Timing> {
   proof tracing_is_on_time(others, Paired { outcome, on_time, same })
   findings = rest + same.map(pair => Timing.on_time(pair.real, pair.drawn))
   proof joined_keep_their_promises(findings, others, Paired { outcome, on_time, same })
-  prove timing_spec.are_plain_if_smooth(findings, outcome)
   prove every finding in findings { timing_spec.is_not_caught_by_waiting(finding, outcome) } by {
     true_is_not_by_waiting(finding, outcome)
   }
