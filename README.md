@@ -31,7 +31,8 @@ tried only in Chromium.
   Choosing a finding marks it on the chart. *Copy my results* gives a text to hand in. The last known
   value is written under its year, where it can't hide a line or a ring.
 - **A ring's year** never covers another year or a ring. It's moved, or left out where there's no room
-  beside its ring, and the sketch's years give way to the real line's. Every ring is drawn.
+  beside its ring, and the sketch's years give way to the real line's. Every ring is drawn. The labels
+  that follow the pointer can still pass over them.
 - **Teachers** open *For teachers*, paste two columns of years and values, and copy a link that
   carries the whole lesson. A series has 4 to 250 years, which may have gaps. Values go up to a
   trillion either way, may be written as 1E+11 or 1.1E+11, and are rounded to three decimals. The
@@ -62,7 +63,7 @@ tried only in Chromium.
 | The next reader starts blank. | Handing over waits for a yes, and leaves every chart blank and hidden. What's given to draw in gray is just the earlier readers' revealed sketches of that series. | Drawing them. |
 | Feedback names only years in the data. | Every year in a finding is one of the series' years. | Putting the findings into sentences and rings. |
 | What's said of level and slope is true. | Each verdict fits the two lines' values, by the numbers below, and the widest gap is the widest. The two averages are right, to within a two-hundredth of the chart's height or else to three decimals. The stretches divide the sketch at the real turns, and leave out no year. | Which stretch gets the headline. |
-| What's said of timing is true. | The turns that are found are just those that the hidden years show, and each that counts gets a finding. A late turn is later, and an early one earlier, by more than a tenth of the span. A flat top or bottom in the sketch is on time only if its last year is, or if it's the same turn as a jagged line's. Unless the real line is jagged, turns are paired just when each is the other's nearest. | On a jagged series, whether a turn that isn't excused is called late or early, or else missed or imagined. |
+| What's said of timing is true. | The turns that are found are just those that the hidden years show, and each that counts gets a finding. A late turn is later, and an early one earlier, by more than a tenth of the span. A flat top or bottom in the sketch is on time only if its last year is, unless it's part of a twin or the same turn as a jagged line's. Unless the real line is jagged, turns are paired just when each is the other's nearest. | On a jagged series, whether a turn that isn't excused is called late or early, or else missed or imagined. |
 | A sketch that traces the real line exactly has no mistake. | Its level is close, each of its stretches matches, and each of its turns is on time. | Putting that into words. |
 | No finding blames a student for a turn that was already plain in the years shown. | No timing finding is about a turn, of either line, that a later shown value is more than the overlooked twentieth away from. Nor is any turn timed by one. | |
 | On a jagged series, a turn that both lines make is never counted against the student. | It's a mistake only if its counterpart is already called on time with another turn. One turn answers for only one, a pair that's on time without this rule stays so, and a jagged line's small turn is never a mistake. | That no other pairing would excuse one more, as by freeing the spare half of a twin peak. Random sketches are checked against every way to pair their turns. |
@@ -112,7 +113,8 @@ A difference of up to a twentieth of the chart's height is overlooked.
 
 A flat top or bottom in the sketch is paired by its nearest year, but timed by its last, when the line
 leaves it. That year is measured against the real turn, which may itself be flat. A top still counts
-as flat if it dips by no more than the twentieth, and comes back to the very same height.
+as flat if it dips by no more than the twentieth, and comes back to the very same height. With a
+deeper dip it's two turns, or else a [twin](#jagged-lines), which goes by its nearest year.
 
 A turn swings by more than the twentieth on both sides. If the shown years alone do that, it's never
 reported for either line, and isn't counted among the line's turns, for the slope or for what follows.
