@@ -52,6 +52,41 @@ tried only in Chromium.
 - **On a shared computer,** *Hand over to the next reader* gives blank charts under a new reader's
   number. Earlier lines are kept, and show in gray once the new reader has revealed that chart.
 
+## Class results
+
+**Handing in.** *Copy my results* needs a name of 1 to 40 characters, not counting extra spaces. It's
+kept until the reader hands over. The text ends with a code that carries the name, and that reader's
+revealed sketches of the lesson, each with its series and headline.
+
+**Collecting.** *For teachers* leads to *Class results*. Paste any number of hand-ins, amid other text,
+wrapped or quoted with ">". They're taken in order, and a list says what became of each.
+
+- **What's pasted is never shown,** since it has findings and real values in it. It's taken at once.
+- **A code that was changed or cut short is refused,** and so are results that have no code.
+- **Names that differ only in case or spaces are one student,** spelled as at first. Accents count, and
+  so does the dot on a Turkish i.
+- **Namesakes can't be told apart.** If two students called Sam drew one chart differently, the second
+  is refused. If they didn't, they become one student, whose habits mix their sketches. So have them
+  add an initial. Likewise, someone who hands in under two names counts twice.
+- **A later hand-in adds new charts.** If it has a different guess for any chart that's held, in view or
+  not, it's refused whole. Removing the student is the only way to replace a guess.
+- **The class has up to 200 students,** and is kept in the browser, apart from its readers' sketches.
+- **A sketch belongs to the chart with its exact series.** Those that fit no chart of the lesson in view
+  are kept and counted, and count toward nothing else.
+
+**Discussing.** A chart is uncovered in two steps, in that tab alone. It's covered again by a reload, by
+leaving the screen, by viewing the other lesson, or by losing its last sketch.
+
+1. Every student's line, and the middle line. That's each year's median guess, or with an even number,
+   halfway between the middle two, rounded down to a thousandth.
+2. The real line, the explanation, the middle line's findings, and how many of the students who drew
+   the chart made each kind of mistake. The middle line counts toward nothing.
+
+**Students.** The habits and the table wait behind a button, and are put away again at the same times,
+or when the class is empty. A habit is counted out of the whole class, including a student who has no
+chart in view. In both lists of counts, the commonest is first, ties go as in the closing section, and
+zeros are left out. *Copy the table* has every chart's headlines, even if the chart is covered.
+
 ## The rules that it keeps
 
 | Rule | Proved | Only tested |
@@ -68,6 +103,9 @@ tried only in Chromium.
 | No finding blames a student for a turn that was already plain in the years shown. | No timing finding is about a turn, of either line, that a later shown value is more than the overlooked twentieth away from. Nor is any turn timed by one. | |
 | On a jagged series, a turn that both lines make is never counted against the student. | It's a mistake only if its counterpart is already called on time with another turn. One turn answers for only one, a pair that's on time without this rule stays so, and a jagged line's small turn is never a mistake. | That no other pairing would excuse one more, as by freeing the spare half of a twin peak. Random sketches are checked against every way to pair their turns. |
 | A habit is reported only if it's in two of the reader's sketches. | A habit is listed just when it appears in two or more reviews. Each review is of the present reader's revealed sketch of a different series. | Which findings count as which habit, and showing the list. |
+| The class's results judge each student as their own page did, and count each once. A held guess is never replaced by a later hand-in. | | |
+| Opening or pasting into *Class results* never by itself shows a hidden value, a finding or an explanation. | | |
+| Collecting never changes or reveals the charts of whoever reads in this browser. | | |
 | A ring's year covers no other year, and no ring. | The places that are chosen overlap no ring and none of each other. A year is left out only if each of its spots is taken by a ring, or by a year that chose earlier. | Measuring the chart, listing the spots, letting the real line choose first, and drawing each year in its place. |
 | The preview states the lowest and highest values. | They're the lowest and highest of the rows, and the earliest on a tie. | Reading the rows, and drawing the preview. |
 
@@ -115,6 +153,9 @@ A flat top or bottom in the sketch is paired by its nearest year, but timed by i
 leaves it. That year is measured against the real turn, which may itself be flat. A top still counts
 as flat if it dips by no more than the twentieth, and comes back to the very same height. With a
 deeper dip it's two turns, or else a [twin](#jagged-lines), which goes by its nearest year.
+
+Its ring is on the year that it was timed by. Every other ring is on its turn's first year: the real
+line's, a twin's, and an imagined turn's, which isn't timed.
 
 A turn swings by more than the twentieth on both sides. If the shown years alone do that, it's never
 reported for either line, and isn't counted among the line's turns, for the slope or for what follows.
