@@ -4,7 +4,8 @@ import ./frame { Frame }
 import ./plot { Dot, Layer }
 import ./rules/labels { Area, Label }
 import ./rules/review { Review }
-import ./rules/sketch { Point }
+import ./rules/sketch { Outcome, Point }
+import ./rules/timing { Timing }
 import ./rules/turns { Turn }
 import ./rules/wording { Aspect }
 
@@ -50,15 +51,29 @@ view Slopes(frame: Frame, review: Review) {
   </Layer>
 }
 
+data Ring { turn: Turn, point: Point }
+
+fn real_ring(finding: Timing) -> Ring? {
+  turn = try finding.real()
+  Ring { turn, point: Point { year: turn.first, value: turn.value } }
+}
+
+// A flat top may dip a little, so the height is read from the line.
+fn drawn_ring(finding: Timing, outcome: Outcome) -> Ring? {
+  turn = try finding.drawn()
+  year = finding.flat_year(timing.leeway(outcome)) else turn.first
+  Ring { turn, point: Point { year, value: outcome.reading_in(year).drawn } }
+}
+
 // Whether two years collide depends on the screen and the font, so both are measured.
 view Turns(frame: Frame, review: Review) {
   var whole_plot = Area { width: 0, height: 0 }
   var digit = Area { width: 0, height: 0 }
 
   // The real line's turns come first, so that their years get the first choice of room.
-  live real = review.timings.filter_map(finding => finding.real())
-  live ringed = @real + review.timings.filter_map(finding => finding.drawn())
-  live wanted = @ringed.map(turn => label_for(turn, frame, @whole_plot, @digit))
+  live real = review.timings.filter_map(finding => real_ring(finding))
+  live ringed = @real + review.timings.filter_map(finding => drawn_ring(finding, review.outcome))
+  live wanted = @ringed.map(it => label_for(it, frame, @whole_plot, @digit))
   live places = labels.place(@wanted)
 
   fn measure_plot(element: HTMLElement) {
@@ -71,17 +86,17 @@ view Turns(frame: Frame, review: Review) {
 
   <div class="layer" on.mount={measure_plot(element)}>
     <span class="tag digit" on.mount={measure_digit(element)}></span>
-    for i, turn in @ringed key i {
+    for i, marked in @ringed key i {
       ring = @wanted[i].ring
       <div class={if i < @real.size { "real" } else { "drawn" }}>
-        <Dot class="ring" frame={frame} point={Point { year: turn.first, value: turn.value }}>
+        <Dot class="ring" frame={frame} point={marked.point}>
           if @places[i] is some(spot) {
             <span
               class="tag"
               style.width="{spot.width}px"
               style.translate="{spot.x - ring.x}px {spot.y - ring.y}px"
             >
-              {years_of(turn)}
+              {years_of(marked.turn)}
             </span>
           }
         </Dot>
@@ -96,16 +111,16 @@ fn area_of(element: HTMLElement) -> Area {
   Area { width: element.offset_width, height: element.offset_height }
 }
 
-fn label_for(turn: Turn, frame: Frame, whole_plot: Area, digit: Area) -> Label {
+fn label_for(marked: Ring, frame: Frame, whole_plot: Area, digit: Area) -> Label {
   ring = Area {
-    x: pixels(frame.x(turn.first) * F64(whole_plot.width) / 100.0) - ring_width / 2,
-    y: pixels(frame.y(turn.value) * F64(whole_plot.height) / 100.0) - ring_width / 2,
+    x: pixels(frame.x(marked.point.year) * F64(whole_plot.width) / 100.0) - ring_width / 2,
+    y: pixels(frame.y(marked.point.value) * F64(whole_plot.height) / 100.0) - ring_width / 2,
     width: ring_width,
     height: ring_width,
   }
 
-  width = (years_of(turn).char_count() + 1) * digit.width
-  Label(ring, turn.kind == :peak, width, digit.height, whole_plot)
+  width = (years_of(marked.turn).char_count() + 1) * digit.width
+  Label(ring, marked.turn.kind == :peak, width, digit.height, whole_plot)
 }
 
 fn years_of(turn: Turn) -> Text {

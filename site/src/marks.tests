@@ -1,9 +1,10 @@
 import random
-import test_tabs { BrowserTab }
+import test_tabs { BrowserTab, open_tab }
 import ./frame { Frame }
 import ./gestures { drag_along, open_lesson, part, reveal_through, sketch_and_reveal }
 import ./rules/bumpy { prices, rows_from }
 import ./rules/plan { Draft }
+import ./rules/samples
 
 with test_tabs
 
@@ -47,4 +48,39 @@ test "no ring's year covers a year or a ring, whatever the lines and the screen"
     expect tab.count(part(1, ".ring")) == rings and tab.count(part(1, ".real .ring .tag")) > 0
     expect_clear_years(tab)
   }
+}
+
+// How far across chart 1 the center of a line's only ring is, from 0 to 100.
+fn ring_place(tab: BrowserTab, line: Str) -> F64 {
+  (ring, whole) = (tab.bounding_box(part(1, "{line} .ring")), tab.bounding_box(part(1, ".plot")))
+  (100.0 * (ring.x + ring.width / 2.0 - whole.x) / whole.width).round()
+}
+
+test "a late flat bottom's ring is on its last year, to the right of the real one" {
+  tab = open_tab("/")
+  tab.set_reduced_motion(true)
+  sketch_and_reveal(tab, 1, List.filled(11, 0) + [8])
+  expect tab.texts(part(1, ".ring .tag")) == ["2015", "2012–2023"]
+
+  // The chart runs from 2000 to 2024, so these are 2015 and 2023.
+  expect (ring_place(tab, ".real") - 62.5).abs() < 1.0 and ring_place(tab, ".drawn") == 96.0
+}
+
+fn drawn_rings(real: [Int], drawn: [Int]) -> List<(Int, Int)> {
+  review = Review(samples.outcome(real, drawn))
+  review.timings
+    .filter_map(finding => drawn_ring(finding, review.outcome))
+    .map(ring => (Int(ring.point.year), ring.point.value / 1000))
+}
+
+test "a flat top's ring is on the line, in the year that it was timed by" {
+  // It's early, then on time, and then imagined, which isn't timed.
+  expect drawn_rings([55, 60, 65, 70, 40], [70, 70, 50, 45, 40]) == [(2003, 70)]
+  expect drawn_rings([55, 60, 70, 50, 40], [70, 70, 70, 50, 40]) == [(2004, 70)]
+  expect drawn_rings([55, 60, 65, 70, 75], [70, 70, 70, 50, 40]) == [(2002, 70)]
+
+  // On a jagged series, this is the same turn by its nearest year.
+  jagged = [60, 52, 90, 54, 62, 55, 40, 30]
+  expect drawn_rings(jagged, [70, 88, 86, 88, 88, 88, 88, 30]) == [(2004, 86)]
+  expect drawn_rings(jagged, [70, 84, 84, 84, 84, 84, 84, 30]) == [(2008, 84)]
 }

@@ -124,15 +124,12 @@ fn timing_sentence(finding: Timing, leeway_years: Int) -> Text {
     :on_time(real, drawn) | :late(real, drawn) | :early(real, drawn) => {
       both = "The real {turn_name(real.kind)} came {when(real)}, and yours {when(drawn)}"
       (delay, apart) = (drawn.delay_after(real), drawn.years_after(real))
-      if drawn.first == drawn.last or drawn.is_twin { return "{both}, {lateness(delay)}." }
-
-      // On a jagged series, any year of a flat top can make it the same turn as a real one.
-      if finding is :on_time(_, _) and apart <= leeway_years < delay {
-        year = max(drawn.first, real.last)
+      year = finding.flat_year(leeway_years) else return "{both}, {lateness(delay)}."
+      if year < drawn.last {
         return "{both}. Timed by its nearest year, {year}, yours is {lateness(apart)}."
       }
 
-      "{both}. Timed by its last year, {drawn.last}, yours is {lateness(delay)}."
+      "{both}. Timed by its last year, {year}, yours is {lateness(delay)}."
     }
     :missed(real) =>
       "The real {turn_name(real.kind)} came {when(real)}. Your line has none to match."
