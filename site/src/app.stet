@@ -21,6 +21,7 @@ claim never uses Notebook.new
 // that it calls. A new control goes through one of them, and doesn't join the list.
 claim never uses Storage.set except [
   reader.take_step,
+  reader.sign,
   reader.hand_on,
   teacher.set_draft,
   teacher.change_plan,

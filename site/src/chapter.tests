@@ -1,7 +1,7 @@
 // No claim can say what a view draws. So this reads a lesson twice, with two different answers that
 // have the same axis, and compares the pages element by element.
 import test_tabs { BrowserTab, css, open_tab, wait }
-import ./gestures { sketch_and_reveal, sketch_by_keys }
+import ./gestures { copy_results, sketch_and_reveal, sketch_by_keys }
 import ./handout
 import ./rules/bumpy { rows_from }
 import ./rules/plan { Draft, Plan }
@@ -60,7 +60,7 @@ test "the page is the same for two answers with one axis, until the reveal" {
   for tab in tabs {
     sketch_by_keys(tab, 1, [0])
     sketch_and_reveal(tab, 2, [0, 0])
-    tab.press_in("Copy my results", "enter")
+    expect copy_results(tab, "Ana") != ""
   }
 
   wait(1m)

@@ -7,18 +7,33 @@ import ./plot { Layer }
 import ./reader
 import ./rules/habits { Pattern }
 import ./rules/lesson { Lesson, Passage }
+import ./rules/names
 import ./rules/report
 import ./rules/review { Review }
 import ./rules/wording { Aspect }
 import ./chapter
 
 pub view Closing(lesson: Lesson, reviews: [Review?]) {
+  var refusal: names.Refusal? = none
+
   live patterns = habits.find(reviews)
+
+  task forget_refusal {
+    restart on reader.book.name
+
+    @refusal = none
+  }
 
   action copy_report() {
     skip if running
 
-    is_copied = await Clipboard.write(report.write(lesson, reader.book))
+    text = report.write(lesson, reader.book) catch problem {
+      @refusal = problem
+      Window.focus("name")
+      return
+    }
+
+    is_copied = await Clipboard.write(text)
     toasts.show(
       if is_copied {
         "Copied. Paste it wherever you hand in work."
@@ -44,6 +59,7 @@ pub view Closing(lesson: Lesson, reviews: [Review?]) {
         <Thumbnail number={i + 1} passage={passage} review={reviews[i]}/>
       }
     </div>
+    <Signature refusal={@refusal}/>
     if report.count_revealed(reviews) > 0 {
       <footer class="parting">
         <button class="primary" on.click={copy_report()}>
@@ -56,6 +72,30 @@ pub view Closing(lesson: Lesson, reviews: [Review?]) {
       </footer>
     }
   </section>
+}
+
+// The browser mustn't offer the name to the next reader.
+view Signature(refusal: names.Refusal?) {
+  <div class="signature">
+    <label>
+      "Your name"
+      <input
+        id="name"
+        autocomplete="off"
+        aria-invalid={refusal is not none}
+        aria-describedby="name-refusal"
+        value={reader.book.name}
+        on.input={reader.sign(value)}
+      />
+    </label>
+    <p id="name-refusal" class="danger" role="alert">
+      match refusal {
+        some(:blank) => "Type your name first, so that your teacher knows whose results these are."
+        some(:too_long) => "Shorten your name to {names.longest} characters or fewer."
+        none => {}
+      }
+    </p>
+  </div>
 }
 
 view HabitNote(pattern: Pattern, lesson: Lesson, reviews: [Review?]) {

@@ -1,5 +1,7 @@
 import test_tabs { css, open_tab, wait }
-import ./gestures { open_lesson, part, reveal_through, sketch_and_reveal, sketch_by_keys }
+import ./gestures {
+  copy_results, open_lesson, part, reveal_through, sketch_and_reveal, sketch_by_keys,
+}
 import ./rules/bumpy { jobless, zigzag }
 
 with test_tabs
@@ -31,8 +33,7 @@ test "the copied results have the habits, and nothing about a chart that's hidde
   tab = open_tab("/")
   sketch_and_reveal(tab, 2, climb)
   sketch_and_reveal(tab, 3, climb)
-  tab.press_in("Copy my results", "enter")
-  copied = tab.copied() else ""
+  copied = copy_results(tab, "Ana")
   expect copied.contains("- You guess too high (charts 2, 3)\n")
   expect copied.contains("1. The road that would end traffic\nNot revealed yet.\n\n2. The robots")
   expect copied.contains(
@@ -68,10 +69,8 @@ test "small turns that did come make no habit" {
   expect tab.texts(part(1, ".drawn .ring")) == ["2010", "2003", "2006"]
   expect tab.count(css(".habits li")) == 0
 
-  tab.press_in("Copy my results", "enter")
-  expect (tab.copied() else "").contains(
-    "No mistake comes up twice in your 2 sketches.\n\n1. Jobless"
-  )
+  expect copy_results(tab, "Ana")
+    .contains("No mistake comes up twice in your 2 sketches.\n\n1. Jobless")
 }
 
 test "two level lines that turn at the very end are a habit" {
@@ -80,4 +79,28 @@ test "two level lines that turn at the very end are a habit" {
   sketch_and_reveal(tab, 3, List.filled(11, 0) + [-5])
   expect tab.texts(css(".timing h3")) == ["Placed the low point late", "Placed the peak late"]
   expect tab.texts(css(".habits h3")).has("You expect turns too late")
+}
+
+test "nothing is copied without a name of 1 to 40 characters" {
+  tab = open_tab("/")
+  sketch_and_reveal(tab, 6, [0; 7])
+  expect copy_results(tab, "  ") == "" and tab.is_focused("Your name")
+  expect tab.has_text(css("#name-refusal"), "Type your name first")
+  expect copy_results(tab, "x".repeat(41)) == ""
+  expect tab.has_text(css("#name-refusal"), "Shorten your name to 40 characters")
+  expect copy_results(tab, " Ana  Roy ")
+    .starts_with("What happened next in Saltmere?\nName: Ana Roy\nReader 1 in this browser\n")
+  expect tab.count(css("#name-refusal:empty")) == 1
+}
+
+test "a name outlasts a reload, and is blank after handing over" {
+  (tab, other) = (open_tab("/"), open_tab("/"))
+  tab.type("Your name", "Ana")
+  sketch_and_reveal(tab, 6, [0; 7])
+  tab.reload()
+  expect tab.value("Your name") == "Ana" and other.value("Your name") == "Ana"
+
+  tab.press_in("Hand over to the next reader", "enter")
+  tab.click("Hand over")
+  expect tab.value("Your name") == "" and other.value("Your name") == ""
 }

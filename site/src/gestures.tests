@@ -51,6 +51,12 @@ pub fn sketch_and_reveal(tab: BrowserTab, chart: Int, nudges: [Int]) {
   wait(2s)
 }
 
+pub fn copy_results(tab: BrowserTab, name: Str) -> Text {
+  tab.type("Your name", name)
+  tab.press_in("Copy my results", "enter")
+  tab.copied() else ""
+}
+
 // Drags in straight lines from the last known value through `points`, and reveals.
 pub fn reveal_through(tab: BrowserTab, chart: Int, draft: Draft, points: [(Year, F64)]) {
   series = draft.series()

@@ -13,6 +13,8 @@ pub live book = @saved.value
 // The step is applied to the newest saved notebook, so a stale tab can't undo another's reveal.
 pub fn take_step(series: Series, step: Step) { @saved.change(it => it.apply(series, step)) }
 
+pub fn sign(name: Str) { @saved.change(it => it.sign(name)) }
+
 fn hand_on() { @saved.change(it => it.hand_on()) }
 
 // Returns whether the reader went through with it.

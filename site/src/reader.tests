@@ -1,5 +1,7 @@
 import test_tabs { open_tab }
 import ./gestures { part, sketch_and_reveal, sketch_by_keys }
+import ./handout
+import ./rules/plan { Draft, Plan }
 
 with test_tabs
 
@@ -23,7 +25,7 @@ test "a revealed guess outlasts trying a lesson as a student, and a reload" {
   expect tab.attribute(part(6, ".revealed .line.drawn"), "points") == guess
 }
 
-// app.stet claims that only four functions save anything. These controls go through them all.
+// app.stet claims that only a few functions save anything. These controls go through them all.
 test "no control that saves anything changes a revealed guess" {
   set_time_limit(120s)
   tab = open_tab("/")
@@ -34,6 +36,7 @@ test "no control that saves anything changes a revealed guess" {
   sketch_by_keys(tab, 1, [1])
   tab.press_in(part(1, ".controls .ghost"), "enter")
   sketch_and_reveal(tab, 1, [0; 12])
+  tab.type("Your name", "Ana")
   for control in [
     "For teachers",
     "Fill in an example",
@@ -67,4 +70,19 @@ test "a guess that couldn't be saved stays revealed while other charts are drawn
   sketch_and_reveal(tab, 6, [0; 6])
   sketch_by_keys(tab, 1, [1])
   expect tab.count(part(6, ".revealed")) == 1
+}
+
+test "a notebook that was saved before readers had names still opens" {
+  series = `{"years":[2000,2001,2002,2003],"known":[1000,2000],"hidden":[3000,4000]}`
+  sketch = `{"series":` + series + `,"guesses":[2000,2000],"is_revealed":true}`
+  tab = open_tab(
+    "/#lesson={handout.pack(Plan { charts: [Draft { title: "Old", rows: "2000,1\n2001,2\n2002,3\n2003,4" }] })}"
+  )
+  tab.store(
+    :local,
+    "notebook",
+    `{"reader":1,"sketches":[[{"reader":1,"series":` + series + `},` + sketch + `]]}`,
+  )
+  tab.reload()
+  expect tab.texts(part(1, ".level h3")) == ["Too low"] and tab.value("Your name") == ""
 }

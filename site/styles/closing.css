@@ -44,4 +44,7 @@
 .miniature .line.drawn { stroke-dasharray: 4; }
 .miniature .unknown { display: grid; place-items: center; font: 2rem var(--font-heading); color: var(--pencil); }
 
-.parting { display: flex; flex-wrap: wrap; gap: 0.75rem; justify-content: center; margin-top: 2rem; }
+.signature { max-width: 24rem; margin: 2rem auto 0; }
+.signature p { margin: 0.25rem 0 0; font-size: 0.9rem; }
+
+.parting { display: flex; flex-wrap: wrap; gap: 0.75rem; justify-content: center; margin-top: 1rem; }

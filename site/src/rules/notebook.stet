@@ -9,7 +9,12 @@ pub type Reader = Int where it >= 1
 // A sketch is filed under its data, so rewording or moving a passage doesn't unlock it.
 data Place { reader: Reader, series: Series }
 
-pub type Notebook { pub readonly reader: Reader, sketches: Map<Place, Sketch> }
+// `name` is the present reader's, as it was typed.
+pub type Notebook {
+  pub readonly reader: Reader,
+  pub readonly name: Text = "",
+  sketches: Map<Place, Sketch>,
+}
   claim every place, sketch in @sketches { sketch.series == place.series }
   // A reader who's still to come has drawn nothing.
   claim every place, _ in @sketches { place.reader <= @reader }
@@ -51,7 +56,7 @@ spec fn Step.leads(self, from: Sketch, to: Sketch) -> Bool {
 
 pub fn Notebook.apply(edit self, series: Series, step: Step) {
   spec was = (old self).sketch(series)
-  claim @reader == old @reader
+  claim @reader == old @reader and @name == old @name
 
   // Until the reveal, each step does what the reader asked for, and no more.
   claim was.is_revealed or step.leads(was, @sketch(series))
@@ -73,8 +78,14 @@ pub fn Notebook.apply(edit self, series: Series, step: Step) {
   @sketches[Place { reader: @reader, series }] = sketch
 }
 
+pub fn Notebook.sign(edit self, name: Str) {
+  claim @name == name and @reader == old @reader and @sketches == old @sketches
+
+  @name = name
+}
+
 pub fn Notebook.hand_on(edit self) {
-  claim @reader == old @reader + 1
+  claim @reader == old @reader + 1 and @name == ""
 
   // The next reader finds every chart blank, with its answer hidden.
   claim every series: Series {
@@ -82,6 +93,7 @@ pub fn Notebook.hand_on(edit self) {
   }
 
   @reader += 1
+  @name = ""
 }
 
 // What earlier readers revealed. That holds the answer, so it waits for this reader's own reveal.

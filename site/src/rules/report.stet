@@ -1,6 +1,7 @@
 // The words of the closing section, and the report that a reader hands in.
 import ./habits { Habit, Pattern }
 import ./lesson { Lesson }
+import ./names
 import ./notebook { Notebook }
 import ./review { Review }
 import ./wording { Aspect }
@@ -55,10 +56,12 @@ pub fn summary(reviews: [Review?]) -> Text {
   "Your {revealed} sketches{so_far} show {found.with_noun("habit", "habits")}. A mistake counts only if you made it on at least two charts."
 }
 
-pub fn write(lesson: Lesson, notebook: Notebook) -> Text {
+pub fn write(lesson: Lesson, notebook: Notebook) -> Text fails names.Refusal {
+  name = names.read(notebook.name)
   reviews = lesson.reviews(notebook)
   var lines: List<Text> = [
     lesson.title,
+    "Name: {name}",
     "Reader {notebook.reader} in this browser",
     "",
     summary(reviews),
