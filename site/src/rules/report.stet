@@ -1,5 +1,6 @@
 // The words of the closing section, and the report that a reader hands in.
 import ./habits { Habit, Pattern }
+import ./hand_in { HandIn }
 import ./lesson { Lesson }
 import ./names
 import ./notebook { Notebook }
@@ -76,6 +77,8 @@ pub fn write(lesson: Lesson, notebook: Notebook) -> Text fails names.Refusal {
     lines.push("\n{i + 1}. {passage.title}\n{findings(reviews[i], passage.unit)}")
   }
 
+  lines.push("\nThis code is for your teacher. Hand it in whole.")
+  lines.push(HandIn(name, lesson, notebook).code())
   lines.join("\n")
 }
 

@@ -1,4 +1,5 @@
-import ./samples { outcome }
+import ./hand_in { Found }
+import ./samples { handed, lesson_of, marks, outcome, yearly }
 
 test "the summary says why there are no habits" {
   (high, low) = (Review(outcome([60, 70], [80, 90])), Review(outcome([60, 70], [50, 50])))
@@ -27,4 +28,16 @@ test "each mistake that's made twice is given its own name" {
     == ["You expect turns that never come", "You exaggerate falls", "You guess too low"]
   expect habits_named([60, 50], [60, 70])
     == ["You miss turning points", "You back the wrong direction", "You guess too high"]
+}
+
+test "the results end with their code, and are still noticed without it" {
+  series = yearly([10, 20], [30, 40])
+  var notebook = Notebook()
+  notebook.apply(series, :draw(marks(series, [25, 30])))
+  notebook.apply(series, :reveal)
+  notebook.sign(" Ana ")
+  text = write(lesson_of([series]), notebook)
+  words = text.cut_text("This code").0
+  expect hand_in.find_all("{words}{text}{words}")
+    == [:without_code, Found.whole(handed("Ana", [(series, [25, 30])])), :without_code]
 }

@@ -1,6 +1,10 @@
 // Small series for the rules' tests. Their values are in whole units.
 import ./amounts { Amount }
 import ./axis { Axis }
+import ./hand_in { HandIn }
+import ./lesson { Lesson, Passage }
+import ./names { Name }
+import ./notebook { Notebook }
 import ./sketch { Outcome, Series, Sketch, Year }
 
 // The series begins in 2000, and has every year.
@@ -32,4 +36,21 @@ pub fn outcome(real: [Int], drawn: [Int]) -> Outcome { outcome_after([40, 50], r
 pub fn outcome_after(known: [Int], real: [Int], drawn: [Int]) -> Outcome {
   found = revealed(yearly(known, real), drawn).outcome() else panic("the sample is unfinished")
   Outcome { ..found, axis: Axis { low: 0, high: 100_000, step: 20_000 } }
+}
+
+pub fn lesson_of(charts: [Series]) -> Lesson {
+  Lesson("Lesson", "", List.filled_by(charts.size, i => {
+    Passage { title: "Chart {i + 1}", story: "", measure: "", unit: "", series: charts[i], explanation: "" }
+  }))
+}
+
+// What a reader hands in after drawing and revealing each of these.
+pub fn handed(name: Name, drawn: [(Series, List<Int>)]) -> HandIn {
+  var notebook = Notebook()
+  for (series, guesses) in drawn {
+    notebook.apply(series, :draw(marks(series, guesses)))
+    notebook.apply(series, :reveal)
+  }
+
+  HandIn(name, lesson_of(drawn.map(it => it.0)), notebook)
 }

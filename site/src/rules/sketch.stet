@@ -1,5 +1,6 @@
 // A series with a hidden part, and a reader's sketch of that part. They share this file so that the
 // hidden values can be private to it. The page reads them through `Sketch.outcome`.
+import bytes { Bytes }
 import json { Json }
 import ./amounts { Amount }
 import ./axis { Axis }
@@ -18,7 +19,7 @@ pub type Series {
   claim @years.size == @known.size + @hidden.size
   claim every i in 1..@years.size { @years[i - 1] < @years[i] }
 
-pub Series is Json
+pub Series is Json, Bytes
 
 // Shows the first `shown` values. Returns none unless the years rise and each part has enough.
 pub fn Series.split(years: [Year], values: [Amount], shown: Size) -> Series? {
@@ -81,7 +82,7 @@ pub type Sketch {
     if old @is_revealed { identical(self, old self) }
   }
 
-pub Sketch is Json
+pub Sketch is Json, Bytes
 
 pub fn Sketch.blank(series: Series) -> Sketch {
   claim result.series == series and not result.is_revealed
