@@ -8,6 +8,7 @@ import ./desk { Desk }
 import ./handout
 import ./reader
 import ./rules/notebook { Notebook }
+import ./rules/roster { Roster }
 import ./rules/sketch { Sketch }
 import ./saltmere
 import ./teacher
@@ -30,8 +31,11 @@ claim never uses Storage.set except [
 // Handing over can't be undone, so the reader has to agree to it.
 claim before Notebook.hand_on(_) { dialog.confirm returned true }
 
-// The answer is only ever unlocked in the notebook, where the guess is then locked too.
+// A reader's answer is only ever unlocked in the notebook, where the guess is then locked too.
 claim never uses Sketch.reveal except [reader.take_step]
+
+// The only other way to an answer is by a guess that's been handed in.
+claim never uses Sketch.handed_in except [Roster.outcome]
 
 // The screen is chosen by what follows the #, so the page works in any folder of any host.
 view Page() {

@@ -91,6 +91,18 @@ pub fn Sketch.blank(series: Series) -> Sketch {
   Sketch { series, guesses: List.filled(series.hidden.size, none), is_revealed: false }
 }
 
+pub fn Series.is_filled_by(self, guesses: [Int?]) -> Bool {
+  guesses.size == @missing_years().size and guesses.all(guess => guess is not none)
+}
+
+// A sketch that was revealed in a student's browser. app.stet keeps this from the article.
+pub fn Sketch.handed_in(series: Series, guesses: [Int?]) -> Sketch {
+  require series.is_filled_by(guesses)
+  claim result.series == series and result.guesses == guesses and result.is_revealed
+
+  Sketch { series, guesses, is_revealed: true }
+}
+
 // Takes each mark as the guess for its year. A mark for a year that isn't missing is ignored.
 pub fn Sketch.draw(edit self, marks: Map<Year, Int>) {
   claim @series == old @series and @is_revealed == old @is_revealed
@@ -184,6 +196,7 @@ pub proof fn only_the_axis_tells(a: Sketch, b: Sketch) {
   claim a.series.missing_years() == b.series.missing_years()
   claim a.series.known_points() == b.series.known_points()
   claim a.series.anchor() == b.series.anchor()
+  claim a.series.is_filled_by(a.guesses) == b.series.is_filled_by(a.guesses)
   claim Sketch.blank(a.series).guesses == Sketch.blank(b.series).guesses
   claim a.is_blank() == b.is_blank() and a.is_complete() == b.is_complete()
   claim a.years_to_guess() == b.years_to_guess()
