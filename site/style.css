@@ -5,6 +5,7 @@
 @import "./styles/answer.css";
 @import "./styles/closing.css";
 @import "./styles/desk.css";
+@import "./styles/results.css";
 
 @palette { color: #17557a; gray: warm; buttons: ink }
 

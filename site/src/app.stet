@@ -4,9 +4,11 @@ import site
 import widgets/dialog
 import widgets/toasts
 import ./article { Article }
+import ./classroom
 import ./desk { Desk }
 import ./handout
 import ./reader
+import ./results { Results }
 import ./rules/notebook { Notebook }
 import ./rules/roster { Roster }
 import ./rules/sketch { Sketch }
@@ -26,10 +28,19 @@ claim never uses Storage.set except [
   reader.hand_on,
   teacher.set_draft,
   teacher.change_plan,
+  classroom.change_roster,
 ]
 
 // Handing over can't be undone, so the reader has to agree to it.
 claim before Notebook.hand_on(_) { dialog.confirm returned true }
+
+// So does the teacher to emptying her class, and no handler makes a new one to replace it.
+claim before Roster.clear(_) { dialog.confirm returned true }
+claim never uses Roster.new
+
+// Collecting never changes the charts of whoever reads in this browser: only the article can.
+claim never uses reader.take_step except [Article]
+claim never uses reader.hand_on except [Article]
 
 // A reader's answer is only ever unlocked in the notebook, where the guess is then locked too.
 claim never uses Sketch.reveal except [reader.take_step]
@@ -57,6 +68,8 @@ view Page() {
 
   if @place == "teach" {
     <Desk/>
+  } else if @place is "class" | "class=own" {
+    <Results is_own={@place == "class=own"}/>
   } else if @lesson is some(lesson) {
     <Article key="{reader.book.reader} {@place}" lesson={lesson}/>
   } else {

@@ -47,6 +47,7 @@ pub view Desk() {
           "Paste in any series that goes by years, and give your class the link. Nothing is uploaded: your work stays in this browser, and the link carries the whole lesson."
         </p>
       </div>
+      <a class="button" href="#class"><Icon name={icons.users}/>"Class results"</a>
     </header>
     <section class="sheet-of-paper">
       <h2>

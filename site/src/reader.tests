@@ -1,6 +1,7 @@
 import test_tabs { open_tab }
 import ./gestures { part, sketch_and_reveal, sketch_by_keys }
 import ./handout
+import ./pupils
 import ./rules/plan { Draft, Plan }
 
 with test_tabs
@@ -55,7 +56,16 @@ test "no control that saves anything changes a revealed guess" {
   tab.press_in("Begin with the six Saltmere charts", "space")
   for field in ["Years and values", "Lesson title", "Introduction"] { tab.type(field, "Words") }
 
-  for control in ["Try it as a student", "Hand over to the next reader", "Hand over"] {
+  tab.press_in("Class results", "enter")
+  expect pupils.collect(tab, pupils.results_of("Ana", [(6, List.filled(7, 50_000))])).size == 1
+  for control in [
+    "Empty the class",
+    "Empty it",
+    "For teachers",
+    "Try it as a student",
+    "Hand over to the next reader",
+    "Hand over",
+  ] {
     tab.press_in(control, "enter")
   }
 

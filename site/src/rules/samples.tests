@@ -40,7 +40,14 @@ pub fn outcome_after(known: [Int], real: [Int], drawn: [Int]) -> Outcome {
 
 pub fn lesson_of(charts: [Series]) -> Lesson {
   Lesson("Lesson", "", List.filled_by(charts.size, i => {
-    Passage { title: "Chart {i + 1}", story: "", measure: "", unit: "", series: charts[i], explanation: "" }
+    Passage {
+      title: "Chart {i + 1}",
+      story: "",
+      measure: "",
+      unit: "",
+      series: charts[i],
+      explanation: "",
+    }
   }))
 }
 

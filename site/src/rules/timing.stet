@@ -30,7 +30,9 @@ pub fn Timing.drawn(self) -> Turn? {
 // The year by which a flat top or bottom in the sketch was timed. It's none for any other turn.
 pub fn Timing.flat_year(self, leeway_years: Int) -> Year? {
   require leeway_years >= 0
-  claim if result is some(year) { @drawn() is some(drawn) and drawn.first <= year <= drawn.last }
+  claim if result is some(year) {
+    @drawn() is some(drawn) and drawn.first <= year <= drawn.last
+  }
 
   claim if self is :late(_, drawn) | :early(_, drawn) and result is some(year) {
     year == drawn.last
@@ -41,7 +43,11 @@ pub fn Timing.flat_year(self, leeway_years: Int) -> Year? {
 
   // On a jagged series, any year of a flat top can make it the same turn as a real one.
   is_near_only_earlier = drawn.years_after(real) <= leeway_years < drawn.delay_after(real)
-  if self is :on_time(_, _) and is_near_only_earlier { max(drawn.first, real.last) } else { drawn.last }
+  if self is :on_time(_, _) and is_near_only_earlier {
+    max(drawn.first, real.last)
+  } else {
+    drawn.last
+  }
 }
 
 fn Timing.pair_on_time(self) -> Pair? {

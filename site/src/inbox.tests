@@ -1,0 +1,128 @@
+import test_tabs { BrowserTab, css, open_tab }
+import ./gestures { copy_results, part, sketch_and_reveal, sketch_by_keys }
+import ./pupils {
+  all_four, ana, ben, collect, cy, cy_again, dee, open_class, results_of, traced_1, traced_2,
+}
+
+with test_tabs
+
+const damaged = "Refused: its code is damaged. Ask for the results to be copied again."
+
+fn class_size(tab: BrowserTab) -> Text { tab.texts(css(".class-size")).join("") }
+
+test "four hand-ins go in at once, amid greetings, though one is wrapped and quoted" {
+  tab = open_tab("/")
+  tab.click("For teachers")
+  tab.click("Class results")
+  expect collect(tab, all_four()) == [
+    "Added Ana, with 2 charts.",
+    "Added Ben, with 2 charts.",
+    "Added Cy, with 1 chart.",
+    "Added Dee, with 1 chart.",
+  ]
+  expect tab.texts(css(".tally")) == ["Of 4 hand-ins, none was refused."]
+  tab.reload()
+  expect class_size(tab) == "4 students in the class"
+}
+
+test "what a student copies has only the present reader's revealed sketches" {
+  set_time_limit(120s)
+  (student, teacher) = (open_tab("/", browser: "student"), open_tab("/#class"))
+  student.set_reduced_motion(true)
+  sketch_and_reveal(student, 6, [0; 7])
+  sketch_by_keys(student, 3, [0; 12])
+  expect collect(teacher, copy_results(student, "Ana")) == ["Added Ana, with 1 chart."]
+
+  student.press_in("Hand over to the next reader", "enter")
+  student.click("Hand over")
+  sketch_and_reveal(student, 1, [0; 12])
+  expect collect(teacher, copy_results(student, "Ben")) == ["Added Ben, with 1 chart."]
+}
+
+test "the field never holds any text, whether it's pasted or comes as input" {
+  tab = open_tab("/#class")
+  expect ana().contains("8 min under")
+  expect collect(tab, ana()) == ["Added Ana, with 2 charts."]
+  expect tab.value("Paste hand-ins here") == "" and not tab.screen().contains("8 min under")
+
+  tab.type("Paste hand-ins here", "Hi")
+  expect tab.value("Paste hand-ins here") == "" and tab.has_text(css(".receipts"), "has no code")
+}
+
+test "a later hand-in adds new charts under the first spelling, and then changes nothing" {
+  tab = open_class(all_four())
+  expect collect(tab, cy_again()) == ["Added 1 new chart for Cy."]
+  saved = tab.stored(:local, "class")
+  expect collect(tab, each(cy(), cy_again()))
+    == ["Nothing changed: you already have all of this from Cy."]
+  expect tab.stored(:local, "class") == saved and class_size(tab) == "4 students in the class"
+}
+
+test "a different guess is refused whole, naming the student and the chart" {
+  tab = open_class(all_four())
+  saved = tab.stored(:local, "class")
+  expect collect(tab, results_of("ana", [traced_1, traced_2])) == [
+    "Refused: Ana has already handed in a different guess for chart 1, “The road that would end traffic”. If this is another student, they need another name.",
+  ]
+  tab.click("My lesson")
+  expect tab.has_text(
+    css(".receipts"),
+    "for “The road that would end traffic”, which isn’t in view.",
+  )
+  expect tab.stored(:local, "class") == saved
+}
+
+test "damaged codes are refused, and the others still go in" {
+  tab = open_tab("/#class")
+  (whole, at) = (ana(), ana().size - 100)
+  changed = "{whole[..at]}{if whole[at] == 'A' { "B" } else { "A" }}{whole[at + 1..]}"
+  expect collect(tab, "{changed}\n{ben().first_bytes(ben().size - 40)}\n{dee()}")
+    == [damaged, damaged, "Added Dee, with 1 chart."]
+  expect tab.texts(css(".tally")) == ["Of 3 hand-ins, 2 were refused."]
+
+  expect collect(tab, each("Hello", ana().cut_text("This code").0))
+    == ["Nobody added: this text has no code. Ask for all that “Copy my results” now gives."]
+  expect class_size(tab) == "1 student in the class"
+}
+
+test "with 200 students in, a new name is refused, and a new chart is still taken" {
+  set_time_limit(120s)
+  tab = open_class(List.filled_by(200, i => results_of("Student {i}", [traced_1])).join("\n"))
+  expect collect(tab, "{ana()}{results_of("student 7", [traced_2])}") == [
+    "Refused: the class already has 200 students, so there’s no room for Ana.",
+    "Added 1 new chart for Student 7.",
+  ]
+  expect class_size(tab) == "200 students in the class"
+}
+
+test "the class is emptied only after a yes" {
+  tab = open_class(all_four())
+  tab.click("Empty the class")
+  tab.press("escape")
+  expect class_size(tab) == "4 students in the class"
+  tab.click("Empty the class")
+  tab.click("Empty it")
+  expect tab.count(css(".receipts")) == 0 and tab.is_focused("Paste hand-ins here")
+  tab.reload()
+  expect class_size(tab) == "0 students in the class"
+}
+
+test "two tabs collect into one class, and one that hasn't heard of a guess can't replace it" {
+  (first, second) = (open_class(ana()), open_class(ben()))
+  expect collect(first, cy()) == ["Added Cy, with 1 chart."]
+  for tab in [first, second] { expect class_size(tab) == "3 students in the class" }
+
+  stale = open_tab("/#class", browser: "other")
+  stale.store(:local, "class", first.stored(:local, "class"), is_heard: false)
+  expect collect(stale, "{results_of("Ana", [traced_1])}{dee()}")[0].starts_with("Refused: Ana has")
+  expect class_size(stale) == "4 students in the class"
+}
+
+test "collecting leaves this browser's own charts blank, and gives them no gray line" {
+  tab = open_class(all_four())
+  expect tab.stored_keys(:local) == ["class"]
+  tab.visit("/")
+  expect tab.count(css(".real, .drawn, .earlier")) == 0 and tab.count(css(".pad")) == 6
+  sketch_and_reveal(tab, 1, [0; 12])
+  expect tab.count(part(1, ".line.real")) == 1 and tab.count(css(".earlier")) == 0
+}

@@ -1,0 +1,61 @@
+// The screen on which a teacher collects her class's sketches, and projects them.
+import ./classroom
+import ./handout
+import ./inbox { Inbox }
+import ./masthead { Masthead }
+import ./rules/lesson { Lesson }
+import ./rules/plan { Plan }
+import ./saltmere
+import ./teacher
+
+// `excuse` says why the lesson has no charts.
+data Viewed { lesson: Lesson, excuse: Text? = none }
+
+// It's read back from the link, so that it's just what her students get.
+fn own_lesson(plan: Plan) -> Viewed {
+  nothing = Lesson("", "", [])
+  code = handout.pack(plan) catch problem {
+    return Viewed { lesson: nothing, excuse: "Your lesson can’t be shown. {problem.message}" }
+  }
+
+  lesson = handout.unpack(code)
+    else return Viewed { lesson: nothing, excuse: "Your lesson has no charts yet." }
+  Viewed { lesson }
+}
+
+pub view Results(is_own: Bool) {
+  live viewed = if is_own {
+    own_lesson(teacher.current)
+  } else {
+    Viewed { lesson: saltmere.article }
+  }
+
+  live strays = classroom.current.count_strays(@viewed.lesson.passages.map(it => it.series))
+
+  <Masthead><a href="#teach">"For teachers"</a></Masthead>
+  <main id="top" tabindex="-1" class="article results">
+    <header class="opening">
+      <div>
+        <h1>"Class results"</h1>
+        <p>
+          "Paste in what your students hand in, and then uncover each chart as you discuss it. The class stays in this browser."
+        </p>
+      </div>
+    </header>
+    <nav class="row lessons" aria-label="Lesson in view">
+      <a class="button" href="#class" aria-current={if is_own { "false" } else { "page" }}>
+        "Saltmere"
+      </a>
+      <a class="button" href="#class=own" aria-current={if is_own { "page" } else { "false" }}>
+        "My lesson"
+      </a>
+      if @strays > 0 {
+        <span class="muted strays">
+          "{@strays.with_noun("sketch fits", "sketches fit")} no chart in view, and will be kept."
+        </span>
+      }
+    </nav>
+    <Inbox lesson={@viewed.lesson}/>
+    if @viewed.excuse is some(excuse) { <p class="alert warning" role="status">{excuse}</p> }
+  </main>
+}
