@@ -45,8 +45,10 @@ claim never uses reader.hand_on except [Article]
 // A reader's answer is only ever unlocked in the notebook, where the guess is then locked too.
 claim never uses Sketch.reveal except [reader.take_step]
 
-// The only other way to an answer is by a guess that's been handed in.
+// The only other way to an answer is by a guess that's been handed in, and the article has no use
+// of that.
 claim never uses Sketch.handed_in except [Roster.outcome]
+claim never uses Roster.outcome except [Results]
 
 // The screen is chosen by what follows the #, so the page works in any folder of any host.
 view Page() {

@@ -5,13 +5,9 @@ import ./masthead { Masthead }
 import ./reader
 import ./rules/lesson { Lesson }
 import ./rules/review { Review }
-import ./rules/sketch { Sketch }
 import ./skyline { Skyline }
 
 pub view Article(lesson: Lesson) {
-  // What a class has handed in never unlocks a chart for whoever reads in the teacher's browser.
-  claim never uses Sketch.handed_in
-
   live reviews = lesson.reviews(reader.book)
 
   <Masthead><Progress reviews={@reviews}/><a href="#teach">"For teachers"</a></Masthead>

@@ -1,5 +1,6 @@
 // The four students of the ticket's cases, and what a teacher does with their hand-ins.
 import test_tabs { BrowserTab, css, open_tab }
+import ./gestures { part }
 import ./rules/lesson { Lesson }
 import ./rules/notebook { Notebook }
 import ./rules/report
@@ -75,4 +76,14 @@ pub fn open_class(pasted: Str) -> BrowserTab {
   tab = open_tab("/#class")
   _ = collect(tab, pasted)
   tab
+}
+
+pub fn uncover(tab: BrowserTab, chart: Int, steps: Int) {
+  for step in 1..=steps { tab.press_in(part(chart, ".segmented :nth-child({step + 1})"), "enter") }
+}
+
+// The middle line's values, as they're given to a screen reader.
+pub fn middle_of(tab: BrowserTab, chart: Int) -> Text {
+  spoken = tab.attribute(part(chart, ".layer:has(.middle)"), "aria-label") else ""
+  spoken.replace("The middle line: ", "").split_text("; ").list().map(it => it.words().list()[1]).join(" ")
 }

@@ -1,4 +1,6 @@
 // The screen on which a teacher collects her class's sketches, and projects them.
+import ./board { Board }
+import ./chapter
 import ./classroom
 import ./handout
 import ./inbox { Inbox }
@@ -32,7 +34,14 @@ pub view Results(is_own: Bool) {
 
   live strays = classroom.current.count_strays(@viewed.lesson.passages.map(it => it.series))
 
-  <Masthead><a href="#teach">"For teachers"</a></Masthead>
+  <Masthead>
+    <nav aria-label="Charts">
+      for i, _ in @viewed.lesson.passages key i {
+        <button class="plain" aria-label="Chart {i + 1}" on.click={chapter.go_to(i + 1)}>"{i + 1}"</button>
+      }
+    </nav>
+    <a href="#teach">"For teachers"</a>
+  </Masthead>
   <main id="top" tabindex="-1" class="article results">
     <header class="opening">
       <div>
@@ -57,5 +66,13 @@ pub view Results(is_own: Bool) {
     </nav>
     <Inbox lesson={@viewed.lesson}/>
     if @viewed.excuse is some(excuse) { <p class="alert warning" role="status">{excuse}</p> }
+    <Discussion key={is_own} lesson={@viewed.lesson}/>
   </main>
+}
+
+// A chart that's given another series is another chart, and starts covered.
+view Discussion(lesson: Lesson) {
+  <div>
+    for i, passage in lesson.passages key passage.series { <Board number={i + 1} passage={passage}/> }
+  </div>
 }

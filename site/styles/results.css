@@ -12,3 +12,30 @@
 .inbox p { margin: 0 0 0.25rem; font-weight: 700; }
 .receipts { max-height: 16rem; margin: 0; padding-left: 2.5rem; overflow-y: auto; }
 .receipts li { margin: 0.15rem 0; }
+
+/* A chart fills a projector's screen, and can be read from the back of the room. */
+.board { --plot-height: clamp(15rem, 100vh - 23rem, 60vw); margin-top: 2rem; outline: none; scroll-margin-top: 3.75rem; }
+.board > header { display: flex; flex-wrap: wrap; gap: 0.5rem 1.5rem; align-items: center; justify-content: space-between; }
+.board > header > div { min-width: 0; }
+.board h2 { margin: 0; font-size: clamp(1.4rem, 3vw, 2.1rem); line-height: 1.15; }
+.board figure { margin: 0.5rem 0 0; }
+.board .invitation { color: var(--muted-foreground); }
+.board .plot:has(.invitation) .last-known { animation: none; }
+
+.student { color: var(--muted-foreground); }
+.middle { color: var(--pencil); }
+.line.student { stroke-width: 2px; opacity: 0.6; }
+.crowded .line.student { stroke-width: 1.5px; opacity: 0.25; }
+.line.middle { stroke-width: 7px; }
+
+.key { display: flex; flex-wrap: wrap; gap: 0.1rem 1.5rem; justify-content: center; margin: 0.5rem 0 0; font-weight: 700; }
+.key span { min-width: 0; }
+.key span::before { content: ""; display: inline-block; width: 1.5rem; margin-right: 0.5rem; border-top: 4px solid; border-radius: 4px; vertical-align: middle; }
+.key .student::before { border-width: 2px; }
+.key .middle::before { border-width: 7px; }
+
+@media (min-width: 48rem) {
+  .board :is(.chart, .anchor .tag, figcaption, .key) { font-size: 1.15rem; }
+  .board > header .kicker { font-size: 0.95rem; }
+  .board .chart { margin-right: 1.5rem; }
+}
