@@ -1,28 +1,42 @@
 // One chart of the class's, which is covered until the teacher uncovers it.
 import ./classroom
+import ./findings { Findings }
 import ./frame { Frame }
+import ./marks { Marks }
+import ./numbers { Numbers }
 import ./plot { Layer, Plot }
 import ./rules/lesson { Passage }
 import ./rules/middle
+import ./rules/review { Review }
+import ./rules/sketch { Outcome }
+import ./rules/tally
+import ./rules/wording { Aspect }
+
+// She can go back to any stage, but forward only to the next.
+table Stage | label: Str {
+  covered   | "Covered"
+  lines     | "Class’s lines"
+  answer    | "Real line"
+}
 
 pub view Board(number: Int, passage: Passage) {
-  var is_uncovered = false
+  var stage = Stage.covered
 
   live count = classroom.current.count_drawn(passage.series)
 
   // Otherwise the next paste would uncover it.
   task cover_once_empty {
-    run while @is_uncovered and @count == 0
+    run while @stage != :covered and @count == 0
 
-    @is_uncovered = false
+    @stage = :covered
   }
 
   // Going back from another site can bring the page back just as it was left.
   task cover_on_leaving {
-    run while @is_uncovered
+    run while @stage != :covered
 
     await Window.wait_for(["pagehide"])
-    @is_uncovered = false
+    @stage = :covered
   }
 
   <section
@@ -39,16 +53,21 @@ pub view Board(number: Int, passage: Passage) {
         <h2>{passage.title}</h2>
       </div>
       <div class="segmented" role="group" aria-label="Uncover chart {number}">
-        <button aria-pressed={not @is_uncovered} on.click={@is_uncovered = false}>"Covered"</button>
-        <button aria-pressed={@is_uncovered} disabled={@count == 0} on.click={@is_uncovered = true}>
-          "Class’s lines"
-        </button>
+        for choice in Stage.all {
+          <button
+            aria-pressed={choice == @stage}
+            disabled={Int(choice) > if @count == 0 { 0 } else { Int(@stage) + 1 }}
+            on.click={@stage = choice}
+          >
+            {choice.label}
+          </button>
+        }
       </div>
     </header>
     <figure>
       <figcaption>{passage.measure}</figcaption>
-      if @is_uncovered and @count > 0 {
-        <Uncovered passage={passage}/>
+      if @stage != :covered and @count > 0 {
+        <Uncovered number={number} passage={passage} shows_answer={@stage == :answer}/>
       } else {
         <Plot series={passage.series} unit={passage.unit}>
           <p
@@ -63,27 +82,77 @@ pub view Board(number: Int, passage: Passage) {
   </section>
 }
 
-view Uncovered(passage: Passage) {
+view Uncovered(number: Int, passage: Passage, shows_answer: Bool) {
+  var marked: Aspect? = none
+
   live frame = Frame(passage.series)
   live outcomes = classroom.current.outcomes(passage.series)
+  live typical = middle.line(@outcomes)
+  live verdict = if shows_answer { @typical.map(it => Review(it)) } else { none }
 
-  typical = middle.line(@outcomes) else return
+  fn mark(aspect: Aspect) {
+    @marked = aspect
+    Window.scroll_into_view("plot-{number}")
+  }
+
+  middle_points = @typical?.drawn_points() else return
 
   <Plot series={passage.series} unit={passage.unit}>
-    <Layer class.crowded={@outcomes.size > 40} aria-hidden="true">
+    <Layer id="plot-{number}" class.crowded={@outcomes.size > 40} aria-hidden="true">
       for i, outcome in @outcomes key i {
         <polyline class="line student" points={@frame.trace(outcome.drawn_points())}/>
       }
     </Layer>
-    <Layer
-      role="img"
-      aria-label="The middle line: {plot.spoken(typical.drawn_points()[1..], passage.unit)}"
-    >
-      <polyline class="line middle" points={@frame.trace(typical.drawn_points())}/>
+    <Layer role="img" aria-label="The middle line: {plot.spoken(middle_points[1..], passage.unit)}">
+      <polyline class="line middle" points={@frame.trace(middle_points)}/>
     </Layer>
+    if @verdict is some(review) {
+      <Layer class="sweeping" aria-hidden="true">
+        <polyline class="line real" points={@frame.trace(review.outcome.real_points())}/>
+      </Layer>
+      if @marked is some(aspect) {
+        <Marks frame={@frame} review={review} aspect={aspect}/>
+      }
+    }
   </Plot>
   <p class="key">
     <span class="student">"Each student"</span>
     <span class="middle">"The class’s middle line"</span>
+    if shows_answer { <span class="real">"What happened"</span> }
   </p>
+  <div aria-live="polite">
+    if @verdict is some(review) {
+      <div class="verdict">
+        <Findings
+          review={review}
+          unit={passage.unit}
+          marked={@marked}
+          voice={wording.of_class}
+          on.mark={mark(value)}
+        />
+        <Mistakes outcomes={@outcomes}/>
+        if not passage.explanation.is_empty() {
+          <p class="explanation"><strong>"What happened. "</strong>{passage.explanation}</p>
+        }
+        <Numbers outcome={review.outcome} measure={passage.measure} drawer="Middle line"/>
+      </div>
+    }
+  </div>
+}
+
+view Mistakes(outcomes: [Outcome]) {
+  live counts = tally.mistakes(outcomes)
+
+  <div class="mistakes">
+    <h3>"The students’ own mistakes"</h3>
+    if @counts.is_empty() { <p>"Nobody made one here."</p> }
+    <ul class="counts">
+      for count in @counts {
+        <li>
+          "{tally.mistake_name(count.habit)}: "
+          <strong>"{count.students} of {outcomes.size}"</strong>
+        </li>
+      }
+    </ul>
+  </div>
 }

@@ -2,18 +2,24 @@
 import icons { Icon }
 import ./marks
 import ./rules/review { Review }
-import ./rules/wording { Aspect, Note }
+import ./rules/wording { Aspect, Note, Voice }
 
 // A scribble can have a dozen turns, so sentences past this many are folded away.
 const sentences_shown = 4
 
 // `marked` is the one that's shown on the chart.
-pub view Findings(review: Review, unit: Str, marked: Aspect, on.mark: Aspect) {
+pub view Findings(
+  review: Review,
+  unit: Str,
+  marked: Aspect?,
+  voice: Voice = wording.to_reader,
+  on.mark: Aspect,
+) {
   <div class="findings">
     for aspect in Aspect.all {
       <Finding
         aspect={aspect}
-        note={wording.describe(review, aspect, unit)}
+        note={wording.describe(review, aspect, unit, voice: voice)}
         is_marked={marked == aspect}
         on.mark={on.mark(aspect)}
       />

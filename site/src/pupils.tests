@@ -79,11 +79,17 @@ pub fn open_class(pasted: Str) -> BrowserTab {
 }
 
 pub fn uncover(tab: BrowserTab, chart: Int, steps: Int) {
-  for step in 1..=steps { tab.press_in(part(chart, ".segmented :nth-child({step + 1})"), "enter") }
+  for step in 1..=steps {
+    tab.press_in(part(chart, ".segmented :nth-child({step + 1})"), "enter")
+  }
 }
 
 // The middle line's values, as they're given to a screen reader.
 pub fn middle_of(tab: BrowserTab, chart: Int) -> Text {
   spoken = tab.attribute(part(chart, ".layer:has(.middle)"), "aria-label") else ""
-  spoken.replace("The middle line: ", "").split_text("; ").list().map(it => it.words().list()[1]).join(" ")
+  spoken.replace("The middle line: ", "")
+    .split_text("; ")
+    .list()
+    .map(it => it.words().list()[1])
+    .join(" ")
 }

@@ -37,7 +37,9 @@ pub view Results(is_own: Bool) {
   <Masthead>
     <nav aria-label="Charts">
       for i, _ in @viewed.lesson.passages key i {
-        <button class="plain" aria-label="Chart {i + 1}" on.click={chapter.go_to(i + 1)}>"{i + 1}"</button>
+        <button class="plain" aria-label="Chart {i + 1}" on.click={chapter.go_to(i + 1)}>
+          "{i + 1}"
+        </button>
       }
     </nav>
     <a href="#teach">"For teachers"</a>
@@ -73,6 +75,8 @@ pub view Results(is_own: Bool) {
 // A chart that's given another series is another chart, and starts covered.
 view Discussion(lesson: Lesson) {
   <div>
-    for i, passage in lesson.passages key passage.series { <Board number={i + 1} passage={passage}/> }
+    for i, passage in lesson.passages key passage.series {
+      <Board number={i + 1} passage={passage}/>
+    }
   </div>
 }

@@ -14,7 +14,7 @@
 .receipts li { margin: 0.15rem 0; }
 
 /* A chart fills a projector's screen, and can be read from the back of the room. */
-.board { --plot-height: clamp(15rem, 100vh - 23rem, 60vw); margin-top: 2rem; outline: none; scroll-margin-top: 3.75rem; }
+.board { --plot-height: clamp(15rem, 100vh - 20.5rem, 60vw); margin-top: 2rem; outline: none; scroll-margin-top: 3.75rem; }
 .board > header { display: flex; flex-wrap: wrap; gap: 0.5rem 1.5rem; align-items: center; justify-content: space-between; }
 .board > header > div { min-width: 0; }
 .board h2 { margin: 0; font-size: clamp(1.4rem, 3vw, 2.1rem); line-height: 1.15; }
@@ -27,6 +27,16 @@
 .line.student { stroke-width: 2px; opacity: 0.6; }
 .crowded .line.student { stroke-width: 1.5px; opacity: 0.25; }
 .line.middle { stroke-width: 7px; }
+.board .line.real, .board .line.known { stroke-width: 5px; }
+
+@media (prefers-reduced-motion: no-preference) {
+  .sweeping { animation: sweep 1.8s linear; }
+}
+
+@keyframes sweep {
+  from { clip-path: inset(-1rem 100% -1rem 0); }
+  to { clip-path: inset(-1rem -1rem -1rem 0); }
+}
 
 .key { display: flex; flex-wrap: wrap; gap: 0.1rem 1.5rem; justify-content: center; margin: 0.5rem 0 0; font-weight: 700; }
 .key span { min-width: 0; }
@@ -34,7 +44,15 @@
 .key .student::before { border-width: 2px; }
 .key .middle::before { border-width: 7px; }
 
+.mistakes h3 { margin: 1.25rem 0 0.5rem; font-size: 1.2rem; }
+.mistakes p { margin: 0; }
+.counts { display: flex; flex-wrap: wrap; gap: 0.5rem; margin: 0; padding: 0; list-style: none; }
+.counts li { margin: 0; padding: 0.3rem 0.8rem; border: 1px solid var(--rule); border-radius: 8px; }
+.counts strong { color: var(--pencil); white-space: nowrap; }
+
 @media (min-width: 48rem) {
+  .board .finding, .counts { font-size: 1.1rem; }
+  .board :is(.finding, .mistakes) h3 { font-size: 1.5rem; }
   .board :is(.chart, .anchor .tag, figcaption, .key) { font-size: 1.15rem; }
   .board > header .kicker { font-size: 0.95rem; }
   .board .chart { margin-right: 1.5rem; }

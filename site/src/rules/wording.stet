@@ -14,11 +14,28 @@ pub table Aspect | label: Str {
 
 pub data Note { headline: Text, sentences: List<Text>, is_right: Bool }
 
-pub fn describe(review: Review, aspect: Aspect, unit: Str) -> Note {
+// Whose line is being described. Each field is named for what's said to a reader.
+pub data Voice { you_were: Text, opening_your: Text, your: Text, yours: Text }
+
+pub const to_reader = Voice {
+  you_were: "You were",
+  opening_your: "Your",
+  your: "your",
+  yours: "yours",
+}
+
+pub const of_class = Voice {
+  you_were: "The class was",
+  opening_your: "The class’s",
+  your: "the class’s",
+  yours: "the class’s",
+}
+
+pub fn describe(review: Review, aspect: Aspect, unit: Str, voice: Voice = to_reader) -> Note {
   match aspect {
-    :level => describe_level(review.level, unit)
-    :slope => describe_slope(review.stretches, unit)
-    :timing => describe_timing(review.timings, timing.leeway(review.outcome))
+    :level => describe_level(review.level, unit, voice)
+    :slope => describe_slope(review.stretches, unit, voice)
+    :timing => describe_timing(review.timings, timing.leeway(review.outcome), voice)
   }
 }
 
@@ -29,13 +46,17 @@ table level_headline(verdict: level.Verdict) -> Str {
   :mixed => "Right only on average"
 }
 
-fn describe_level(found: Level, unit: Str) -> Note {
+fn describe_level(found: Level, unit: Str, voice: Voice) -> Note {
   (drawn, real) = (with_unit(found.drawn_average, unit), with_unit(found.real_average, unit))
-  var sentences: List<Text> = ["Your line averaged {drawn}, and the real one {real}."]
+  var sentences: List<Text> = [
+    "{voice.opening_your} line averaged {drawn}, and the real one {real}.",
+  ]
   gap = found.widest.gap()
   if gap != 0 {
     side = if gap > 0 { "over" } else { "under" }
-    sentences.push("You were furthest out in {found.widest.year}: {difference(gap, unit)} {side}.")
+    sentences.push(
+      "{voice.you_were} furthest out in {found.widest.year}: {difference(gap, unit)} {side}."
+    )
   }
 
   Note { headline: level_headline(found.verdict), sentences, is_right: found.verdict == :close }
@@ -47,12 +68,12 @@ fn difference(change: Int, unit: Str) -> Text {
   "{show(change.abs())} {if change.abs() == amounts.one { "point" } else { "points" }}"
 }
 
-fn describe_slope(stretches: [Stretch], unit: Str) -> Note {
+fn describe_slope(stretches: [Stretch], unit: Str, voice: Voice) -> Note {
   worst = stretches.max_by(stretch => (stretch.verdict != :matched, stretch.error()))
     else panic("there's always a stretch")
   Note {
     headline: slope_headline(worst),
-    sentences: stretches.map(stretch => slope_sentence(stretch, unit)),
+    sentences: stretches.map(stretch => slope_sentence(stretch, unit, voice)),
     is_right: worst.verdict == :matched,
   }
 }
@@ -79,10 +100,10 @@ table slope_remark(verdict: slope.Verdict) -> Str {
   :reversed                 => "the wrong way"
 }
 
-fn slope_sentence(stretch: Stretch, unit: Str) -> Text {
+fn slope_sentence(stretch: Stretch, unit: Str, voice: Voice) -> Text {
   (real, drawn) = (movement(stretch.real_change(), unit), movement(stretch.drawn_change(), unit))
   span = "From {stretch.from.year} to {stretch.to.year}"
-  "{span} it {real}, and your line {drawn}: {slope_remark(stretch.verdict)}."
+  "{span} it {real}, and {voice.your} line {drawn}: {slope_remark(stretch.verdict)}."
 }
 
 fn movement(change: Int, unit: Str) -> Text {
@@ -90,16 +111,16 @@ fn movement(change: Int, unit: Str) -> Text {
   "{if change > 0 { "rose" } else { "fell" }} by {difference(change, unit)}"
 }
 
-fn describe_timing(timings: [Timing], leeway_years: Int) -> Note {
+fn describe_timing(timings: [Timing], leeway_years: Int, voice: Voice) -> Note {
   if timings.is_empty() {
-    sentence = "The real line had no clear turning point, and nor did yours."
+    sentence = "The real line had no clear turning point, and nor did {voice.yours}."
     return Note { headline: "No turn to catch", sentences: [sentence], is_right: true }
   }
 
   lead = timings.first_where(finding => finding is not :on_time(_, _)) else timings[0]
   Note {
     headline: timing_headline(lead),
-    sentences: timings.map(finding => timing_sentence(finding, leeway_years)),
+    sentences: timings.map(finding => timing_sentence(finding, leeway_years, voice)),
     is_right: lead is :on_time(_, _),
   }
 }
@@ -119,22 +140,20 @@ fn timing_headline(finding: Timing) -> Text {
   }
 }
 
-fn timing_sentence(finding: Timing, leeway_years: Int) -> Text {
+fn timing_sentence(finding: Timing, leeway_years: Int, voice: Voice) -> Text {
   match finding {
     :on_time(real, drawn) | :late(real, drawn) | :early(real, drawn) => {
-      both = "The real {turn_name(real.kind)} came {when(real)}, and yours {when(drawn)}"
+      both = "The real {turn_name(real.kind)} came {when(real)}, and {voice.yours} {when(drawn)}"
       (delay, apart) = (drawn.delay_after(real), drawn.years_after(real))
       year = finding.flat_year(leeway_years) else return "{both}, {lateness(delay)}."
       if year < drawn.last {
-        return "{both}. Timed by its nearest year, {year}, yours is {lateness(apart)}."
+        return "{both}. Timed by its nearest year, {year}, {voice.yours} is {lateness(apart)}."
       }
 
-      "{both}. Timed by its last year, {year}, yours is {lateness(delay)}."
+      "{both}. Timed by its last year, {year}, {voice.yours} is {lateness(delay)}."
     }
-    :missed(real) =>
-      "The real {turn_name(real.kind)} came {when(real)}. Your line has none to match."
-    :imagined(drawn) =>
-      "Your line has a {turn_name(drawn.kind)} {when(drawn)}. The real line has none to match."
+    :missed(real) => "The real {turn_name(real.kind)} came {when(real)}. {voice.opening_your} line has none to match."
+    :imagined(drawn) => "{voice.opening_your} line has a {turn_name(drawn.kind)} {when(drawn)}. The real line has none to match."
   }
 }
 

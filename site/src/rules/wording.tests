@@ -114,3 +114,12 @@ test "a perfect sketch gets no complaint" (first: [Row; 4], more: List<Row>) {
   found = review_of((more + first).map(row => Row { ..row, drawn: row.real }))
   expect Aspect.all.all(aspect => describe(found, aspect, "").is_right)
 }
+
+test "no sentence about the class says you" (real: [u8; 5], drawn: [u8; 5]) {
+  review = Review(outcome(real.map(it => Int(it) % 5 * 20), drawn.map(it => Int(it) % 5 * 20)))
+  for aspect in Aspect.all {
+    (own, theirs) = (describe(review, aspect, ""), describe(review, aspect, "", voice: of_class))
+    expect theirs.headline == own.headline and theirs.sentences.size == own.sentences.size
+    expect not theirs.sentences.join(" ").lower_ascii().contains("you")
+  }
+}

@@ -1,0 +1,21 @@
+import ./samples { outcome }
+
+test "a student who misses three turns in one sketch counts once" {
+  counts = mistakes([outcome([80, 30, 80, 30], [50, 50, 50, 50])])
+  expect counts.filter(count => count.habit == :misses_turns).map(count => count.students) == [1]
+  expect mistakes([]).is_empty()
+}
+
+fn mistakes_named(real: [Int], drawn: [Int]) -> List<Text> {
+  mistakes([outcome(real, drawn)]).map(count => Text(mistake_name(count.habit)))
+}
+
+test "each of the ten kinds has its own name" {
+  expect mistakes_named([60, 70], [70, 90]) == ["Exaggerating a rise", "Too high"]
+  expect mistakes_named([60, 70], [52, 54]) == ["Playing down change", "Too low"]
+  expect mistakes_named([70, 68, 50], [68, 70, 50]) == ["A late turn"]
+  expect mistakes_named([68, 70, 50], [70, 68, 50]) == ["An early turn"]
+  expect mistakes_named([50, 50], [30, 10])
+    == ["Imagining a turn", "Exaggerating a fall", "Too low"]
+  expect mistakes_named([60, 50], [60, 70]) == ["Missing a turn", "The wrong direction", "Too high"]
+}
