@@ -34,7 +34,8 @@ claim never uses Storage.set except [
 // Handing over can't be undone, so the reader has to agree to it.
 claim before Notebook.hand_on(_) { dialog.confirm returned true }
 
-// So does the teacher to emptying her class, and no handler makes a new one to replace it.
+// So does the teacher before she loses a student or the class, and no handler makes a new class.
+claim before Roster.remove(_, _) { dialog.confirm returned true }
 claim before Roster.clear(_) { dialog.confirm returned true }
 claim never uses Roster.new
 

@@ -18,6 +18,17 @@ pub fn collect(pasted: Str) -> List<Receipt> {
   change_roster(it => it.collect(found))
 }
 
+pub action remove_student(student: Text, name: Text) {
+  skip if running
+
+  question = "Remove {name} from the class?"
+  detail = "All of their sketches go too, of any lesson."
+  if await dialog.confirm(question, detail: detail, accept: "Remove", is_destructive: true) {
+    change_roster(it => it.remove(student))
+    Window.focus("students")
+  }
+}
+
 // Returns whether she went through with it.
 pub fn ask_to_empty() -> Bool {
   detail =

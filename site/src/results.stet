@@ -8,6 +8,7 @@ import ./masthead { Masthead }
 import ./rules/lesson { Lesson }
 import ./rules/plan { Plan }
 import ./saltmere
+import ./students { Students }
 import ./teacher
 
 // `excuse` says why the lesson has no charts.
@@ -41,6 +42,7 @@ pub view Results(is_own: Bool) {
           "{i + 1}"
         </button>
       }
+      <button class="plain" on.click={students.go_to()}>"Students"</button>
     </nav>
     <a href="#teach">"For teachers"</a>
   </Masthead>
@@ -78,5 +80,6 @@ view Discussion(lesson: Lesson) {
     for i, passage in lesson.passages key passage.series {
       <Board number={i + 1} passage={passage}/>
     }
+    <Students lesson={lesson}/>
   </div>
 }

@@ -50,6 +50,11 @@
 .counts li { margin: 0; padding: 0.3rem 0.8rem; border: 1px solid var(--rule); border-radius: 8px; }
 .counts strong { color: var(--pencil); white-space: nowrap; }
 
+#students { --background: var(--sheet); margin-top: 2rem; outline: none; scroll-margin-top: 3.75rem; }
+#students > :is(h3, p), #students h2 { margin: 0; }
+#students h2 { font-size: clamp(1.4rem, 3vw, 2.1rem); }
+#students h3 { font-size: 1.5rem; }
+
 @media (min-width: 48rem) {
   .board .finding, .counts { font-size: 1.1rem; }
   .board :is(.finding, .mistakes) h3 { font-size: 1.5rem; }

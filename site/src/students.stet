@@ -1,0 +1,120 @@
+// The class's habits and its table of students, which wait behind a button.
+import fields
+import icons { Icon }
+import extra/data_table
+import widgets/toasts
+import ./classroom
+import ./rules/lesson { Lesson }
+import ./rules/sheet
+import ./rules/tally { Standing }
+
+pub view Students(lesson: Lesson) {
+  var is_shown = false
+
+  live is_empty = classroom.current.students.is_empty()
+
+  // Otherwise the next paste would show its habits.
+  task hide_once_empty {
+    run while @is_shown and @is_empty
+
+    @is_shown = false
+  }
+
+  <section id="students" class="sheet-of-paper stack" tabindex="-1" aria-label="Students">
+    <div class="row">
+      <h2>"Students"</h2>
+      <button
+        class="end"
+        aria-expanded={@is_shown}
+        disabled={@is_empty}
+        on.click={@is_shown = not @is_shown}
+      >
+        <Icon name={icons.users}/>
+        if @is_shown { "Hide the habits and students" } else { "Show the habits and students" }
+      </button>
+    </div>
+    if @is_shown and not @is_empty { <Standings lesson={lesson}/> }
+  </section>
+}
+
+view Standings(lesson: Lesson) {
+  live standings = tally.standings(classroom.current, lesson)
+  live counts = tally.class_habits(@standings)
+
+  action copy_table() {
+    skip if running
+
+    is_copied = await Clipboard.write(sheet.write(lesson, @standings))
+    toasts.show(
+      if is_copied {
+        "Copied. Paste it into a spreadsheet."
+      } else {
+        "This browser wouldn’t copy it."
+      }
+    )
+  }
+
+  <h3>"The class’s habits"</h3>
+  if @counts.is_empty() {
+    <p>"Nobody has made the same mistake on two charts of this lesson."</p>
+  }
+  <ul class="counts class-habits">
+    for count in @counts {
+      <li>
+        "{tally.habit_name(count.habit)}: "
+        <strong>"{count.students} of {@standings.size.with_noun("student", "students")}"</strong>
+      </li>
+    }
+  </ul>
+  <Table standings={@standings}/>
+  <div class="row">
+    <button on.click={copy_table()}><Icon name={icons.clipboard}/>"Copy the table"</button>
+    <span class="muted">"The copy also has each chart’s three headlines."</span>
+  </div>
+}
+
+data Row { student: Text, name: Text, charts: Int, habits: Int, which: Text }
+pub Row is fields.Fields
+
+const columns = [
+  data_table.column("name", "Name"),
+  data_table.column("charts", "Charts"),
+  data_table.column("habits", "Habits"),
+  data_table.column("which", "Which habits", sortable: false),
+  data_table.actions_column("Remove"),
+]
+
+view Table(standings: [Standing]) {
+  live rows = standings.map(it => Row {
+    student: it.student,
+    name: it.name,
+    charts: it.charts(),
+    habits: it.habits.size,
+    which: sheet.list_habits(it),
+  })
+
+  live table = data_table.table(@rows, row => row.student, columns, is_paged: false)
+
+  <data_table.Table table={@table} label="Students by name" style.max-height="36rem">
+    view cell(row, field) {
+      match field {
+        "name" => "{row.name}"
+        "charts" => "{row.charts}"
+        "habits" => "{row.habits}"
+        "which" => "{row.which}"
+        else => <button
+          class="ghost small"
+          aria-label="Remove {row.name}"
+          on.click={classroom.remove_student(row.student, row.name)}
+        >
+          <Icon name={icons.trash_2}/>
+        </button>
+      }
+    }
+  </data_table.Table>
+}
+
+pub fn go_to() {
+  Window.focus("students")
+  Window.scroll_to("students")
+}

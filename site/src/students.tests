@@ -1,0 +1,80 @@
+import test_tabs { BrowserTab, css, open_tab }
+import ./pupils { all_four, collect, cy_again, open_class, results_of, traced_1, traced_2 }
+
+with test_tabs
+
+fn show_students(tab: BrowserTab) { tab.press_in("Show the habits and students", "enter") }
+
+// Each row's cells, apart from the one with its Remove button.
+fn rows(tab: BrowserTab) -> List<Text> {
+  tab.texts(css("#students td")).chunks(5).map(cells => cells[..4].join("|"))
+}
+
+test "the habits and the table wait behind a button, in that tab alone" {
+  (tab, other) = (open_class(all_four()), open_tab("/#class"))
+  expect tab.count(css(".class-habits, table")) == 0
+  show_students(tab)
+  expect tab.texts(css(".class-habits li"))
+    == ["Late turns: 1 of 4 students", "Playing down change: 1 of 4 students"]
+  expect rows(tab) == ["Ana|2|2|Late turns, Playing down change", "Ben|2|0|", "Cy|1|0|", "Dee|1|0|"]
+  expect tab.count(css(".line")) == 6 and other.count(css(".class-habits, table")) == 0
+
+  _ = collect(other, cy_again())
+  expect tab.texts(css(".class-habits li")) == [
+    "Missing turns: 1 of 4 students",
+    "Late turns: 1 of 4 students",
+    "Playing down change: 1 of 4 students",
+    "The wrong direction: 1 of 4 students",
+  ]
+  expect rows(tab)[2] == "Cy|2|2|Missing turns, The wrong direction"
+  tab.reload()
+  expect tab.count(css(".class-habits, table")) == 0
+}
+
+test "the copied table has a heading, and a row for each student" {
+  tab = open_class(all_four())
+  show_students(tab)
+  tab.press_in("Copy the table", "enter")
+  lines = (tab.copied() else "").lines()
+  expect lines.size == 5 and lines.all(line => line.split('\t').list().size == 4 + 6 * 3)
+  expect lines[0].starts_with(
+    "Name\tCharts\tHabits\tWhich habits\t1. The road that would end traffic: level\t"
+  )
+  expect lines[3]
+    == "Cy\t1\t0\t\tToo low\tWent the wrong way\tMissed the low point{"\t".repeat(15)}"
+  expect lines[4].starts_with("Dee\t1\t0\t{"\t".repeat(7)}Too high\t")
+}
+
+test "students are in the order of their names, whatever their case and accents" {
+  tab = open_class(
+    ["Zoe", "émile", "Ben", "ana"].map(name => results_of(name, [traced_1])).join("")
+  )
+  show_students(tab)
+  expect rows(tab) == ["ana|1|0|", "Ben|1|0|", "émile|1|0|", "Zoe|1|0|"]
+  expect tab.is_visible("Nobody has made the same mistake on two charts of this lesson.")
+}
+
+test "once a student is removed, after a yes, a refused hand-in goes in" {
+  (tab, again) = (open_class(all_four()), results_of("ana", [traced_1, traced_2]))
+  show_students(tab)
+  tab.press_in("Remove Ana", "enter")
+  tab.press("escape")
+  expect collect(tab, again)[0].starts_with("Refused: Ana")
+  expect tab.has_text(css("#chart-2 .kicker"), "Drawn by 0 students")
+
+  tab.press_in("Remove Ana", "enter")
+  tab.click("Remove")
+  expect tab.is_focused(css("#students")) and rows(tab) == ["Ben|2|0|", "Cy|1|0|", "Dee|1|0|"]
+  expect collect(tab, again) == ["Added ana, with 2 charts."] and rows(tab)[0] == "ana|2|0|"
+  expect tab.has_text(css("#chart-3 .kicker"), "Drawn by 2 students")
+}
+
+test "the first paste into an emptied class doesn't show its habits" {
+  tab = open_class(all_four())
+  show_students(tab)
+  tab.click("Empty the class")
+  tab.click("Empty it")
+  expect tab.is_disabled("Show the habits and students")
+  _ = collect(tab, all_four())
+  expect tab.count(css(".class-habits, table")) == 0
+}
