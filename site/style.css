@@ -16,6 +16,7 @@
   --rule: light-dark(#e4ddcf, #383531);
   --ink: light-dark(#17557a, #7cc1ea);
   --pencil: light-dark(#c2410c, #ff9a62);
+  --crayon: light-dark(#8626c4, #d5a2ff);
   --highlight: light-dark(#fdf3d3, #2f2a1c);
   --font-heading: "Iowan Old Style", Charter, "Palatino Linotype", Georgia, "Liberation Serif", serif;
   --font-size: 16px;

@@ -8,6 +8,7 @@ import ./plot { Layer, Plot }
 import ./rules/lesson { Passage }
 import ./rules/middle
 import ./rules/review { Review }
+import ./rules/roster { Roster }
 import ./rules/sketch { Outcome }
 import ./rules/tally
 import ./rules/wording { Aspect }
@@ -19,7 +20,7 @@ table Stage | label: Str {
   answer    | "Real line"
 }
 
-pub view Board(number: Int, passage: Passage) {
+pub view Board(number: Int, passage: Passage, chosen: Text?) {
   var stage = Stage.covered
 
   live count = classroom.current.count_drawn(passage.series)
@@ -67,7 +68,12 @@ pub view Board(number: Int, passage: Passage) {
     <figure>
       <figcaption>{passage.measure}</figcaption>
       if @stage != :covered and @count > 0 {
-        <Uncovered number={number} passage={passage} shows_answer={@stage == :answer}/>
+        <Uncovered
+          number={number}
+          passage={passage}
+          shows_answer={@stage == :answer}
+          chosen={chosen}
+        />
       } else {
         <Plot series={passage.series} unit={passage.unit}>
           <p
@@ -82,16 +88,43 @@ pub view Board(number: Int, passage: Passage) {
   </section>
 }
 
-view Uncovered(number: Int, passage: Passage, shows_answer: Bool) {
-  var marked: Aspect? = none
+// `outcome` is none if the student didn't hand this chart in.
+data Chosen { name: Text, outcome: Outcome? }
+
+fn look_up(roster: Roster, student: Str, passage: Passage) -> Chosen? {
+  Chosen {
+    name: try roster.students.get(student),
+    outcome: roster.outcome(student, passage.series),
+  }
+}
+
+type Whose = class | student
+
+view Uncovered(number: Int, passage: Passage, shows_answer: Bool, chosen: Text?) {
+  var marked: (Whose, Aspect)? = none
 
   live frame = Frame(passage.series)
   live outcomes = classroom.current.outcomes(passage.series)
   live typical = middle.line(@outcomes)
   live verdict = if shows_answer { @typical.map(it => Review(it)) } else { none }
+  live picked = if chosen is some(student) {
+    look_up(classroom.current, student, passage)
+  } else {
+    none
+  }
 
-  fn mark(aspect: Aspect) {
-    @marked = aspect
+  live own_verdict = if shows_answer and @picked?.outcome is some(own) {
+    some(Review(own))
+  } else {
+    none
+  }
+
+  fn marked_for(whose: Whose) -> Aspect? {
+    if @marked is some((owner, aspect)) and owner == whose { aspect } else { none }
+  }
+
+  fn mark(whose: Whose, aspect: Aspect) {
+    @marked = (whose, aspect)
     Window.scroll_into_view("plot-{number}")
   }
 
@@ -110,15 +143,32 @@ view Uncovered(number: Int, passage: Passage, shows_answer: Bool) {
       <Layer class="sweeping" aria-hidden="true">
         <polyline class="line real" points={@frame.trace(review.outcome.real_points())}/>
       </Layer>
-      if @marked is some(aspect) {
-        <Marks frame={@frame} review={review} aspect={aspect}/>
-      }
+    }
+    if @picked?.outcome is some(own) {
+      <Layer aria-hidden="true">
+        <polyline class="line chosen" points={@frame.trace(own.drawn_points())}/>
+      </Layer>
+    }
+    if @verdict is some(review) and marked_for(:class) is some(aspect) {
+      <Marks frame={@frame} review={review} aspect={aspect}/>
+    }
+    if @own_verdict is some(review) and marked_for(:student) is some(aspect) {
+      <div class="own"><Marks frame={@frame} review={review} aspect={aspect}/></div>
     }
   </Plot>
   <p class="key">
     <span class="student">"Each student"</span>
     <span class="middle">"The class’s middle line"</span>
     if shows_answer { <span class="real">"What happened"</span> }
+    if @picked is some(student) {
+      <span class="chosen">
+        if student.outcome is none {
+          "{student.name} didn’t hand this in"
+        } else {
+          "{student.name}"
+        }
+      </span>
+    }
   </p>
   <div aria-live="polite">
     if @verdict is some(review) {
@@ -126,11 +176,23 @@ view Uncovered(number: Int, passage: Passage, shows_answer: Bool) {
         <Findings
           review={review}
           unit={passage.unit}
-          marked={@marked}
+          marked={marked_for(:class)}
           voice={wording.of_class}
-          on.mark={mark(value)}
+          on.mark={mark(:class, value)}
         />
         <Mistakes outcomes={@outcomes}/>
+        if @picked is some(student) and @own_verdict is some(own) {
+          <div class="own">
+            <h3>"{student.name}’s findings"</h3>
+            <Findings
+              review={own}
+              unit={passage.unit}
+              marked={marked_for(:student)}
+              voice={wording.of_student(student.name)}
+              on.mark={mark(:student, value)}
+            />
+          </div>
+        }
         if not passage.explanation.is_empty() {
           <p class="explanation"><strong>"What happened. "</strong>{passage.explanation}</p>
         }

@@ -76,10 +76,19 @@ pub view Results(is_own: Bool) {
 
 // A chart that's given another series is another chart, and starts covered.
 view Discussion(lesson: Lesson) {
+  // It's a student's key in the roster.
+  var chosen: Text? = none
+
+  task forget_once_removed {
+    run while @chosen is some(student) and not classroom.current.students.has(student)
+
+    @chosen = none
+  }
+
   <div>
     for i, passage in lesson.passages key passage.series {
-      <Board number={i + 1} passage={passage}/>
+      <Board number={i + 1} passage={passage} chosen={@chosen}/>
     }
-    <Students lesson={lesson}/>
+    <Students lesson={lesson} chosen={edit @chosen}/>
   </div>
 }

@@ -8,7 +8,7 @@ import ./rules/lesson { Lesson }
 import ./rules/sheet
 import ./rules/tally { Standing }
 
-pub view Students(lesson: Lesson) {
+pub view Students(lesson: Lesson, edit chosen: Text?) {
   var is_shown = false
 
   live is_empty = classroom.current.students.is_empty()
@@ -33,11 +33,19 @@ pub view Students(lesson: Lesson) {
         if @is_shown { "Hide the habits and students" } else { "Show the habits and students" }
       </button>
     </div>
-    if @is_shown and not @is_empty { <Standings lesson={lesson}/> }
+    if @chosen is some(student) and classroom.current.students.get(student) is some(name) {
+      <div class="row">
+        <span class="chosen" role="status">"{name}’s line is picked out on uncovered charts."</span>
+        <button class="link" on.click={@chosen = none}>"Choose nobody"</button>
+      </div>
+    } else if @is_shown {
+      <p class="muted">"Choose a name to pick out that student’s line on uncovered charts."</p>
+    }
+    if @is_shown and not @is_empty { <Standings lesson={lesson} chosen={edit @chosen}/> }
   </section>
 }
 
-view Standings(lesson: Lesson) {
+view Standings(lesson: Lesson, edit chosen: Text?) {
   live standings = tally.standings(classroom.current, lesson)
   live counts = tally.class_habits(@standings)
 
@@ -66,7 +74,7 @@ view Standings(lesson: Lesson) {
       </li>
     }
   </ul>
-  <Table standings={@standings}/>
+  <Table standings={@standings} chosen={edit @chosen}/>
   <div class="row">
     <button on.click={copy_table()}><Icon name={icons.clipboard}/>"Copy the table"</button>
     <span class="muted">"The copy also has each chart’s three headlines."</span>
@@ -84,7 +92,7 @@ const columns = [
   data_table.actions_column("Remove"),
 ]
 
-view Table(standings: [Standing]) {
+view Table(standings: [Standing], edit chosen: Text?) {
   live rows = standings.map(it => Row {
     student: it.student,
     name: it.name,
@@ -98,7 +106,13 @@ view Table(standings: [Standing]) {
   <data_table.Table table={@table} label="Students by name" style.max-height="36rem">
     view cell(row, field) {
       match field {
-        "name" => "{row.name}"
+        "name" => <button
+          class="link pick"
+          aria-pressed={@chosen == row.student}
+          on.click={@chosen = if @chosen == row.student { none } else { row.student }}
+        >
+          {row.name}
+        </button>
         "charts" => "{row.charts}"
         "habits" => "{row.habits}"
         "which" => "{row.which}"

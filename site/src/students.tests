@@ -1,5 +1,6 @@
 import test_tabs { BrowserTab, css, open_tab }
-import ./pupils { all_four, collect, cy_again, open_class, results_of, traced_1, traced_2 }
+import ./gestures { part }
+import ./pupils { all_four, collect, cy_again, open_class, results_of, traced_1, traced_2, uncover }
 
 with test_tabs
 
@@ -77,4 +78,42 @@ test "the first paste into an emptied class doesn't show its habits" {
   expect tab.is_disabled("Show the habits and students")
   _ = collect(tab, all_four())
   expect tab.count(css(".class-habits, table")) == 0
+}
+
+test "a chosen student's line is picked out, with their findings only where the real line shows" {
+  tab = open_class(all_four())
+  show_students(tab)
+  tab.press_in("Ana", "enter")
+  expect tab.count(css(".line")) == 6 and tab.count(css(".finding")) == 0
+
+  uncover(tab, 1, steps: 2)
+  uncover(tab, 3, steps: 1)
+  expect tab.attribute(part(3, ".line.chosen"), "points")
+    == tab.attribute(part(3, ".line.student:first-child"), "points")
+  expect tab.texts(css(".key .chosen")) == ["Ana", "Ana"] and tab.count(part(3, ".finding")) == 0
+  expect tab.texts(part(1, ".own .finding h3"))
+    == ["Right only on average", "Played down the fall", "Placed the low point late"]
+  expect tab.texts(part(1, ".own .timing p")) == [
+    "The real low point came in 2015, and Ana’s between 2012 and 2023. Timed by its last year, 2023, Ana’s is 8 years later.",
+  ]
+  tab.press_in(part(1, ".own .timing button"), "enter")
+  expect tab.texts(css(".ring")) == ["2015", "2012–2023"]
+
+  tab.press_in("Dee", "enter")
+  expect tab.texts(css(".key .chosen")) == ["Dee didn’t hand this in", "Dee"]
+  expect tab.count(css(".own")) == 0 and tab.count(css(".line.chosen")) == 1
+  tab.press_in(each("Dee", "Choose nobody"), "enter")
+  expect tab.count(css(".chosen")) == 0
+}
+
+test "a student who's removed isn't picked out by handing in again" {
+  tab = open_class(all_four())
+  show_students(tab)
+  uncover(tab, 1, steps: 1)
+  tab.press_in("Ana", "enter")
+  expect tab.count(css(".line.chosen")) == 1
+  tab.press_in("Remove Ana", "enter")
+  tab.click("Remove")
+  _ = collect(tab, pupils.ana())
+  expect tab.count(css(".line.student")) == 3 and tab.count(css(".chosen")) == 0
 }

@@ -24,9 +24,12 @@
 
 .student { color: var(--muted-foreground); }
 .middle { color: var(--pencil); }
+.chosen { color: var(--crayon); }
+.own { --pencil: var(--crayon); }
 .line.student { stroke-width: 2px; opacity: 0.6; }
 .crowded .line.student { stroke-width: 1.5px; opacity: 0.25; }
 .line.middle { stroke-width: 7px; }
+.line.chosen { stroke-width: 4px; stroke-dasharray: 10 8; }
 .board .line.real, .board .line.known { stroke-width: 5px; }
 
 @media (prefers-reduced-motion: no-preference) {
@@ -43,8 +46,9 @@
 .key span::before { content: ""; display: inline-block; width: 1.5rem; margin-right: 0.5rem; border-top: 4px solid; border-radius: 4px; vertical-align: middle; }
 .key .student::before { border-width: 2px; }
 .key .middle::before { border-width: 7px; }
+.key .chosen::before { border-top-style: dashed; border-radius: 0; }
 
-.mistakes h3 { margin: 1.25rem 0 0.5rem; font-size: 1.2rem; }
+.mistakes h3, .own > h3 { margin: 1.25rem 0 0.5rem; font-size: 1.2rem; }
 .mistakes p { margin: 0; }
 .counts { display: flex; flex-wrap: wrap; gap: 0.5rem; margin: 0; padding: 0; list-style: none; }
 .counts li { margin: 0; padding: 0.3rem 0.8rem; border: 1px solid var(--rule); border-radius: 8px; }
@@ -54,10 +58,13 @@
 #students > :is(h3, p), #students h2 { margin: 0; }
 #students h2 { font-size: clamp(1.4rem, 3vw, 2.1rem); }
 #students h3 { font-size: 1.5rem; }
+#students .chosen { min-width: 0; font-weight: 700; }
+#students tr:has([aria-pressed="true"]) { --row-background: color-mix(in srgb, var(--crayon) 12%, var(--sheet)); }
+.pick[aria-pressed="true"] { color: var(--crayon); font-weight: 700; }
 
 @media (min-width: 48rem) {
   .board .finding, .counts { font-size: 1.1rem; }
-  .board :is(.finding, .mistakes) h3 { font-size: 1.5rem; }
+  .board :is(.finding, .mistakes, .own) > h3 { font-size: 1.5rem; }
   .board :is(.chart, .anchor .tag, figcaption, .key) { font-size: 1.15rem; }
   .board > header .kicker { font-size: 0.95rem; }
   .board .chart { margin-right: 1.5rem; }

@@ -31,6 +31,10 @@ pub const of_class = Voice {
   yours: "the class’s",
 }
 
+pub fn of_student(name: Str) -> Voice {
+  Voice { you_were: "{name} was", opening_your: "{name}’s", your: "{name}’s", yours: "{name}’s" }
+}
+
 pub fn describe(review: Review, aspect: Aspect, unit: Str, voice: Voice = to_reader) -> Note {
   match aspect {
     :level => describe_level(review.level, unit, voice)
