@@ -32,14 +32,6 @@ pub view Board(number: Int, passage: Passage, chosen: Text?) {
     @stage = :covered
   }
 
-  // Going back from another site can bring the page back just as it was left.
-  task cover_on_leaving {
-    run while @stage != :covered
-
-    await Window.wait_for(["pagehide"])
-    @stage = :covered
-  }
-
   <section
     class="board sheet-of-paper"
     id="chart-{number}"

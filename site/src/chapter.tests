@@ -1,7 +1,7 @@
 // No claim can say what a view draws. So this reads a lesson twice, with two different answers that
 // have the same axis, and compares the pages element by element.
-import test_tabs { BrowserTab, css, open_tab, wait }
-import ./gestures { copy_results, sketch_and_reveal, sketch_by_keys }
+import test_tabs { BrowserTab, open_tab, wait }
+import ./gestures { copy_results, markup, sketch_and_reveal, sketch_by_keys }
 import ./handout
 import ./rules/bumpy { rows_from }
 import ./rules/plan { Draft, Plan }
@@ -24,24 +24,6 @@ const martins = Draft { title: "Martins", rows: rows_from(2000, "1 2 3 4") }
 
 fn open_with(draft: Draft, browser: Str) -> BrowserTab {
   open_tab("/#lesson={handout.pack(Plan { charts: [draft, martins] })}", browser: browser)
-}
-
-// Where each element under `parent` is put, how it looks, and what it says to a screen reader.
-fn markup(tab: BrowserTab, parent: Str) -> List<Text> {
-  var found = List<Text>(), position = 1
-  while tab.count(css("{parent}:has(> :nth-child({position}))")) > 0 {
-    child = "{parent} > :nth-child({position})"
-    position += 1
-    found.push(child)
-    if tab.count(css(child)) == 0 { continue }
-    for name in ["class", "style", "points", "d", "aria-label", "title"] {
-      found.push("{name}={tab.attribute(css(child), name) else continue}")
-    }
-
-    found += markup(tab, child)
-  }
-
-  found
 }
 
 // This leaves out the address, which has the whole lesson encoded in it.

@@ -68,3 +68,21 @@ pub fn reveal_through(tab: BrowserTab, chart: Int, draft: Draft, points: [(Year,
   )
   sketch_and_reveal(tab, chart, [])
 }
+
+// Where each element under `parent` is put, how it looks, and what it says to a screen reader.
+pub fn markup(tab: BrowserTab, parent: Str) -> List<Text> {
+  var found = List<Text>(), position = 1
+  while tab.count(css("{parent}:has(> :nth-child({position}))")) > 0 {
+    child = "{parent} > :nth-child({position})"
+    position += 1
+    found.push(child)
+    if tab.count(css(child)) == 0 { continue }
+    for name in ["class", "style", "points", "d", "aria-label", "title"] {
+      found.push("{name}={tab.attribute(css(child), name) else continue}")
+    }
+
+    found += markup(tab, child)
+  }
+
+  found
+}

@@ -27,6 +27,8 @@ fn own_lesson(plan: Plan) -> Viewed {
 }
 
 pub view Results(is_own: Bool) {
+  var visits = 1
+
   live viewed = if is_own {
     own_lesson(teacher.current)
   } else {
@@ -34,6 +36,14 @@ pub view Results(is_own: Bool) {
   }
 
   live strays = classroom.current.count_strays(@viewed.lesson.passages.map(it => it.series))
+
+  // Going back from another site can bring the page back just as it was left.
+  task cover_on_leaving {
+    loop {
+      await Window.wait_for(["pagehide"])
+      @visits += 1
+    }
+  }
 
   <Masthead>
     <nav aria-label="Charts">
@@ -70,7 +80,7 @@ pub view Results(is_own: Bool) {
     </nav>
     <Inbox lesson={@viewed.lesson}/>
     if @viewed.excuse is some(excuse) { <p class="alert warning" role="status">{excuse}</p> }
-    <Discussion key={is_own} lesson={@viewed.lesson}/>
+    <Discussion key="{is_own} {@visits}" lesson={@viewed.lesson}/>
   </main>
 }
 

@@ -5,6 +5,7 @@ import extra/data_table
 import widgets/toasts
 import ./classroom
 import ./rules/lesson { Lesson }
+import ./rules/roster { most_students }
 import ./rules/sheet
 import ./rules/tally { Standing }
 
@@ -86,13 +87,16 @@ pub Row is fields.Fields
 
 const columns = [
   data_table.column("name", "Name"),
-  data_table.column("charts", "Charts"),
-  data_table.column("habits", "Habits"),
-  data_table.column("which", "Which habits", sortable: false),
+  data_table.column("charts", "Charts", width: 110),
+  data_table.column("habits", "Habits", width: 110),
+  data_table.column("which", "Which habits", sortable: false, width: 320),
   data_table.actions_column("Remove"),
 ]
 
 view Table(standings: [Standing], edit chosen: Text?) {
+  // The whole class is one page, so that every row is drawn, however its habits wrap.
+  var query = data_table.Query { page_size: most_students }
+
   live rows = standings.map(it => Row {
     student: it.student,
     name: it.name,
@@ -101,9 +105,10 @@ view Table(standings: [Standing], edit chosen: Text?) {
     which: sheet.list_habits(it),
   })
 
-  live table = data_table.table(@rows, row => row.student, columns, is_paged: false)
+  live table =
+    data_table.table(@rows, row => row.student, columns, query: @query, on.query: @query = value)
 
-  <data_table.Table table={@table} label="Students by name" style.max-height="36rem">
+  <data_table.Table table={@table} label="Students by name">
     view cell(row, field) {
       match field {
         "name" => <button

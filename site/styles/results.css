@@ -1,5 +1,9 @@
 .results { max-width: 76rem; }
 
+/* A name may be 40 letters with no space. */
+.results :is(.finding, .pick) { min-width: 0; }
+.pick { text-align: left; white-space: normal; overflow-wrap: anywhere; }
+
 .lessons { margin-top: 1.25rem; }
 .lessons [aria-current="page"] { border-color: var(--ink); background: var(--ink); color: var(--paper); }
 
@@ -22,6 +26,10 @@
 .board .invitation { color: var(--muted-foreground); }
 .board .plot:has(.invitation) .last-known { animation: none; }
 
+@media (width < 48rem) {
+  .board .segmented button { padding-inline: 0.5rem; font-size: 0.875rem; }
+}
+
 .student { color: var(--muted-foreground); }
 .middle { color: var(--pencil); }
 .chosen { color: var(--crayon); }
@@ -30,7 +38,6 @@
 .crowded .line.student { stroke-width: 1.5px; opacity: 0.25; }
 .line.middle { stroke-width: 7px; }
 .line.chosen { stroke-width: 4px; stroke-dasharray: 10 8; }
-.board .line.real, .board .line.known { stroke-width: 5px; }
 
 @media (prefers-reduced-motion: no-preference) {
   .sweeping { animation: sweep 1.8s linear; }
@@ -54,10 +61,13 @@
 .counts li { margin: 0; padding: 0.3rem 0.8rem; border: 1px solid var(--rule); border-radius: 8px; }
 .counts strong { color: var(--pencil); white-space: nowrap; }
 
-#students { --background: var(--sheet); margin-top: 2rem; outline: none; scroll-margin-top: 3.75rem; }
+#students { margin-top: 2rem; outline: none; scroll-margin-top: 3.75rem; }
 #students > :is(h3, p), #students h2 { margin: 0; }
 #students h2 { font-size: clamp(1.4rem, 3vw, 2.1rem); }
 #students h3 { font-size: 1.5rem; }
+#students tr { --row-background: var(--sheet); }
+#students th { background: var(--sheet); }
+#students td { white-space: normal; }
 #students .chosen { min-width: 0; font-weight: 700; }
 #students tr:has([aria-pressed="true"]) { --row-background: color-mix(in srgb, var(--crayon) 12%, var(--sheet)); }
 .pick[aria-pressed="true"] { color: var(--crayon); font-weight: 700; }
@@ -68,4 +78,5 @@
   .board :is(.chart, .anchor .tag, figcaption, .key) { font-size: 1.15rem; }
   .board > header .kicker { font-size: 0.95rem; }
   .board .chart { margin-right: 1.5rem; }
+  .board :is(.line.real, .line.known) { stroke-width: 5px; }
 }
