@@ -195,7 +195,7 @@ view Uncovered(number: Int, passage: Passage, shows_answer: Bool, chosen: Text?)
 }
 
 view Mistakes(outcomes: [Outcome]) {
-  live counts = tally.mistakes(outcomes)
+  live counts = tally.mistakes(outcomes.map(outcome => some(Review(outcome))))
 
   <div class="mistakes">
     <h3>"The students’ own mistakes"</h3>

@@ -5,13 +5,31 @@ import ./lesson { Lesson }
 import ./names { Name }
 import ./review { Review }
 import ./roster { Roster }
-import ./sketch { Outcome }
 
 pub data Count { key habit: Habit, students: Size }
 
-// `outcomes` has one sketch for each student who drew a chart.
-pub fn mistakes(outcomes: [Outcome]) -> List<Count> {
-  reviews = outcomes.map(outcome => some(Review(outcome)))
+// The commonest comes first, and a tie goes by the order of `Habit`, as in the closing section.
+spec fn are_ranked(counts: [Count]) -> Bool {
+  (every count in counts { count.students > 0 }) and every i in 1..counts.size {
+    (earlier, later) = (counts[i - 1], counts[i])
+    earlier.students > later.students
+      or (earlier.students == later.students and Int(earlier.habit) < Int(later.habit))
+  }
+}
+
+// `students` is what the list says of a habit, or it's zero and the habit is left out.
+spec fn gives(counts: [Count], habit: Habit, students: Int) -> Bool {
+  (every count in counts { count.habit != habit or count.students == students })
+    and (students == 0 or any count in counts { count.habit == habit })
+}
+
+// `reviews` are the students' own, of one chart.
+pub fn mistakes(reviews: [Review?]) -> List<Count> {
+  claim are_ranked(result)
+  claim every habit: Habit {
+    gives(result, habit, reviews.count(review => habit.appears_in(review)))
+  }
+
   ranked(Habit.all.map(habit => reviews.count(review => habit.appears_in(review))))
 }
 
@@ -22,6 +40,9 @@ pub type Standing {
   pub readonly reviews: List<Review?>,
   pub readonly habits: List<Habit>,
 }
+  claim every habit: Habit {
+    @habits.has(habit) == (@reviews.count(review => habit.appears_in(review)) >= 2)
+  }
 
 fn Standing.new(student: Str, name: Name, take reviews: List<Review?>) -> Standing {
   found = habits.find(reviews).map(pattern => pattern.habit)
@@ -32,6 +53,20 @@ pub fn Standing.charts(self) -> Size { @reviews.count(review => review is not no
 
 // They're in order of name.
 pub fn standings(roster: Roster, lesson: Lesson) -> List<Standing> {
+  // Each student is there once, with their own reviews.
+  claim result.size == roster.students.size
+  claim every student, _ in roster.students {
+    any it in result { it.student == student }
+  }
+
+  claim every it in result {
+    roster.students.get(it.student) == it.name
+      and it.reviews.size == lesson.passages.size
+      and every i, passage in lesson.passages {
+        it.reviews[i]?.outcome == roster.outcome(it.student, passage.series)
+      }
+  }
+
   roster.students.keys().sorted_by(student => text_order.sort_key(student)).map(student => {
     Standing(
       student,
@@ -42,12 +77,19 @@ pub fn standings(roster: Roster, lesson: Lesson) -> List<Standing> {
 }
 
 pub fn class_habits(everyone: [Standing]) -> List<Count> {
+  claim are_ranked(result)
+  claim every habit: Habit {
+    gives(result, habit, everyone.count(standing => standing.habits.has(habit)))
+  }
+
   ranked(Habit.all.map(habit => everyone.count(standing => standing.habits.has(habit))))
 }
 
-// `counts` goes with `Habit.all`, whose order settles a tie, as it does in the closing section.
+// `counts` goes with `Habit.all`.
 fn ranked(counts: [Size]) -> List<Count> {
   require counts.size == Habit.all.size
+  claim are_ranked(result)
+  claim every habit: Habit { gives(result, habit, counts[Int(habit)]) }
 
   Habit.all
     .map(habit => Count { habit, students: counts[Int(habit)] })

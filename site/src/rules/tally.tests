@@ -1,13 +1,13 @@
 import ./samples { handed, lesson_of, outcome, yearly }
 
 test "a student who misses three turns in one sketch counts once" {
-  counts = mistakes([outcome([80, 30, 80, 30], [50, 50, 50, 50])])
+  counts = mistakes([Review(outcome([80, 30, 80, 30], [50, 50, 50, 50]))])
   expect counts.filter(count => count.habit == :misses_turns).map(count => count.students) == [1]
   expect mistakes([]).is_empty()
 }
 
 fn mistakes_named(real: [Int], drawn: [Int]) -> List<Text> {
-  mistakes([outcome(real, drawn)]).map(count => Text(mistake_name(count.habit)))
+  mistakes([Review(outcome(real, drawn))]).map(count => Text(mistake_name(count.habit)))
 }
 
 test "each of the ten kinds has its own name" {
