@@ -126,3 +126,11 @@ test "collecting leaves this browser's own charts blank, and gives them no gray 
   sketch_and_reveal(tab, 1, [0; 12])
   expect tab.count(part(1, ".line.real")) == 1 and tab.count(css(".earlier")) == 0
 }
+
+test "a browser that can't save the class says so, and still keeps a guess until it's reloaded" {
+  tab = open_tab("/#class")
+  tab.set_storage_full(true)
+  expect collect(tab, ana()) == ["Added Ana, with 2 charts."]
+  expect tab.is_visible("Your changes couldn't be saved on this device.")
+  expect collect(tab, results_of("Ana", [traced_1]))[0].starts_with("Refused: Ana has")
+}
