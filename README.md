@@ -2,7 +2,8 @@
 
 An article about the invented city of Saltmere, whose six charts stop halfway. You draw the rest, the
 real line unrolls, and the page says how your sketch differs in level, slope and timing. A closing
-section names the mistakes that you made more than once.
+section names the mistakes that you made more than once. A teacher can collect her class's sketches,
+and project them.
 
 It's a page with no server, written in Stet. Stet's pages are experimental, and this one has been
 tried only in Chromium.
@@ -28,8 +29,9 @@ tried only in Chromium.
 ## Using it
 
 - **Students** drag across the shaded years, or use the arrow keys, and press *Lock in and reveal*.
-  Choosing a finding marks it on the chart. *Copy my results* gives a text to hand in. The last known
-  value is written under its year, where it can't hide a line or a ring.
+  Choosing a finding marks it on the chart. *Copy my results* gives a text to
+  [hand in](#class-results). The last known value is written under its year, where it can't hide a
+  line or a ring.
 - **A ring's year** never covers another year or a ring. It's moved, or left out where there's no room
   beside its ring, and the sketch's years give way to the real line's. Every ring is drawn. The labels
   that follow the pointer can still pass over them.
@@ -62,7 +64,8 @@ revealed sketches of the lesson, each with its series and headline.
 wrapped or quoted with ">". They're taken in order, and a list says what became of each.
 
 - **What's pasted is never shown,** since it has findings and real values in it. It's taken at once.
-- **A code that was changed or cut short is refused,** and so are results that have no code.
+- **A code that was changed or cut short is refused,** and so are results that have no code. The list
+  can't say whose they were, so go by their place in it.
 - **Names that differ only in case or spaces are one student,** spelled as at first. Accents count, and
   so does the dot on a Turkish i.
 - **Namesakes can't be told apart.** If two students called Sam drew one chart differently, the second
@@ -85,7 +88,12 @@ leaving the screen, by viewing the other lesson, or by losing its last sketch.
 **Students.** The habits and the table wait behind a button, and are put away again at the same times,
 or when the class is empty. A habit is counted out of the whole class, including a student who has no
 chart in view. In both lists of counts, the commonest is first, ties go as in the closing section, and
-zeros are left out. *Copy the table* has every chart's headlines, even if the chart is covered.
+zeros are left out. The table gives each student's number of habits, and names them. *Copy the table*
+is in order of name, and has every chart's headlines, even if the chart is covered.
+
+**At full size,** 200 students with six charts of 25 years take 0.2 MB, and each step takes under half a
+second. With 250 years each, they take 2 MB of the 5 that a browser allows, and opening or changing the
+table takes 3 seconds, or 20 if every line is a scribble. A browser that can't save the class says so.
 
 ## The rules that it keeps
 
@@ -93,9 +101,9 @@ zeros are left out. *Copy the table* has every chart's headlines, even if the ch
 |-|-|-|
 | The answer stays hidden until every missing year has a guess. | A sketch gives out the real values just when it's revealed, and a reveal works just when it's complete. Until then, the axis is all that a chart reads from it that depends on them, and that tells [two things](#what-the-axis-gives-away). Earlier readers' lines wait for the reveal too. | That nothing else on the page shows the answer, the explanation included. Whole pages are compared for two answers that have the same axis. |
 | Opening *For teachers* never by itself shows a hidden value or an explanation. | | All of it. Two tabs are used at random, and each has to show the form just if it asked for it. |
-| A revealed guess can't be changed. | None of the notebook's methods changes or removes a revealed sketch. The page reveals one only by a step in the notebook, and no handler calls for a new notebook. No control saves anything except through four one-line functions, which app.stet lists. | That those four don't write over the saved notebook, and that it outlasts a reload, a second tab and a reworded lesson. |
+| A revealed guess can't be changed. | None of the notebook's methods changes or removes a revealed sketch. The page reveals one only by a step in the notebook, and no handler calls for a new notebook. No control saves anything except through six one-line functions, which app.stet lists. | That those six don't write over the saved notebook, and that it outlasts a reload, a second tab and a reworded lesson. |
 | What's judged is what the student drew. | Until the reveal, drawing, erasing and revealing each take effect, on that chart alone. Both lines begin with the known part, and go on with the guesses or the real values. | Turning a drag or a key into guesses. |
-| The next reader starts blank. | Handing over waits for a yes, and leaves every chart blank and hidden. What's given to draw in gray is just the earlier readers' revealed sketches of that series. | Drawing them. |
+| The next reader starts blank. | Handing over waits for a yes, clears the name, and leaves every chart blank and hidden. What's given to draw in gray is just the earlier readers' revealed sketches of that series. | Drawing them. |
 | Feedback names only years in the data. | Every year in a finding is one of the series' years. | Putting the findings into sentences and rings. |
 | What's said of level and slope is true. | Each verdict fits the two lines' values, by the numbers below, and the widest gap is the widest. The two averages are right, to within a two-hundredth of the chart's height or else to three decimals. The stretches divide the sketch at the real turns, and leave out no year. | Which stretch gets the headline. |
 | What's said of timing is true. | The turns that are found are just those that the hidden years show, and each that counts gets a finding. A late turn is later, and an early one earlier, by more than a tenth of the span. A flat top or bottom in the sketch is on time only if its last year is, unless it's part of a twin or the same turn as a jagged line's. Unless the real line is jagged, turns are paired just when each is the other's nearest. | On a jagged series, whether a turn that isn't excused is called late or early, or else missed or imagined. |
@@ -103,9 +111,12 @@ zeros are left out. *Copy the table* has every chart's headlines, even if the ch
 | No finding blames a student for a turn that was already plain in the years shown. | No timing finding is about a turn, of either line, that a later shown value is more than the overlooked twentieth away from. Nor is any turn timed by one. | |
 | On a jagged series, a turn that both lines make is never counted against the student. | It's a mistake only if its counterpart is already called on time with another turn. One turn answers for only one, a pair that's on time without this rule stays so, and a jagged line's small turn is never a mistake. | That no other pairing would excuse one more, as by freeing the spare half of a twin peak. Random sketches are checked against every way to pair their turns. |
 | A habit is reported only if it's in two of the reader's sketches. | A habit is listed just when it appears in two or more reviews. Each review is of the present reader's revealed sketch of a different series. | Which findings count as which habit, and showing the list. |
-| The class's results judge each student as their own page did, and count each once. A held guess is never replaced by a later hand-in. | | |
-| Opening or pasting into *Class results* never by itself shows a hidden value, a finding or an explanation. | | |
-| Collecting never changes or reveals the charts of whoever reads in this browser. | | |
+| The class's results judge each student just as their own page did. | A hand-in has just the present reader's revealed sketches of the lesson. Once it's taken, the student's review of each chart is of that very sketch, and their habits are the mistakes in two or more of those reviews. | That the code carries a hand-in unchanged through wrapping and quoting, and that a damaged one is refused. That the two reviews are word for word the same. |
+| Each student counts once. | No two students' names have the same key, and there are at most 200. Each has one row of the table, and one line on each chart that they drew. Each count is the number of reviews, or of students, with that mistake or habit. The lists are in order, and have no zeros. | That the key ignores just case and extra spaces. "Drawn by", the number of sketches that fit no chart, the order of names, and the copied table. |
+| A guess that's held is never replaced by a later hand-in. | None of the class's methods changes a guess, or drops it while its student stays. A hand-in is refused just if it has a different guess or there's no room, and then none of it goes in. Removing a student or emptying the class waits for a yes. | That it outlasts a reload and a second tab, and what the teacher is told. |
+| The middle line is each year's median. | It's the median of the lines that it's given, rounded down, and lies between two of their guesses. | Giving it the class's lines, and drawing it. |
+| Opening or pasting into *Class results* never by itself shows a hidden value, a finding or an explanation. | | All of it. Whole screens are compared for two answers that have the same axis. Two tabs are used at random, and each has to show just what it asked for. |
+| Collecting never changes or reveals the charts of whoever reads in this browser. | Only the article can draw, reveal or hand over. Only *Class results* can get an answer from a guess that was handed in. | That saving the class doesn't write over the notebook. |
 | A ring's year covers no other year, and no ring. | The places that are chosen overlap no ring and none of each other. A year is left out only if each of its spots is taken by a ring, or by a year that chose earlier. | Measuring the chart, listing the spots, letting the real line choose first, and drawing each year in its place. |
 | The preview states the lowest and highest values. | They're the lowest and highest of the rows, and the earliest on a tie. | Reading the rows, and drawing the preview. |
 
@@ -118,12 +129,13 @@ with timing_spec.stet. The proofs stop in these places:
   It leaves out comparing or saving a whole series, as the notebook and a link do.
 - **A sketch is filed under its exact series.** If a teacher changes a value or the last year shown,
   that chart starts blank in her new link.
-- **A saved notebook or a link is checked as it's read,** and refused if it breaks its type's claims.
+- **A saved notebook or class, a link or a code is checked as it's read,** and refused if it breaks its
+  type's claims.
 
 These rules keep an honest reader honest. With no server, the answers are in the page's code or in
 the link, where they're encoded but not encrypted. Someone can also clear the browser's storage, or
 pose as the next reader. *For teachers* has no password, so anyone can unfold the rows that were pasted
-in that browser.
+in that browser, or uncover its class's charts. A code's checksum catches damage, and not forgery.
 
 ### What the axis gives away
 
@@ -188,9 +200,10 @@ when one part answers for another turn, even if the other is more than a tenth o
 
 ## Stet's parts
 
-It uses the look, icons, dialog, toasts, extra/data_table and extra/sortable. The charts are drawn
-here, since there's no part for them. Three that might have fitted were left:
+It uses the look, icons, dialog, toasts, extra/data_table, extra/sortable and extra/text_order. The
+charts are drawn here, since there's no part for them. Three that might have fitted were left:
 
-- **tabs,** because the three findings are meant to be read side by side.
+- **tabs,** because the three findings are meant to be read side by side. The lesson in view is chosen
+  by a link, so that a reload keeps it.
 - **tooltips,** because a chart's labels follow a position, and not an element.
-- **uploads,** because a series is pasted, and no file is chosen or sent.
+- **uploads,** because a series or a hand-in is pasted, and no file is chosen or sent.

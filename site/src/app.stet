@@ -46,8 +46,8 @@ claim never uses reader.hand_on except [Article]
 // A reader's answer is only ever unlocked in the notebook, where the guess is then locked too.
 claim never uses Sketch.reveal except [reader.take_step]
 
-// The only other way to an answer is by a guess that's been handed in, and the article has no use
-// of that.
+// The only other way to an answer is by a guess that's been handed in, and only the teacher's
+// screen can take it.
 claim never uses Sketch.handed_in except [Roster.outcome]
 claim never uses Roster.outcome except [Results]
 
