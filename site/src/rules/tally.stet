@@ -40,12 +40,15 @@ pub type Standing {
   pub readonly reviews: List<Review?>,
   pub readonly habits: List<Habit>,
 }
-  claim every habit: Habit {
-    @habits.has(habit) == (@reviews.count(review => habit.appears_in(review)) >= 2)
-  }
+  // They're the habits that the closing section finds in these reviews.
+  claim @habits == habits_in(@reviews)
+
+fn habits_in(reviews: [Review?]) -> List<Habit> {
+  habits.find(reviews).map(pattern => pattern.habit)
+}
 
 fn Standing.new(student: Str, name: Name, take reviews: List<Review?>) -> Standing {
-  found = habits.find(reviews).map(pattern => pattern.habit)
+  found = habits_in(reviews)
   Standing { student, name, reviews, habits: found }
 }
 
