@@ -111,9 +111,9 @@ table takes 3 seconds, or 20 if every line is a scribble. A browser that can't s
 | No finding blames a student for a turn that was already plain in the years shown. | No timing finding is about a turn, of either line, that a later shown value is more than the overlooked twentieth away from. Nor is any turn timed by one. | |
 | On a jagged series, a turn that both lines make is never counted against the student. | It's a mistake only if its counterpart is already called on time with another turn. One turn answers for only one, a pair that's on time without this rule stays so, and a jagged line's small turn is never a mistake. | That no other pairing would excuse one more, as by freeing the spare half of a twin peak. Random sketches are checked against every way to pair their turns. |
 | A habit is reported only if it's in two of the reader's sketches. | A habit is listed just when it appears in two or more reviews. Each review is of the present reader's revealed sketch of a different series. | Which findings count as which habit, and showing the list. |
-| The class's results judge each student just as their own page did. | A hand-in has just the present reader's revealed sketches of the lesson. Once it's taken, the student's review of each chart is of that very sketch, and their habits are the mistakes in two or more of those reviews. | That the code carries a hand-in unchanged through wrapping and quoting, and that a damaged one is refused. That the two reviews are word for word the same. |
-| Each student counts once. | No two students' names have the same key, and there are at most 200. Each has one row of the table, and one line on each chart that they drew. Each count is the number of reviews, or of students, with that mistake or habit. The lists are in order, and have no zeros. | That the key ignores just case and extra spaces. "Drawn by", the number of sketches that fit no chart, the order of names, and the copied table. |
-| A guess that's held is never replaced by a later hand-in. | None of the class's methods changes a guess, or drops it while its student stays. A hand-in is refused just if it has a different guess or there's no room, and then none of it goes in. Removing a student or emptying the class waits for a yes. | That it outlasts a reload and a second tab, and what the teacher is told. |
+| The class's results judge each student just as their own page did. | A hand-in has just the present reader's revealed sketches of the lesson. Once it's taken, the student's review of each chart is of that very sketch, and their habits come from those reviews by the closing section's own search. | That the code carries a hand-in unchanged through wrapping and quoting, and that a damaged one is refused. That the two reviews are word for word the same. |
+| Each student counts once. | No two students' names have the same key, and there are at most 200. Each is listed once for the table, and gives one line to each chart that they drew. Each count is the number of reviews, or of students, with that mistake or habit. The lists are in order, and have no zeros. | That the key ignores just case and extra spaces. Giving the counts the right reviews, and showing them. "Drawn by", the number of sketches that fit no chart, the order of names, and the copied table. |
+| A guess that's held is never replaced by a later hand-in. | None of the class's methods changes a guess, or drops it while its student stays. A hand-in whose code reads is refused just if it has a different guess or there's no room, and then none of it goes in. Removing a student or emptying the class waits for a yes. | That each hand-in in a paste is tried in turn, and what the teacher is told. That the class outlasts a reload and a second tab. |
 | The middle line is each year's median. | It's the median of the lines that it's given, rounded down, and lies between two of their guesses. | Giving it the class's lines, and drawing it. |
 | Opening or pasting into *Class results* never by itself shows a hidden value, a finding or an explanation. | | All of it. Whole screens are compared for two answers that have the same axis. Two tabs are used at random, and each has to show just what it asked for. |
 | Collecting never changes or reveals the charts of whoever reads in this browser. | Only the article can draw, reveal or hand over. Only *Class results* can get an answer from a guess that was handed in. | That saving the class doesn't write over the notebook. |
