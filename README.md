@@ -25,6 +25,8 @@ tried only in Chromium.
 - **A shown turn counts for nothing,** in the slope or the timing, and a half-shown twin goes by its
   hidden year.
 - **A peak drawn between hidden twins is on time.**
+- **A [crossing](#crossings) is given a year that the data have,** since feedback names no other. So
+  on the census chart, lines that meet in 1966 are said to cross in 1970.
 
 ## Using it
 
@@ -88,8 +90,9 @@ leaving the screen, by viewing the other lesson, or by losing its last sketch.
 **Students.** The habits and the table wait behind a button, and are put away again at the same times,
 or when the class is empty. A habit is counted out of the whole class, including a student who has no
 chart in view. In both lists of counts, the commonest is first, ties go as in the closing section, and
-zeros are left out. The table gives each student's number of habits, and names them. *Copy the table*
-is in order of name, and has every chart's headlines, even if the chart is covered.
+zeros are left out. The table gives each student's number of habits, and names them in the column that
+gets the spare width. A long name wraps. *Copy the table* is in order of name, and has every chart's
+headlines, even if the chart is covered.
 
 **At full size,** 200 students with six charts of 25 years take 0.2 MB, and each step takes under half a
 second. With 250 years each, they take 2 MB of the 5 that a browser allows, and opening or changing the
@@ -172,6 +175,19 @@ line's, a twin's, and an imagined turn's, which isn't timed.
 A turn swings by more than the twentieth on both sides. If the shown years alone do that, it's never
 reported for either line, and isn't counted among the line's turns, for the slope or for what follows.
 So a turn may be in the known years only if it took the hidden ones to show it.
+
+### Crossings
+
+A sketch changes sides when it's clearly over the real line in one hidden year and clearly under it in
+a later one, or the other way round. Clearly means by more than the twentieth. Whatever its headline,
+its level finding then ends like this: "Your line crossed the real one in 2018, from over to under."
+
+- **The year is where the lines meet,** drawn in straight pieces from value to value. It's their first
+  meeting after the last year that was clearly on the old side.
+- **It's rounded to the nearest year in the data,** and to the earlier one if it's exactly halfway.
+  That's the nearest whole year, unless the series skips that one.
+- **Only the first change is given.** If there are more, "It changed sides 3 times in all." follows.
+- **A crossing is no mistake.** It counts toward no headline, habit or count, and isn't drawn.
 
 ### Jagged lines
 
