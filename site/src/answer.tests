@@ -1,5 +1,7 @@
+import json
 import test_tabs { css, open_tab, wait }
-import ./gestures { drag_along, part, point, sketch_and_reveal, sketch_by_keys }
+import ./gestures { copy_results, drag_along, part, point, sketch_and_reveal, sketch_by_keys }
+import ./pupils { level_1, notebook_of }
 
 with test_tabs
 
@@ -126,4 +128,15 @@ test "a scribble's extra turns are folded away" {
     "Your line has a peak in 2000. The real line has none to match.",
     "Your line has a low point in 2010. The real line has none to match.",
   ]
+}
+
+test "a sketch that was revealed earlier is told of its crossing, in the copied results too" {
+  crossed = "Your line crossed the real one in 2018, from over to under."
+  tab = open_tab("/")
+  tab.store(:local, "notebook", json.encode(notebook_of([level_1])))
+  tab.reload()
+  expect tab.texts(css(".level h3")) == ["Right only on average"]
+  expect tab.texts(css(".level p")).last() == crossed
+  expect copy_results(tab, "Ana").contains(" under. {crossed}\n- Played down the fall.")
+  expect not pupils.ben().contains("crossed")
 }

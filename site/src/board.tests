@@ -59,6 +59,7 @@ test "the second step shows the real line, the class's findings and each mistake
   expect tab.texts(css(".finding p")) == [
     "The class’s line averaged 25.3 min, and the real one 27 min.",
     "The class was furthest out in 2023: 8 min under.",
+    "The class’s line crossed the real one in 2016, from over to under.",
     "From 2012 to 2015 it fell by 4.5 min, and the class’s line fell by 3 min: a good match.",
     "From 2015 to 2024 it rose by 13 min, and the class’s line rose by 11.5 min: a good match.",
     "The real low point came in 2015, and the class’s in 2016, 1 year later.",

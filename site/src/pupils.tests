@@ -10,10 +10,8 @@ import ./saltmere
 // A chart's number, and the guesses for it in thousandths.
 pub type Drawn = (Int, List<Int>)
 
-// The text that a student copies after revealing each of these, in a browser of their own.
-pub fn results_of(name: Str, revealed: [Drawn], lesson: Lesson = saltmere.article) -> Text {
+pub fn notebook_of(revealed: [Drawn], lesson: Lesson = saltmere.article) -> Notebook {
   var notebook = Notebook()
-  notebook.sign(name)
   for (chart, guesses) in revealed {
     series = lesson.passages[chart - 1].series
     var marks = Map<Year, Int>()
@@ -23,6 +21,13 @@ pub fn results_of(name: Str, revealed: [Drawn], lesson: Lesson = saltmere.articl
     notebook.apply(series, :reveal)
   }
 
+  notebook
+}
+
+// The text that a student copies after revealing each of these, in a browser of their own.
+pub fn results_of(name: Str, revealed: [Drawn], lesson: Lesson = saltmere.article) -> Text {
+  var notebook = notebook_of(revealed, lesson: lesson)
+  notebook.sign(name)
   report.write(lesson, notebook)
 }
 
@@ -35,12 +40,13 @@ pub const traced_2: Drawn =
 const traced_3: Drawn =
   (3, [795, 816, 833, 845, 850, 839, 817, 788, 756, 725, 698, 676].map(it => it * 10_000))
 
+pub const level_1: Drawn = (1, List.filled(11, 25_500) + [34_000])
 const falling_1: Drawn = (1, List.filled_by(12, i => 24_500 - i * 1000))
 const rising_3: Drawn = (3, List.filled_by(12, i => 7_870_000 + i * 150_000))
 
 pub fn ana() -> Text {
   results_of("Ana", [
-    (1, List.filled(11, 25_500) + [34_000]),
+    level_1,
     (3, List.filled(11, 7_720_000) + [6_760_000]),
   ])
 }

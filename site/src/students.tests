@@ -117,3 +117,19 @@ test "a student who's removed isn't picked out by handing in again" {
   _ = collect(tab, pupils.ana())
   expect tab.count(css(".line.student")) == 3 and tab.count(css(".chosen")) == 0
 }
+
+test "the class's crossing and the chosen student's wait for the second step" {
+  tab = open_class(all_four())
+  show_students(tab)
+  tab.press_in("Ana", "enter")
+  uncover(tab, 1, steps: 1)
+  expect tab.count(css(".line.chosen")) == 1 and not tab.has_text(css("body"), "crossed")
+
+  uncover(tab, 1, steps: 2)
+  expect tab.texts(css(".level p:last-of-type")) == [
+    "The class’s line crossed the real one in 2016, from over to under.",
+    "Ana’s line crossed the real one in 2018, from over to under.",
+  ]
+  tab.press_in("Ben", "enter")
+  expect tab.texts(css(".own .level p")) == ["Ben’s line averaged 27 min, and the real one 27 min."]
+}

@@ -1,4 +1,5 @@
 // All that the page has to say about one revealed sketch.
+import ./crossing { Crossing }
 import ./level { Level }
 import ./sketch { Outcome }
 import ./slope { Stretch }
@@ -8,6 +9,7 @@ import ./timing_spec
 pub type Review {
   pub readonly outcome: Outcome,
   pub readonly level: Level,
+  pub readonly crossing: Crossing?,
   pub readonly stretches: List<Stretch>,
   pub readonly timings: List<Timing>,
 }
@@ -47,6 +49,7 @@ pub fn Review.new(outcome: Outcome) -> Review {
   Review {
     outcome,
     level: level.compare(outcome),
+    crossing: crossing.find(outcome),
     stretches: slope.compare(outcome),
     timings: timing.compare(outcome),
   }

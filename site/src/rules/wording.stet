@@ -1,5 +1,6 @@
 // Puts a review into words. Each year is copied from a finding, and none is worked out here.
 import ./amounts { show, with_unit }
+import ./crossing { Crossing }
 import ./level { Level }
 import ./review { Review }
 import ./slope { Stretch }
@@ -37,7 +38,7 @@ pub fn of_student(name: Str) -> Voice {
 
 pub fn describe(review: Review, aspect: Aspect, unit: Str, voice: Voice = to_reader) -> Note {
   match aspect {
-    :level => describe_level(review.level, unit, voice)
+    :level => describe_level(review.level, review.crossing, unit, voice)
     :slope => describe_slope(review.stretches, unit, voice)
     :timing => describe_timing(review.timings, timing.leeway(review.outcome), voice)
   }
@@ -50,7 +51,7 @@ table level_headline(verdict: level.Verdict) -> Str {
   :mixed => "Right only on average"
 }
 
-fn describe_level(found: Level, unit: Str, voice: Voice) -> Note {
+fn describe_level(found: Level, crossed: Crossing?, unit: Str, voice: Voice) -> Note {
   (drawn, real) = (with_unit(found.drawn_average, unit), with_unit(found.real_average, unit))
   var sentences: List<Text> = [
     "{voice.opening_your} line averaged {drawn}, and the real one {real}.",
@@ -61,6 +62,14 @@ fn describe_level(found: Level, unit: Str, voice: Voice) -> Note {
     sentences.push(
       "{voice.you_were} furthest out in {found.widest.year}: {difference(gap, unit)} {side}."
     )
+  }
+
+  if crossed is some(first) {
+    way = "from {first.from.name} to {first.from.opposite().name}"
+    sentences.push("{voice.opening_your} line crossed the real one in {first.year}, {way}.")
+    if first.changes > 1 {
+      sentences.push("It changed sides {first.changes} times in all.")
+    }
   }
 
   Note { headline: level_headline(found.verdict), sentences, is_right: found.verdict == :close }
