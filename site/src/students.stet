@@ -86,10 +86,10 @@ data Row { student: Text, name: Text, charts: Int, habits: Int, which: Text }
 pub Row is fields.Fields
 
 const columns = [
-  data_table.column("name", "Name"),
-  data_table.column("charts", "Charts", width: 110),
-  data_table.column("habits", "Habits", width: 110),
-  data_table.column("which", "Which habits", sortable: false, width: 320),
+  data_table.column("name", "Name", width: 160),
+  data_table.column("charts", "Charts", width: 90),
+  data_table.column("habits", "Habits", width: 90),
+  data_table.column("which", "Which habits", sortable: false, cell_class: "which"),
   data_table.actions_column("Remove"),
 ]
 

@@ -133,3 +133,35 @@ test "the class's crossing and the chosen student's wait for the second step" {
   tab.press_in("Ben", "enter")
   expect tab.texts(css(".own .level p")) == ["Ben’s line averaged 27 min, and the real one 27 min."]
 }
+
+fn with_six_habits(name: Str) -> Text {
+  results_of(name, [
+    (1, List.filled_by(12, i => 24_500 - i * 1000)),
+    (2, List.filled_by(12, i => 1_190_000 + i * 50_000)),
+    (3, List.filled_by(12, i => 7_870_000 + i * 150_000)),
+    (4, List.filled(12, 1_000_000)),
+    (5, List.filled_by(12, i => 44_000 - i * 4000)),
+    (6, [140, 130, 120, 110, 100, 20, 10].map(it => it * 1000)),
+  ])
+}
+
+test "the habits get the table's spare width, so six of them take two lines" {
+  tab = open_class(with_six_habits("Eve"))
+  tab.resize(1280, 800)
+  show_students(tab)
+  expect rows(tab)[0].starts_with("Eve|6|6|")
+  line = tab.bounding_box(css(".pick")).height
+  expect tab.bounding_box(css("#students td:nth-child(4)")).height < 3.0 * line
+}
+
+test "the longest name can be read whole, on a wide screen or a phone" {
+  tab = open_class(with_six_habits("W".repeat(40)))
+  tab.resize(each(1280, 800, 320), 800)
+  show_students(tab)
+  (name, cell) = (tab.bounding_box(css(".pick")), tab.bounding_box(css("#students td:has(.pick)")))
+  expect cell.x <= name.x and name.x + name.width <= cell.x + cell.width
+  expect cell.y <= name.y and name.y + name.height <= cell.y + cell.height
+  for box in ["html", "#students", "#students :has(> table)", ".pick"] {
+    expect not tab.overflows_horizontally(css(box))
+  }
+}

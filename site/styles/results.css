@@ -68,6 +68,7 @@
 #students tr { --row-background: var(--sheet); }
 #students th { background: var(--sheet); }
 #students td { white-space: normal; }
+#students .which { flex-basis: 100%; } /* On a phone’s card, the habits get a line of their own. */
 #students .chosen { min-width: 0; font-weight: 700; }
 #students tr:has([aria-pressed="true"]) { --row-background: color-mix(in srgb, var(--crayon) 12%, var(--sheet)); }
 .pick[aria-pressed="true"] { color: var(--crayon); font-weight: 700; }
