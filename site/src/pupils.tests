@@ -45,10 +45,7 @@ const falling_1: Drawn = (1, List.filled_by(12, i => 24_500 - i * 1000))
 const rising_3: Drawn = (3, List.filled_by(12, i => 7_870_000 + i * 150_000))
 
 pub fn ana() -> Text {
-  results_of("Ana", [
-    level_1,
-    (3, List.filled(11, 7_720_000) + [6_760_000]),
-  ])
+  results_of("Ana", [level_1, (3, List.filled(11, 7_720_000) + [6_760_000])])
 }
 
 pub fn ben() -> Text { results_of("Ben", [traced_1, traced_3]) }

@@ -1,5 +1,6 @@
 // All that the page has to say about one revealed sketch.
 import ./crossing { Crossing }
+import ./crossing_spec
 import ./level { Level }
 import ./sketch { Outcome }
 import ./slope { Stretch }
@@ -15,6 +16,7 @@ pub type Review {
 }
   // Every year in a finding is one of the data's years.
   claim @outcome.years.has(@level.widest.year)
+  claim if @crossing is some(told) { @outcome.years.has(told.year) }
   claim every stretch in @stretches { stretch.is_among(@outcome.years) }
   claim every finding in @timings { finding.is_among(@outcome.years) }
   // No finding is about a turn that was already plain in the years shown.
@@ -27,6 +29,10 @@ pub type Review {
   claim @level.is_true_of(@outcome)
   claim every stretch in @stretches { stretch.is_true_of(@outcome) }
   claim @stretches.size > 0 and slope.divide(@stretches, @outcome)
+  // So is what's said of a crossing, which is told just to those who were clearly on both sides.
+  claim (@crossing is not none) == crossing_spec.is_clearly_on_both_sides(@outcome)
+  claim if @crossing is some(told) { crossing_spec.is_true(told, @outcome) }
+  claim if @crossing is some(told) { crossing_spec.really_happened(told, @outcome) }
   // So is what's said of the timing, and no turn that counts goes unjudged.
   claim every finding in @timings { timing_spec.is_true(finding, @outcome) }
   claim every finding in @timings { timing_spec.is_not_caught_by_waiting(finding, @outcome) }
