@@ -109,6 +109,7 @@ table takes 3 seconds, or 20 if every line is a scribble. A browser that can't s
 | The next reader starts blank. | Handing over waits for a yes, clears the name, and leaves every chart blank and hidden. What's given to draw in gray is just the earlier readers' revealed sketches of that series. | Drawing them. |
 | Feedback names only years in the data. | Every year in a finding is one of the series' years. | Putting the findings into sentences and rings. |
 | What's said of level and slope is true. | Each verdict fits the two lines' values, by the numbers below, and the widest gap is the widest. The two averages are right, to within a two-hundredth of the chart's height or else to three decimals. The stretches divide the sketch at the real turns, and leave out no year. | Which stretch gets the headline. |
+| A student is told of a crossing only if their line was clearly on both sides, in that order. | A crossing is found just when the line was clearly on both sides. Its direction is the first change's, and its count is the number of changes. Its year is the hidden year that's nearest to that change's first meeting, or the earlier on a tie. | Putting it into sentences, and showing them. |
 | What's said of timing is true. | The turns that are found are just those that the hidden years show, and each that counts gets a finding. A late turn is later, and an early one earlier, by more than a tenth of the span. A flat top or bottom in the sketch is on time only if its last year is, unless it's part of a twin or the same turn as a jagged line's. Unless the real line is jagged, turns are paired just when each is the other's nearest. | On a jagged series, whether a turn that isn't excused is called late or early, or else missed or imagined. |
 | A sketch that traces the real line exactly has no mistake. | Its level is close, each of its stretches matches, and each of its turns is on time. | Putting that into words. |
 | No finding blames a student for a turn that was already plain in the years shown. | No timing finding is about a turn, of either line, that a later shown value is more than the overlooked twentieth away from. Nor is any turn timed by one. | |
@@ -124,7 +125,7 @@ table takes 3 seconds, or 20 if every line is a scribble. A browser that can't s
 | The preview states the lowest and highest values. | They're the lowest and highest of the rows, and the earliest on a tie. | Reading the rows, and drawing the preview. |
 
 The rules are in site/src/rules, which has no vars or views. Start with the claims on `Review`, and
-with timing_spec.stet. The proofs stop in these places:
+with timing_spec.stet and crossing_spec.stet. The proofs stop in these places:
 
 - **They're about calls that return.** That judging a sketch never panics is only tested.
 - **No claim says what a view draws,** and pasting and links are only tested too.
