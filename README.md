@@ -68,8 +68,8 @@ wrapped or quoted with ">". They're taken in order, and a list says what became 
 - **What's pasted is never shown,** since it has findings and real values in it. It's taken at once.
 - **A code that was changed or cut short is refused,** and so are results that have no code. The list
   can't say whose they were, so go by their place in it.
-- **Names that differ only in case or spaces are one student,** spelled as at first. Accents count, and
-  so does the dot on a Turkish i.
+- **Names that differ only in case or extra spaces are one student,** spelled as at first. Accents
+  count, and so does the dot on a Turkish i.
 - **Namesakes can't be told apart.** If two students called Sam drew one chart differently, the second
   is refused. If they didn't, they become one student, whose habits mix their sketches. So have them
   add an initial. Likewise, someone who hands in under two names counts twice.
@@ -100,41 +100,45 @@ table takes 3 seconds, or 20 if every line is a scribble. A browser that can't s
 
 ## The rules that it keeps
 
+**The proofs are about what's worked out, and not how it's shown.** In every row, putting a result into
+sentences and drawing it are only tested. The terms are explained under
+[How a sketch is judged](#how-a-sketch-is-judged).
+
 | Rule | Proved | Only tested |
 |-|-|-|
-| The answer stays hidden until every missing year has a guess. | A sketch gives out the real values just when it's revealed, and a reveal works just when it's complete. Until then, the axis is all that a chart reads from it that depends on them, and that tells [two things](#what-the-axis-gives-away). Earlier readers' lines wait for the reveal too. | That nothing else on the page shows the answer, the explanation included. Whole pages are compared for two answers that have the same axis. |
+| The answer stays hidden until every missing year has a guess. | A sketch gives out the real values just when it's revealed, and it can be revealed just when it's complete. Until then, only the axis depends on them, and it tells [two things](#what-the-axis-gives-away). Earlier readers' lines wait for the reveal too. | That nothing else on the page shows the answer or the explanation. Whole pages are compared for two answers that have the same axis. |
 | Opening *For teachers* never by itself shows a hidden value or an explanation. | | All of it. Two tabs are used at random, and each has to show the form just if it asked for it. |
-| A revealed guess can't be changed. | None of the notebook's methods changes or removes a revealed sketch. The page reveals one only by a step in the notebook, and no handler calls for a new notebook. No control saves anything except through six one-line functions, which app.stet lists. | That those six don't write over the saved notebook, and that it outlasts a reload, a second tab and a reworded lesson. |
+| A revealed guess can't be changed. | Drawing, erasing, revealing, typing a name and handing over never change or remove a revealed sketch. No control saves anything except through six one-line functions, which app.stet lists. | That those six don't write over the saved sketches. That a guess outlasts a reload, a second tab and a reworded lesson. |
 | What's judged is what the student drew. | Until the reveal, drawing, erasing and revealing each take effect, on that chart alone. Both lines begin with the known part, and go on with the guesses or the real values. | Turning a drag or a key into guesses. |
-| The next reader starts blank. | Handing over waits for a yes, clears the name, and leaves every chart blank and hidden. What's given to draw in gray is just the earlier readers' revealed sketches of that series. | Drawing them. |
-| Feedback names only years in the data. | Every year in a finding is one of the series' years. | Putting the findings into sentences and rings. |
-| What's said of level and slope is true. | Each verdict fits the two lines' values, by the numbers below, and the widest gap is the widest. The two averages are right, to within a two-hundredth of the chart's height or else to three decimals. The stretches divide the sketch at the real turns, and leave out no year. | Which stretch gets the headline. |
-| A student is told of a crossing only if their line was clearly on both sides, in that order. | A crossing is found just when the line was clearly on both sides. Its direction is the first change's, and its count is the number of changes. Its year is the hidden year that's nearest to that change's first meeting, or the earlier on a tie. | Putting it into sentences, and showing them. |
-| What's said of timing is true. | The turns that are found are just those that the hidden years show, and each that counts gets a finding. A late turn is later, and an early one earlier, by more than a tenth of the span. A flat top or bottom in the sketch is on time only if its last year is, unless it's part of a twin or the same turn as a jagged line's. Unless the real line is jagged, turns are paired just when each is the other's nearest. | On a jagged series, whether a turn that isn't excused is called late or early, or else missed or imagined. |
-| A sketch that traces the real line exactly has no mistake. | Its level is close, each of its stretches matches, and each of its turns is on time. | Putting that into words. |
-| No finding blames a student for a turn that was already plain in the years shown. | No timing finding is about a turn, of either line, that a later shown value is more than the overlooked twentieth away from. Nor is any turn timed by one. | |
-| On a jagged series, a turn that both lines make is never counted against the student. | It's a mistake only if its counterpart is already called on time with another turn. One turn answers for only one, a pair that's on time without this rule stays so, and a jagged line's small turn is never a mistake. | That no other pairing would excuse one more, as by freeing the spare half of a twin peak. Random sketches are checked against every way to pair their turns. |
-| A habit is reported only if it's in two of the reader's sketches. | A habit is listed just when it appears in two or more reviews. Each review is of the present reader's revealed sketch of a different series. | Which findings count as which habit, and showing the list. |
-| The class's results judge each student just as their own page did. | A hand-in has just the present reader's revealed sketches of the lesson. Once it's taken, the student's review of each chart is of that very sketch, and their habits come from those reviews by the closing section's own search. | That the code carries a hand-in unchanged through wrapping and quoting, and that a damaged one is refused. That the two reviews are word for word the same. |
-| Each student counts once. | No two students' names have the same key, and there are at most 200. Each is listed once for the table, and gives one line to each chart that they drew. Each count is the number of reviews, or of students, with that mistake or habit. The lists are in order, and have no zeros. | That the key ignores just case and extra spaces. Giving the counts the right reviews, and showing them. "Drawn by", the number of sketches that fit no chart, the order of names, and the copied table. |
-| A guess that's held is never replaced by a later hand-in. | None of the class's methods changes a guess, or drops it while its student stays. A hand-in whose code reads is refused just if it has a different guess or there's no room, and then none of it goes in. Removing a student or emptying the class waits for a yes. | That each hand-in in a paste is tried in turn, and what the teacher is told. That the class outlasts a reload and a second tab. |
-| The middle line is each year's median. | It's the median of the lines that it's given, rounded down, and lies between two of their guesses. | Giving it the class's lines, and drawing it. |
+| The next reader starts blank. | Handing over waits for a yes, clears the name, and leaves every chart blank and hidden. The gray lines are just the earlier readers' revealed sketches of that series. | |
+| Feedback names only years in the data. | The years of the widest gap, a crossing, each stretch and each turn are all in the series. | The year that a flat top or bottom is said to be timed by, when it's on time. |
+| What's said of level and slope is true. | Each verdict follows from the two lines' values, and the widest gap is the widest. The two averages are right, to within a two-hundredth of the chart's height or else to three decimals. The stretches leave out no year. They meet at the real turns that count, unless there are more than three. | Which stretch gets the headline. |
+| A student is told of a crossing only if their line was clearly on both sides, in that order. | A crossing is found just when the line was clearly on both sides. Its direction is the first change's, and its count is the number of changes. Its year is the hidden year that's nearest to that change's first meeting, or the earlier on a tie. | |
+| What's said of timing is true. | The turns that are found are just those that the hidden years show, and each that counts gets a finding. A late turn is later, and an early one earlier, by more than a tenth of the hidden span. A flat top or bottom in the sketch is on time only if its last year is, with the exceptions for [jagged lines](#jagged-lines). Unless the real line is jagged, two turns that count are paired just when each is the other's nearest. | On a jagged series, whether a mistake is called late or early, or else missed or imagined. |
+| A sketch that traces the real line exactly has no mistake. | If every guess equals the real value, the level is close, each stretch matches, and each turn is on time. Guesses are [rounded](#how-a-sketch-is-judged), so not every series can be traced that exactly. | |
+| No finding blames a student for a turn that was already plain in the years shown. | No timing finding is about a turn, of either line, if the shown years had already moved more than the twentieth away from it. Nor is any turn timed by one. | |
+| On a jagged series, a turn that both lines make is never counted against the student. | It's a mistake only if its counterpart is already on time with another turn. One turn answers for only one, a pair that's on time without this rule stays so, and a jagged line's small turn is never a mistake. | That no other pairing would excuse one more. Random sketches are checked against every way to pair their turns. |
+| A habit is reported only if it's in two of the reader's sketches. | A habit is listed just when it's in two or more of the present reader's revealed sketches, each of a different series. | Which findings count as which habit. |
+| The class's results judge each student just as their own page did. | A hand-in has just the present reader's revealed sketches of the lesson. Once it's taken, the class judges those very sketches, and finds their habits as the closing section does. | That the code carries a hand-in unchanged through wrapping and quoting, and that a damaged one is refused. That the findings are word for word the same. |
+| Each student counts once. | No two students have names that match, and there are at most 200. Each has one row in the table, and one line on each chart that they drew. Each count is the number of sketches, or of students, with that mistake or habit. The commonest come first, and there are no zeros. | That matching ignores just case and extra spaces. That the right sketches are handed over to be counted. "Drawn by", the number of sketches that fit no chart, the order of names, and the copied table. |
+| A guess that's held is never replaced by a later hand-in. | Taking a hand-in changes or drops no guess, and removing a student drops only theirs. A hand-in whose code reads is refused just if it has a different guess or there's no room, and then none of it goes in. *Remove* and *Empty the class* wait for a yes. | Finding each hand-in in a paste, trying it, and telling the teacher what became of it. That nothing else writes over the saved class, and that it outlasts a reload and a second tab. |
+| The middle line is each year's median. | It's the median of the lines that it's given, rounded down, and lies between two of their guesses. | Giving it the class's lines. |
 | Opening or pasting into *Class results* never by itself shows a hidden value, a finding or an explanation. | | All of it. Whole screens are compared for two answers that have the same axis. Two tabs are used at random, and each has to show just what it asked for. |
-| Collecting never changes or reveals the charts of whoever reads in this browser. | Only the article can draw, reveal or hand over. Only *Class results* can get an answer from a guess that was handed in. | That saving the class doesn't write over the notebook. |
-| A ring's year covers no other year, and no ring. | The places that are chosen overlap no ring and none of each other. A year is left out only if each of its spots is taken by a ring, or by a year that chose earlier. | Measuring the chart, listing the spots, letting the real line choose first, and drawing each year in its place. |
-| The preview states the lowest and highest values. | They're the lowest and highest of the rows, and the earliest on a tie. | Reading the rows, and drawing the preview. |
+| Collecting never changes or reveals the charts of whoever reads in this browser. | Only the article can draw, reveal or hand over. Only *Class results* can get an answer from the saved class. | That saving the class doesn't write over the readers' sketches. |
+| A ring's year covers no other year, and no ring. | The places that are chosen for the years overlap no ring and none of each other. | Measuring the chart. That a year is left out only where there's no room, and that the real line's years choose first. |
+| The preview states the lowest and highest values. | They're the lowest and highest of the rows as read, and the earliest on a tie. | Reading the rows. |
 
 The rules are in site/src/rules, which has no vars or views. Start with the claims on `Review`, and
-with timing_spec.stet and crossing_spec.stet. The proofs stop in these places:
+with timing_spec.stet and crossing_spec.stet. The proofs also stop in these places:
 
 - **They're about calls that return.** That judging a sketch never panics is only tested.
-- **No claim says what a view draws,** and pasting and links are only tested too.
+- **Pasting and links are only tested.**
 - **`only_the_axis_tells` lists today's ways to read a sketch,** so a new one has to be added there.
-  It leaves out comparing or saving a whole series, as the notebook and a link do.
+  It leaves out comparing or saving a whole series, as the saved sketches and a link do.
 - **A sketch is filed under its exact series.** If a teacher changes a value or the last year shown,
   that chart starts blank in her new link.
-- **A saved notebook or class, a link or a code is checked as it's read,** and refused if it breaks its
-  type's claims.
+- **What's saved, a link or a code is checked as it's read,** and refused if it's damaged. The charts
+  or the class then start empty, with no warning.
 
 These rules keep an honest reader honest. With no server, the answers are in the page's code or in
 the link, where they're encoded but not encrypted. Someone can also clear the browser's storage, or
@@ -156,12 +160,16 @@ A teacher sees the axis in her preview. If it tells too much, she can show more 
 
 ## How a sketch is judged
 
-A difference of up to a twentieth of the chart's height is overlooked.
+A difference in height of up to a twentieth of the chart's is overlooked. That's "the twentieth".
+
+A guess is rounded as it's drawn, to steps of at most a hundredth of the chart's height, or else to
+three decimals. So a careful tracing of a peak of 210.4 and 209.8 can become a flat top, and be late.
 
 - **Level** compares the averages of the hidden years, and says so if errors only cancel out.
-- **Slope** compares each stretch between the real line's turning points, or the whole span if there
+- **Slope** compares each stretch between the real line's turns that count, or the whole span if there
   are more than three. Only a stretch's two ends are compared, and a flat top or bottom goes with
-  the stretch after it. A change that's within a quarter of the real one is a match.
+  the stretch after it. A change that's within a quarter of the real one is a match, and so are two
+  changes that are each within the twentieth.
 - **Timing** pairs a real peak or low point with a drawn one if each is the other's nearest. It's on
   time if it's out by no more than a tenth of the hidden span, rounded down to whole years.
 
@@ -175,7 +183,8 @@ line's, a twin's, and an imagined turn's, which isn't timed.
 
 A turn swings by more than the twentieth on both sides. If the shown years alone do that, it's never
 reported for either line, and isn't counted among the line's turns, for the slope or for what follows.
-So a turn may be in the known years only if it took the hidden ones to show it.
+So a turn may be in the known years only if it took the hidden ones to show it. All other turns count,
+apart from a [jagged line's](#jagged-lines) small ones.
 
 ### Crossings
 
