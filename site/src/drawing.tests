@@ -1,5 +1,10 @@
-import test_tabs { open_tab }
-import ./gestures { drag_along, part, pixels, point, sketch_by_keys }
+import test_tabs { BrowserTab, open_tab }
+import ./gestures {
+  Hand, Spot, at, drag_along, part, pixels, point, saved_guesses, sketch_and_reveal, sketch_by_keys,
+}
+import ./handout
+import ./rules/sketch { Year }
+import ./saltmere
 
 with test_tabs
 
@@ -68,4 +73,61 @@ test "after erasing, the keys start again from the first missing year" {
   tab.click(part(6, ".controls .ghost"))
   sketch_by_keys(tab, 6, [-1])
   expect tab.texts(part(6, ".pen")) == ["1960: 88 thousand"]
+}
+
+// The level's, the slope's and the timing's.
+fn reveal_headlines(tab: BrowserTab, chart: Int) -> List<Text> {
+  sketch_and_reveal(tab, chart, [])
+  tab.texts(part(chart, ".finding h3"))
+}
+
+test "a tracing of the example that starts just right of 2005 has no mistake" {
+  set_time_limit(120s)
+  (hand, right) = (each(Hand.all), each(1.0, 10.0))
+  tab = open_tab("/#teach")
+  tab.set_reduced_motion(true)
+  for button in ["Fill in an example", "Add to the lesson", "Try it as a student"] {
+    tab.press_in(button, "enter")
+  }
+
+  lesson = handout.unpack(tab.address().cut('=').1 else "") else panic("it's a lesson's link")
+  series = lesson.passages[0].series
+  hand.draw(tab, 1, series, [
+    at(2005, 36.0, right: right),
+    at(2010, 17.0),
+    at(2015, 4.0),
+    at(2020, 1.0),
+  ])
+  expect (saved_guesses(tab, series)[0] - 36.0).abs() <= 1.5
+  expect reveal_headlines(tab, 1)
+    == ["About the right height", "About the right slope", "Caught the peak"]
+}
+
+const census = saltmere.article.passages[5].series
+
+test "a tracing keeps the height at which it began, in either direction" {
+  set_time_limit(120s)
+  (hand, tab) = (each(Hand.all), open_tab("/"))
+  between: List<Spot> = [
+    at(1970, 92.0), at(1980, 71.0), at(1990, 60.0), at(2000, 68.0), at(2010, 81.0),
+  ]
+  hand.draw(tab, 6, census, [at(1960, 109.0, right: 2.0)] + between + [at(2020, 95.0)])
+  expect (saved_guesses(tab, census)[0] - 109.0).abs() <= 3.0
+
+  tab.press_in(part(6, ".controls .ghost"), "enter")
+  hand.draw(tab, 6, census, [at(2020, 95.0, right: -2.0)] + between.reversed() + [at(1960, 109.0)])
+  expect (saved_guesses(tab, census)[6] - 95.0).abs() <= 3.0
+}
+
+test "pressing beside a year and dragging straight down sets that year alone" {
+  set_time_limit(120s)
+  (hand, tab) = (each(Hand.all), open_tab("/"))
+  sketch_by_keys(tab, 6, [0; 7])
+  for (year, right) in [(Year(1990), 10.0), (Year(2020), 5.0)] {
+    hand.draw(tab, 6, census, List.filled_by(20, i => {
+      at(year, 98.0 - 2.0 * F64(i), right: right + [0.0, 1.0, 0.0, -1.0][i % 4])
+    }))
+  }
+
+  expect saved_guesses(tab, census) == [98.0, 98.0, 98.0, 60.0, 98.0, 98.0, 60.0]
 }

@@ -1,10 +1,13 @@
 // What the page's tests do to a chart.
+import json
 import test_tabs { BrowserTab, css, open_tab, wait }
 import ./frame { Frame }
 import ./handout
+import ./rules/amounts
 import ./rules/bumpy
+import ./rules/notebook { Notebook }
 import ./rules/plan { Draft, Plan }
-import ./rules/sketch { Year }
+import ./rules/sketch { Series, Year }
 
 // Nothing in it scrolls smoothly, so a chart stays where it was measured.
 pub fn open_lesson(charts: [Draft]) -> BrowserTab {
@@ -32,6 +35,49 @@ pub fn drag_along(tab: BrowserTab, chart: Int, path: [(F64, F64)]) {
   for (x, y) in path[1..] { point(tab, chart, x, y) }
 
   tab.pointer_up()
+}
+
+pub type Hand = mouse | finger
+
+// A value in whole units, some pixels to the right of a year.
+pub data Spot { year: Year, value: F64, right: F64 = 0.0 }
+
+pub fn at(year: Year, value: F64, right: F64 = 0.0) -> Spot { Spot { year, value, right } }
+
+// Draws one stroke in straight lines through `path`, in moves of about four pixels.
+pub fn Hand.draw(self, tab: BrowserTab, chart: Int, series: Series, path: [Spot]) {
+  (frame, plot) = (Frame(series), part(chart, ".plot"))
+  (width, height) = pixels(tab, chart, 1.0, 1.0)
+  corners = path.map(spot => {
+    value = (spot.value * F64(amounts.one)).round().to_int() else panic("it's small")
+    (frame.x(spot.year) * width + spot.right, frame.y(value) * height)
+  })
+
+  (left, top) = corners[0]
+  if self == :finger { tab.finger_down(plot, left, top) } else {
+    tab.point_at(plot, left, top)
+    tab.pointer_down()
+  }
+
+  // A finger makes eight moves of each one that it's given.
+  stride = if self == :finger { 32.0 } else { 4.0 }
+  for i in 1..corners.size {
+    ((x, y), (to_x, to_y)) = (corners[i - 1], corners[i])
+    moves = (max((to_x - x).abs(), (to_y - y).abs()) / stride).ceil().to_int() else panic("it's near")
+    for move in 1..=moves {
+      along = F64(move) / F64(moves)
+      (next_x, next_y) = (x + along * (to_x - x), y + along * (to_y - y))
+      if self == :finger { tab.finger_move(plot, next_x, next_y) } else { tab.point_at(plot, next_x, next_y) }
+    }
+  }
+
+  if self == :finger { tab.finger_up() } else { tab.pointer_up() }
+}
+
+// The saved guesses, in whole units.
+pub fn saved_guesses(tab: BrowserTab, series: Series) -> List<F64> {
+  notebook = json.decode<Notebook>(tab.stored(:local, "notebook") else panic("it's been saved"))
+  notebook.sketch(series).guesses.filter_map(guess => F64(try guess) / F64(amounts.one))
 }
 
 // Sketches with the keys. Each number is how many nudges a year is above the one before it.
