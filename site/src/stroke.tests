@@ -1,3 +1,4 @@
+import random { Rng }
 import ./rules/samples { yearly }
 
 // The years 2000 to 2004 are at x = 0, 25, 50, 75 and 100. The axis has 70 at y = 0, and 0 at 100.
@@ -25,4 +26,102 @@ test "a year stays put once the pointer has moved on, and follows one that's sti
 
 test "a pointer that leaves the plot draws along its edge" {
   expect guesses([(75.0, 300.0), (140.0, -80.0)]) == [none, none, 0, 70_000]
+}
+
+test "a year keeps the height at which a stroke began, though it's lifted before the next" {
+  expect guesses([(50.5, 50.0), (55.0, 60.0), (60.0, 70.0)]) == [none, 35_000, none, none]
+  expect guesses([(70.0, 50.0), (67.0, 60.0), (64.0, 70.0)]) == [none, none, 35_000, none]
+}
+
+test "a year that's set straight up or down stays there when the stroke goes on" {
+  expect guesses([(52.0, 50.0), (52.2, 25.0), (52.1, 0.0), (60.0, 10.0), (75.0, 50.0)])
+    == [none, 70_000, 35_000, none]
+  expect guesses([(30.0, 50.0), (50.2, 50.0), (50.3, 0.0), (60.0, 10.0), (75.0, 50.0)])
+    == [none, 70_000, 35_000, none]
+}
+
+// Every year but the first two is hidden.
+fn some_series(edit rng: Rng) -> Series {
+  size = [4, 8, 15, 25, 60, 250][rng.below(6)]
+  yearly([10, 30], List.filled_by(size - 2, i => if i == 0 { 60 } else { 40 }))
+}
+
+// Follows straight legs from corner to corner, in moves that are at most `stride` long.
+fn draw_slowly(series: Series, corners: [(F64, F64)], stride: F64) -> Map<Year, Int> {
+  var stroke = Stroke.begin(series, 1, corners[0].0, corners[0].1)
+  for i in 1..corners.size {
+    ((x, y), (to_x, to_y)) = (corners[i - 1], corners[i])
+    moves =
+      (max((to_x - x).abs(), (to_y - y).abs()) / stride).ceil().to_int() else panic("it's near")
+    for move in 1..=moves {
+      along = F64(move) / F64(moves)
+      stroke.move_to(x + along * (to_x - x), y + along * (to_y - y))
+    }
+  }
+
+  stroke.marks
+}
+
+// It begins anywhere near a hidden year, and each leg ends a little past another. The last may stop
+// short instead. No leg is so steep as to be straight up or down.
+fn some_corners(edit rng: Rng, series: Series) -> List<(F64, F64)> {
+  (frame, years) = (Frame(series), series.missing_years())
+  (gap, legs) = (frame.x(series.years[1]), 1 + rng.below(4))
+  var at = rng.below(years.size)
+  var x = min(frame.x(years[at]) + (rng.float() - 0.5) * gap, 100.0), y = 100.0 * rng.float()
+  var corners: List<(F64, F64)> = [(x, y)]
+  for leg in 1..=legs {
+    to = (at + 1 + rng.below(min(years.size - 1, 6))) % years.size
+    past = gap * if leg == legs { rng.float() - 0.5 } else { 0.4 * rng.float() }
+    to_x = min(frame.x(years[to]) + if to > at { past } else { -past }, 100.0)
+    climb = (2.0 * rng.float() - 1.0) * (to_x - x) * max(15.0, 75.0 / gap)
+    (at, x, y) = (to, to_x, (y + climb).clamp(0.0, 100.0))
+    corners.push((x, y))
+  }
+
+  corners
+}
+
+// The heights that a year may be given, worked out from the whole stroke's corners.
+fn fair_heights(corners: [(F64, F64)], year_x: F64, gap: F64) -> List<F64> {
+  (first, last) = (corners[0], corners[corners.size - 1])
+  var heights = List<F64>()
+  if (first.0 - year_x).abs() < gap / 2.0 { heights = [first.1] }
+  for i in 1..corners.size {
+    ((x, y), (to_x, to_y)) = (corners[i - 1], corners[i])
+    if x != to_x and min(x, to_x) <= year_x <= max(x, to_x) {
+      heights = [y + (to_y - y) * (year_x - x) / (to_x - x)]
+    }
+  }
+
+  if (last.0 - year_x).abs() < gap / 2.0 { heights.push(last.1) }
+  heights
+}
+
+test "a guess is the height at which the stroke last passed its year, or began or ended beside it" (
+  seed: u64,
+) {
+  var rng = random.new(seed)
+  series = some_series(edit rng)
+  (frame, corners) = (Frame(series), some_corners(edit rng, series))
+  marks = draw_slowly(series, corners, [0.4, 1.5, 200.0][rng.below(3)])
+  for year in series.missing_years() {
+    heights = fair_heights(corners, frame.x(year), frame.x(series.years[1]))
+    expect marks.has(year) == not heights.is_empty()
+    guess = frame.y(marks.get(year) else continue)
+    expect heights.any(height => (guess - height).abs() < 0.2)
+  }
+}
+
+test "a press near a year and a shaky move up or down sets that year alone" (seed: u64) {
+  var rng = random.new(seed)
+  series = some_series(edit rng)
+  (frame, year) = (Frame(series), series.missing_years()[rng.below(series.missing_years().size)])
+  gap = frame.x(series.years[1])
+  (x, wobble) = (frame.x(year) + (rng.float() - 0.5) * 0.6 * gap, min(0.35 * gap, 0.7))
+  (from, to) = (100.0 * rng.float(), 100.0 * rng.float())
+  corners =
+    List.filled_by(11, i => (x + (rng.float() - 0.5) * wobble, from + (to - from) * F64(i) / 10.0))
+  marks = draw_slowly(series, corners, 1.0)
+  expect marks.keys() == [year] and (frame.y(marks.values()[0]) - to).abs() < 0.2
 }
