@@ -34,6 +34,9 @@ tried only in Chromium.
   Choosing a finding marks it on the chart. *Copy my results* gives a text to
   [hand in](#class-results). The last known value is written under its year, where it can't hide a
   line or a ring.
+- **A drag** gives each year the height at which it last passed that year, or else began beside it.
+  Ending on a year, or short of one that it hasn't met, sets that year too. So does moving straight
+  up or down on a year, or beside the one where it began, and that height stays if the drag goes on.
 - **A ring's year** never covers another year or a ring. It's moved, or left out where there's no room
   beside its ring, and the sketch's years give way to the real line's. Every ring is drawn. The labels
   that follow the pointer can still pass over them.

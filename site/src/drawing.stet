@@ -30,7 +30,8 @@ pub view Drawing(saved: Sketch, unit: Str, on.reveal) {
   // A stroke that's interrupted keeps what it has drawn so far.
   fn lift(event: PointerEvent) {
     if @held is some(held) and held.pointer_id == event.id {
-      if not held.marks.is_empty() { reader.take_step(@series, :draw(held.marks)) }
+      marks = held.marks()
+      if not marks.is_empty() { reader.take_step(@series, :draw(marks)) }
       @held = none
     }
   }
@@ -118,7 +119,7 @@ view Guesses(sketch: Sketch, unit: Str, current: Year?) {
 }
 
 fn with_stroke(take sketch: Sketch, held: Stroke?) -> Sketch {
-  if held is some(stroke) { sketch.draw(stroke.marks) }
+  if held is some(stroke) { sketch.draw(stroke.marks()) }
   sketch
 }
 

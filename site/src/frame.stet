@@ -28,6 +28,14 @@ pub fn Frame.nearest_year(self, years: [Year], x: F64) -> Year {
   nearest
 }
 
+// How far apart the two closest years are.
+pub fn Frame.least_gap(self, years: [Year]) -> F64 {
+  var least = 100.0
+  for i in 1..years.size { least = min(least, @x(years[i]) - @x(years[i - 1])) }
+
+  least
+}
+
 // The value that's meant by a pointer at `y`, which may be outside the plot.
 pub fn Frame.value_at(self, y: F64) -> Int {
   exact = F64(@axis.high) - y / 100.0 * F64(@axis.height())

@@ -5,48 +5,88 @@ import ./rules/sketch { Series, Year }
 // A pointer that's within this percentage of the plot's width from a year is on that year.
 const on_the_spot = 0.75
 
+// A hand that moves up or down may lean by this much, in widths of the plot for each height.
+const shaky_lean = 0.1
+
+// It's surely not drawing a slope if it leans by less than this.
+const upright_lean = 0.05
+
+data Place { x: F64, y: F64 }
+
 pub type Stroke {
   pub readonly pointer_id: Int,
-  pub readonly marks: Map<Year, Int> = Map(),
   series: Series,
   frame: Frame,
-  x: F64,
-  y: F64,
-  crossed: Set<Year> = Set(),
+  start: Place,
+  at: Place,
+  // Where the stroke last passed each year, or else began beside it.
+  met: Map<Year, Place> = Map(),
+  // The guesses that stay when the pointer moves on.
+  kept: Map<Year, Int> = Map(),
 }
 
 pub fn Stroke.begin(series: Series, pointer_id: Int, x: F64, y: F64) -> Stroke {
-  var stroke = Stroke { pointer_id, series, frame: Frame(series), x: min(x, 100.0), y }
-  stroke.move_to(x, y)
+  start = Place { x: min(x, 100.0), y }
+  var stroke = Stroke { pointer_id, series, frame: Frame(series), start, at: start }
+  if stroke.year() is some(year) { stroke.meet(year, start) }
   stroke
 }
 
 // The missing year that's nearest the pointer. It's none while the pointer is over the known part.
-pub fn Stroke.year(self) -> Year? {
-  nearest = @frame.nearest_year(@series.years, @x)
+pub fn Stroke.year(self) -> Year? { @year_beside(@at) }
+
+fn Stroke.year_beside(self, place: Place) -> Year? {
+  nearest = @frame.nearest_year(@series.years, place.x)
   if nearest > @series.anchor().year { nearest } else { none }
 }
 
-pub fn Stroke.move_to(edit self, x: F64, y: F64) {
-  @mark_years_crossed(min(x, 100.0), y)
-  (@x, @y) = (min(x, 100.0), y)
+// The guesses, if the stroke were to end here.
+pub fn Stroke.marks(self) -> Map<Year, Int> {
+  var marks = @kept
+  if @year_in_hand() is some(year) { marks[year] = @frame.value_at(@at.y) }
+  marks
+}
 
-  // A year that's been crossed stays put. If it followed the pointer until the next year took over,
-  // each guess would be half a year ahead of what was drawn.
-  year = @year() else return
-  if not @crossed.has(year) or (@frame.x(year) - @x).abs() <= on_the_spot {
-    @marks[year] = @frame.value_at(y)
+pub fn Stroke.move_to(edit self, x: F64, y: F64) {
+  to = Place { x: min(x, 100.0), y }
+  @meet_years_crossed(to)
+  @at = to
+  if @year_in_hand() is some(year) and @met.get(year) is some(from) and @is_upright_since(from) {
+    @kept[year] = @frame.value_at(y)
   }
 }
 
+fn Stroke.meet(edit self, year: Year, place: Place) {
+  @met[year] = place
+  @kept[year] = @frame.value_at(place.y)
+}
+
 // A quick hand passes several years between two events.
-fn Stroke.mark_years_crossed(edit self, x: F64, y: F64) {
-  if x == @x { return }
-  for year in @series.missing_years() {
-    along = (@frame.x(year) - @x) / (x - @x)
+fn Stroke.meet_years_crossed(edit self, to: Place) {
+  if to.x == @at.x { return }
+  for year in copy @series.missing_years() {
+    along = (@frame.x(year) - @at.x) / (to.x - @at.x)
     if 0.0 <= along <= 1.0 {
-      @marks[year] = @frame.value_at(@y + along * (y - @y))
-      @crossed.add(year)
+      @meet(year, Place { x: @frame.x(year), y: @at.y + along * (to.y - @at.y) })
     }
   }
+}
+
+// The nearest year follows the pointer until the stroke has met it and moved away. If it followed
+// until the next year took over, each guess would be half a year ahead of what was drawn.
+fn Stroke.year_in_hand(self) -> Year? {
+  year = try @year()
+  from = @met.get(year) else return year
+  is_as_near = (@at.x - @frame.x(year)).abs() <= (from.x - @frame.x(year)).abs() + on_the_spot
+  is_being_set = @year_beside(@start) == year and @at.leans_within(shaky_lean, @start)
+  if is_as_near or is_being_set { year } else { none }
+}
+
+// Where years are close, a slope can be very steep. But none leaves the chart before the next year.
+fn Stroke.is_upright_since(self, from: Place) -> Bool {
+  @at.leans_within(min(upright_lean, @frame.least_gap(@series.years) / 100.0), from)
+}
+
+fn Place.leans_within(self, lean: F64, from: Place) -> Bool {
+  (@x - from.x).abs() <= lean * (@y - from.y).abs()
 }

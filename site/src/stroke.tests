@@ -6,7 +6,7 @@ fn guesses(path: [(F64, F64)]) -> List<Int?> {
   var stroke = Stroke.begin(yearly([10, 30], [60, 40, 20]), 1, path[0].0, path[0].1)
   for (x, y) in path[1..] { stroke.move_to(x, y) }
 
-  [2001, 2002, 2003, 2004].map(year => stroke.marks.get(Year(year)))
+  [2001, 2002, 2003, 2004].map(year => stroke.marks().get(Year(year)))
 }
 
 test "one quick sweep gives each missing year the height at which it was crossed" {
@@ -59,7 +59,7 @@ fn draw_slowly(series: Series, corners: [(F64, F64)], stride: F64) -> Map<Year, 
     }
   }
 
-  stroke.marks
+  stroke.marks()
 }
 
 // It begins anywhere near a hidden year, and each leg ends a little past another. The last may stop
