@@ -131,3 +131,20 @@ test "pressing beside a year and dragging straight down sets that year alone" {
 
   expect saved_guesses(tab, census) == [98.0, 98.0, 98.0, 60.0, 98.0, 98.0, 60.0]
 }
+
+test "the last year keeps the height at which it was passed, unless the stroke comes back" {
+  set_time_limit(120s)
+  (hand, comes_back, tab) = (each(Hand.all), each(false, true), open_tab("/"))
+  otters = saltmere.article.passages[4].series
+  values = [48.0, 43.0, 37.0, 33.0, 28.0, 24.0, 22.0, 20.0, 23.0, 28.0, 35.0, 44.0, 55.0]
+  var path = List.filled_by(values.size, i => at(Year(2012 + i), values[i]))
+  path.push(at(2024, 69.0, right: 40.0))
+  if comes_back { path.push(at(2024, 70.0)) }
+  hand.draw(tab, 5, otters, path)
+  if comes_back {
+    expect saved_guesses(tab, otters)[11] == 70.0
+  } else {
+    expect (saved_guesses(tab, otters)[11] - 55.0).abs() <= 3.0
+    expect reveal_headlines(tab, 5)[1] == "About the right slope"
+  }
+}
