@@ -68,12 +68,12 @@ fn some_corners(edit rng: Rng, series: Series) -> List<(F64, F64)> {
   (frame, years) = (Frame(series), series.missing_years())
   (gap, legs) = (frame.x(series.years[1]), 1 + rng.below(4))
   var at = rng.below(years.size)
-  var x = min(frame.x(years[at]) + (rng.float() - 0.5) * gap, 100.0), y = 100.0 * rng.float()
+  var x = frame.x(years[at]) + (rng.float() - 0.5) * gap, y = 100.0 * rng.float()
   var corners: List<(F64, F64)> = [(x, y)]
   for leg in 1..=legs {
     to = (at + 1 + rng.below(min(years.size - 1, 6))) % years.size
     past = gap * if leg == legs { rng.float() - 0.5 } else { 0.4 * rng.float() }
-    to_x = min(frame.x(years[to]) + if to > at { past } else { -past }, 100.0)
+    to_x = frame.x(years[to]) + if to > at { past } else { -past }
     climb = (2.0 * rng.float() - 1.0) * (to_x - x) * max(15.0, 75.0 / gap)
     (at, x, y) = (to, to_x, (y + climb).clamp(0.0, 100.0))
     corners.push((x, y))
@@ -124,4 +124,18 @@ test "a press near a year and a shaky move up or down sets that year alone" (see
     List.filled_by(11, i => (x + (rng.float() - 0.5) * wobble, from + (to - from) * F64(i) / 10.0))
   marks = draw_slowly(series, corners, 1.0)
   expect marks.keys() == [year] and (frame.y(marks.values()[0]) - to).abs() < 0.2
+}
+
+test "wherever a stroke goes once it's well past the right edge, no guess changes" (seed: u64) {
+  var rng = random.new(seed)
+  series = some_series(edit rng)
+  corners: List<(F64, F64)> = [(0.0, 100.0 * rng.float()), (101.0, 100.0 * rng.float())]
+  beyond =
+    List.filled_by(1 + rng.below(4), _ => (101.0 + 20.0 * rng.float(), 200.0 * rng.float() - 50.0))
+  marks = draw_slowly(series, corners + beyond, 1.5)
+  expect marks == draw_slowly(series, corners, 1.5)
+
+  last_year = series.years[series.years.size - 1]
+  guess = Frame(series).y(marks.get(last_year) else panic("it was passed"))
+  expect (guess - fair_heights(corners, 100.0, 0.0)[0]).abs() < 0.2
 }
