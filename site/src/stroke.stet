@@ -26,7 +26,7 @@ pub type Stroke {
 }
 
 pub fn Stroke.begin(series: Series, pointer_id: Int, x: F64, y: F64) -> Stroke {
-  start = Place { x: min(x, 100.0), y }
+  start = Place { x, y }
   var stroke = Stroke { pointer_id, series, frame: Frame(series), start, at: start }
   if stroke.year() is some(year) { stroke.meet(year, start) }
   stroke
@@ -48,7 +48,7 @@ pub fn Stroke.marks(self) -> Map<Year, Int> {
 }
 
 pub fn Stroke.move_to(edit self, x: F64, y: F64) {
-  to = Place { x: min(x, 100.0), y }
+  to = Place { x, y }
   @meet_years_crossed(to)
   @at = to
   if @year_in_hand() is some(year) and @met.get(year) is some(from) and @is_upright_since(from) {

@@ -24,8 +24,9 @@ test "a year stays put once the pointer has moved on, and follows one that's sti
   expect guesses([(49.8, 50.0), (50.2, 50.0), (50.3, 0.0)])[1] == 70_000
 }
 
-test "a pointer that leaves the plot draws along its edge" {
-  expect guesses([(75.0, 300.0), (140.0, -80.0)]) == [none, none, 0, 70_000]
+test "a pointer that's over or under the plot draws along its edge" {
+  expect guesses([(75.0, 300.0), (100.0, -80.0)]) == [none, none, 0, 70_000]
+  expect guesses([(75.0, 300.0), (140.0, -80.0)]) == [none, none, 0, 0]
 }
 
 test "a year keeps the height at which a stroke began, though it's lifted before the next" {
