@@ -1,8 +1,11 @@
 import test_tabs { BrowserTab, open_tab }
 import ./gestures {
-  Hand, Spot, at, drag_along, part, pixels, point, saved_guesses, sketch_and_reveal, sketch_by_keys,
+  Hand, Spot, at, drag_along, open_lesson, part, pixels, point, saved_guesses, sketch_and_reveal,
+  sketch_by_keys,
 }
 import ./handout
+import ./rules/bumpy { rows_from }
+import ./rules/plan { Draft }
 import ./rules/sketch { Year }
 import ./saltmere
 
@@ -147,4 +150,38 @@ test "the last year keeps the height at which it was passed, unless the stroke c
     expect (saved_guesses(tab, otters)[11] - 55.0).abs() <= 3.0
     expect reveal_headlines(tab, 5)[1] == "About the right slope"
   }
+}
+
+fn shown_through_2006(values: Str) -> Draft {
+  Draft { title: "Level", last_shown: 2006, rows: rows_from(2000, values) }
+}
+
+fn peak_after(last_known: Str) -> Draft {
+  shown_through_2006("30 35 40 45 50 55 {last_known} 68 55 50 46 42 38 34 30 27 25")
+}
+
+fn expect_eight_years_late(tab: BrowserTab, turn: Str) {
+  expect reveal_headlines(tab, 1)[2] == "Placed the {turn} late"
+  expect tab.has_text(part(1, ".finding"), "Timed by its last year, 2015, yours is 8 years later.")
+}
+
+test "a level line by the keys is late for the peak, whatever the last known value" {
+  set_time_limit(120s)
+  tab = open_lesson([peak_after(each("60.4", "60.04", "60", "59.6"))])
+  sketch_by_keys(tab, 1, List.filled(9, 0) + [-10])
+  expect_eight_years_late(tab, "peak")
+}
+
+test "a level line by the keys is late for the low point" {
+  tab = open_lesson([shown_through_2006("90 85 80 75 70 65 59.6 52 65 70 74 78 82 86 90 93 95")])
+  sketch_by_keys(tab, 1, List.filled(9, 0) + [10])
+  expect_eight_years_late(tab, "low point")
+}
+
+test "a level drag from the last known point is late for the peak" {
+  set_time_limit(120s)
+  (hand, draft) = (each(Hand.all), peak_after("60.4"))
+  tab = open_lesson([draft])
+  hand.draw(tab, 1, draft.series(), [at(2006, 60.4), at(2015, 60.4), at(2016, 20.0)])
+  expect_eight_years_late(tab, "peak")
 }
