@@ -1,5 +1,5 @@
 import random { Rng }
-import ./rules/samples { yearly }
+import ./rules/samples { unrounded, yearly }
 
 // The years 2000 to 2004 are at x = 0, 25, 50, 75 and 100. The axis has 70 at y = 0, and 0 at 100.
 fn guesses(path: [(F64, F64)]) -> List<Int?> {
@@ -139,4 +139,29 @@ test "wherever a stroke goes once it's well past the right edge, no guess change
   last_year = series.years[series.years.size - 1]
   guess = Frame(series).y(marks.get(last_year) else panic("it was passed"))
   expect (guess - fair_heights(corners, 100.0, 0.0)[0]).abs() < 0.2
+}
+
+test "a level drag keeps the last known value, whatever that is" (seed: u64) {
+  var rng = random.new(seed)
+  series = unrounded(edit rng)
+  (frame, anchor) = (Frame(series), series.anchor())
+
+  // The plot is 336 pixels high. A press can miss the last known point's middle by two, and any
+  // other is on its row of pixels.
+  (from, to, miss) = [(2002, 2007, 4.0), (2003, 2007, 1.0), (2007, 2002, 1.0)][rng.below(3)]
+  y = frame.y(anchor.value) + (rng.float() - 0.5) * miss / 3.36
+  marks = draw_slowly(series, [(frame.x(Year(from)), y), (frame.x(Year(to)), y)], 1.0)
+  expect marks.values() == List.filled(5, anchor.value)
+}
+
+test "a tracing can still go from the last known value to the steps on each side of it" (
+  seed: u64,
+) {
+  var rng = random.new(seed)
+  series = unrounded(edit rng)
+  (frame, anchor, grain) = (Frame(series), series.anchor(), series.axis().grain())
+  steps = [0, 1, 0, -1, 2].map(it => (anchor.value.floor_div(grain) + it) * grain)
+  points = [anchor] + List.filled_by(5, i => sketch.Point { year: Year(2003 + i), value: steps[i] })
+  marks = draw_slowly(series, points.map(it => (frame.x(it.year), frame.y(it.value))), 1.0)
+  expect marks.values() == steps.map(step => frame.axis.snap(step))
 }

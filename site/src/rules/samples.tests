@@ -1,4 +1,5 @@
 // Small series for the rules' tests. Their values are in whole units.
+import random { Rng }
 import ./amounts { Amount }
 import ./axis { Axis }
 import ./hand_in { HandIn }
@@ -12,6 +13,15 @@ pub fn yearly(known: [Int], hidden: [Int]) -> Series {
   values = (known + hidden).map(value => Amount(value * amounts.one))
   years = List.filled_by(values.size, i => Year(2000 + i))
   Series.split(years, values, known.size) else panic("the sample isn't a series")
+}
+
+// A series of 2000 to 2007 at any scale, whose last known value, in 2002, can be any thousandth.
+pub fn unrounded(edit rng: Rng) -> Series {
+  swing = (1 + rng.below(99)) * 10.pow(rng.below(10))
+  last_known = rng.below(10 * swing) - 2 * swing
+  values = [-2, -1, 0, 1, 0, -1, -2, -3].map(swings => Amount(last_known + swings * swing))
+  years = List.filled_by(values.size, i => Year(2000 + i))
+  Series.split(years, values, 3) else panic("the sample isn't a series")
 }
 
 // Marks for the first missing years of `series`.
