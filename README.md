@@ -169,6 +169,10 @@ A difference in height of up to a twentieth of the chart's is overlooked. That's
 A guess is rounded as it's drawn, to steps of at most a hundredth of the chart's height, or else to
 three decimals. So a careful tracing of a peak of 210.4 and 209.8 can become a flat top, and be late.
 
+The last known value is a step of its own, so a line that's drawn level from it is exactly level. The
+keys carry it along, and come back to it. A drag that begins on that point, to within two pixels or so,
+is level for as long as it stays at the height where it began. The steps beside it can still be drawn.
+
 - **Level** compares the averages of the hidden years, and says so if errors only cancel out.
 - **Slope** compares each stretch between the real line's turns that count, or the whole span if there
   are more than three. Only a stretch's two ends are compared, and a flat top or bottom goes with

@@ -2,7 +2,7 @@
 import ./frame { Frame }
 import ./rules/sketch { Series, Year }
 
-// A pointer that's within this percentage of the plot's width from a year is on that year.
+// A pointer that's within this percentage of the plot from a year or a point is on it.
 const on_the_spot = 0.75
 
 // A hand that moves up or down may lean by this much, in widths of the plot for each height.
@@ -10,6 +10,9 @@ const shaky_lean = 0.1
 
 // It's surely not drawing a slope if it leans by less than this.
 const upright_lean = 0.05
+
+// A press that's within this percentage of the plot's height from a value is on its row of pixels.
+const on_the_row = 0.15
 
 data Place { x: F64, y: F64 }
 
@@ -43,7 +46,7 @@ fn Stroke.year_beside(self, place: Place) -> Year? {
 // The guesses, if the stroke were to end here.
 pub fn Stroke.marks(self) -> Map<Year, Int> {
   var marks = @kept
-  if @year_in_hand() is some(year) { marks[year] = @frame.value_at(@at.y) }
+  if @year_in_hand() is some(year) { marks[year] = @value_at(@at.y) }
   marks
 }
 
@@ -52,13 +55,26 @@ pub fn Stroke.move_to(edit self, x: F64, y: F64) {
   @meet_years_crossed(to)
   @at = to
   if @year_in_hand() is some(year) and @met.get(year) is some(from) and @is_upright_since(from) {
-    @kept[year] = @frame.value_at(y)
+    @kept[year] = @value_at(y)
   }
+}
+
+// The last known value may lie between the axis's steps, so it's a step of its own. Otherwise a
+// level line would rise or fall from it. A stroke that begins on that value also has it at its own
+// height.
+fn Stroke.value_at(self, y: F64) -> Int {
+  (step, anchor) = (@frame.value_at(y), @series.anchor())
+  level_y = @frame.y(anchor.value)
+  is_from_anchor = @year_beside(@start) is none or @start.x <= @frame.x(anchor.year) + on_the_spot
+  reach = if is_from_anchor { on_the_spot } else { on_the_row }
+  began_y = if (@start.y - level_y).abs() <= reach { @start.y } else { level_y }
+  off_level = min((y - level_y).abs(), (y - began_y).abs())
+  if off_level <= (y - @frame.y(step)).abs() { anchor.value } else { step }
 }
 
 fn Stroke.meet(edit self, year: Year, place: Place) {
   @met[year] = place
-  @kept[year] = @frame.value_at(place.y)
+  @kept[year] = @value_at(place.y)
 }
 
 // A quick hand passes several years between two events.
