@@ -94,7 +94,8 @@ fn Stroke.year_in_hand(self) -> Year? {
   year = try @year()
   from = @met.get(year) else return year
   is_as_near = (@at.x - @frame.x(year)).abs() <= (from.x - @frame.x(year)).abs() + on_the_spot
-  is_being_set = @year_beside(@start) == year and @at.leans_within(shaky_lean, @start)
+  is_only_year = @met.size == 1 and @year_beside(@start) == year
+  is_being_set = is_only_year and @at.leans_within(shaky_lean, @start)
   if is_as_near or is_being_set { year } else { none }
 }
 

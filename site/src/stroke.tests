@@ -41,6 +41,16 @@ test "a year that's set straight up or down stays there when the stroke goes on"
     == [none, 70_000, 35_000, none]
 }
 
+test "a stroke that comes back short of its first year, from another, doesn't set it on the way" {
+  expect guesses([
+    (54.0, 50.0), (80.0, 100.0), (45.0, 100.0), (80.0, 100.0), (54.0, 0.0), (60.0, 0.0),
+  ]) == [none, 0, 13_500, none]
+}
+
+test "a hand that leans as it moves up or down still sets its year" {
+  expect guesses([(51.0, 50.0), (52.0, 35.0), (53.0, 20.0)]) == [none, 56_000, none, none]
+}
+
 // Every year but the first two is hidden.
 fn some_series(edit rng: Rng) -> Series {
   size = [4, 8, 15, 25, 60, 250][rng.below(6)]
@@ -83,6 +93,11 @@ fn some_corners(edit rng: Rng, series: Series) -> List<(F64, F64)> {
   corners
 }
 
+// It's within a pixel, or three if it's been taken as level with the last known value.
+fn is_drawn_at(height: F64, guess: Int, series: Series) -> Bool {
+  (Frame(series).y(guess) - height).abs() < if guess == series.anchor().value { 0.9 } else { 0.2 }
+}
+
 // The heights that a year may be given, worked out from the whole stroke's corners.
 fn fair_heights(corners: [(F64, F64)], year_x: F64, gap: F64) -> List<F64> {
   (first, last) = (corners[0], corners[corners.size - 1])
@@ -109,8 +124,8 @@ test "a guess is the height at which the stroke last passed its year, or began o
   for year in series.missing_years() {
     heights = fair_heights(corners, frame.x(year), frame.x(series.years[1]))
     expect marks.has(year) == not heights.is_empty()
-    guess = frame.y(marks.get(year) else continue)
-    expect heights.any(height => (guess - height).abs() < 0.2)
+    guess = marks.get(year) else continue
+    expect heights.any(height => is_drawn_at(height, guess, series))
   }
 }
 
@@ -124,7 +139,7 @@ test "a press near a year and a shaky move up or down sets that year alone" (see
   corners =
     List.filled_by(11, i => (x + (rng.float() - 0.5) * wobble, from + (to - from) * F64(i) / 10.0))
   marks = draw_slowly(series, corners, 1.0)
-  expect marks.keys() == [year] and (frame.y(marks.values()[0]) - to).abs() < 0.2
+  expect marks.keys() == [year] and is_drawn_at(to, marks.values()[0], series)
 }
 
 test "wherever a stroke goes once it's well past the right edge, no guess changes" (seed: u64) {
@@ -137,8 +152,8 @@ test "wherever a stroke goes once it's well past the right edge, no guess change
   expect marks == draw_slowly(series, corners, 1.5)
 
   last_year = series.years[series.years.size - 1]
-  guess = Frame(series).y(marks.get(last_year) else panic("it was passed"))
-  expect (guess - fair_heights(corners, 100.0, 0.0)[0]).abs() < 0.2
+  guess = marks.get(last_year) else panic("it was passed")
+  expect is_drawn_at(fair_heights(corners, 100.0, 0.0)[0], guess, series)
 }
 
 test "a level drag keeps the last known value, whatever that is" (seed: u64) {
