@@ -1,7 +1,8 @@
 import test_tabs { BrowserTab, css, open_tab }
 import ./gestures { copy_results, part, sketch_and_reveal, sketch_by_keys }
 import ./pupils {
-  all_four, ana, ben, collect, cy, cy_again, dee, open_class, results_of, traced_1, traced_2,
+  all_four, ana, ben, collect, cy, cy_again, dee, level_1, open_class, results_of, traced_1,
+  traced_2,
 }
 
 with test_tabs
@@ -133,4 +134,37 @@ test "a browser that can't save the class says so, and still keeps a guess until
   expect collect(tab, ana()) == ["Added Ana, with 2 charts."]
   expect tab.is_visible("Your changes couldn't be saved on this device.")
   expect collect(tab, results_of("Ana", [traced_1]))[0].starts_with("Refused: Ana has")
+}
+
+const field = "Paste hand-ins here"
+const nobody = "Nobody added: this text has no code. Ask for all that “Copy my results” now gives."
+
+fn listed(tab: BrowserTab) -> List<Text> { tab.texts(css(".receipts li")) }
+
+fn ana_twice() -> Text {
+  [results_of("Ana", [level_1]), results_of("Ben", [traced_1]), results_of("Ana", [traced_1])].join(
+    "\n"
+  )
+}
+
+const two_of_three: List<Text> = [
+  "Added Ana, with 1 chart.",
+  "Added Ben, with 1 chart.",
+  "Refused: Ana has already handed in a different guess for chart 1, “The road that would end traffic”. If this is another student, they need another name.",
+]
+
+test "Enter or a space leaves the list as it is, and other text is refused" {
+  tab = open_class(ana_twice())
+  expect listed(tab) == two_of_three
+  tab.press_in(field, each("enter", "space"))
+  expect listed(tab) == two_of_three and tab.value(field) == ""
+  expect collect(tab, "Hello") == [nobody]
+}
+
+test "results with no code aren't called nobody, in a paste that added someone" {
+  tab = open_class(ana().cut_text("This code").0 + ben())
+  expect listed(tab) == [
+    "Refused: this text has no code. Ask for all that “Copy my results” now gives.",
+    "Added Ben, with 2 charts.",
+  ]
 }
