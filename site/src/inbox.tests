@@ -1,3 +1,4 @@
+import random
 import test_tabs { BrowserTab, css, open_tab }
 import ./gestures { copy_results, part, sketch_and_reveal, sketch_by_keys }
 import ./pupils {
@@ -167,4 +168,33 @@ test "results with no code aren't called nobody, in a paste that added someone" 
     "Refused: this text has no code. Ask for all that “Copy my results” now gives.",
     "Added Ben, with 2 charts.",
   ]
+}
+
+test "whatever is pasted, the list tells of each student that the last paste with text added" {
+  set_time_limit(120s)
+  var rng = random.new(1), added = 0
+  (tab, blanks) = (open_tab("/#class"), ["", " ", "\r\n", "\t", "\u{a0}", "\u{3000}"])
+  for _ in 0..40 {
+    pasted = List
+      .filled_by(1 + rng.below(3), _ => {
+        results = results_of("Student {rng.below(30)}", [[level_1, traced_1][rng.below(2)]])
+        match rng.below(6) {
+          0 | 1 => results
+          2 => Text(results.cut_text("This code").0)
+          3 => "Hello"
+          else => Text(blanks[rng.below(blanks.size)])
+        }
+      })
+      .join("\n")
+
+    (earlier, size) = (listed(tab), count_students(tab))
+    list = collect(tab, pasted)
+    if pasted.is_blank() { expect list == earlier } else { added = count_students(tab) - size }
+    expect list.count(line => line.starts_with("Added Student")) == added
+    expect added == 0 or not list.any(line => line.contains("Nobody"))
+  }
+}
+
+fn count_students(tab: BrowserTab) -> Int {
+  class_size(tab).cut(' ').0.to_int() else panic("it begins with a number")
 }
