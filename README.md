@@ -70,6 +70,9 @@ revealed sketches of the lesson, each with its series and headline.
 wrapped or quoted with ">". They're taken in order, and a list says what became of each.
 
 - **What's pasted is never shown,** since it has findings and real values in it. It's taken at once.
+- **Text that arrives in one go gets one list,** whether it's pasted, dropped or inserted by a phone's
+  keyboard. Line breaks or spaces alone leave the list as it is. It says "Nobody added" only if
+  nothing in that text was taken.
 - **A code that was changed or cut short is refused,** and so are results that have no code. The list
   can't say whose they were, so go by their place in it.
 - **Names that differ only in case or extra spaces are one student,** spelled as at first. Accents

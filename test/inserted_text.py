@@ -10,9 +10,9 @@ SERIES = """\
 Zmljg3Odn7Mg6IMhB8Q+28TpDNhZ/FMIUvBVzFucY2xrSHEYefR+3ILQhOkN
 OEogTghS5FfAXahheGlUbzB1GHkAfVRvnGPpGBnQB9EH0gfTB9QH1QfWB9cH
 2AfZB9oH2wfcB90H3gffB+AH4QfiB+MH5AflB+YH5wfoB2wZnGMZnGMZnGMZ"""
-HAND_INS = "".join(
+HAND_INS = "\n".join(
     f"Reader 1 in this browser\n\n[trend-code]\ngt8wq+1D{name}oQJsLQGJWB9UaGUgcm9hZCB0aGF0IHdvdWxkIGVuZCB0cmFm\n"
-    f"{SERIES}\nnGMZnGMZnGMZnGMZnGMZnGMZnGMZnGMZ{guess}==\n[end-of-code]\n"
+    f"{SERIES}\nnGMZnGMZnGMZnGMZnGMZnGMZnGMZnGMZ{guess}==\n[end-of-code]"
     for name, guess in [("QW5h", "hGcBn9N1rw"), ("QmVu", "bGsBOPE6AA"), ("QW5h", "VG8B2oPKlw")]
 )
 
@@ -65,8 +65,9 @@ class Page:
     def insert(self, text):
         self.call("Input.insertText", text=text)
 
+    # Chromium abandons a composition that ends with a line break, so the text would arrive twice.
     def compose(self, text):
-        self.call("Input.imeSetComposition", text=text, selectionStart=0, selectionEnd=0)
+        self.call("Input.imeSetComposition", text=text, selectionStart=len(text), selectionEnd=len(text))
         time.sleep(0.5)
         self.insert(text)
 
@@ -89,7 +90,7 @@ class Files(http.server.SimpleHTTPRequestHandler):
 def lists_by(way, page, site):
     page.open_empty_class(site)
     lists = []
-    for text in [HAND_INS, " \n", HAND_INS, "Hello"]:
+    for text in [HAND_INS, "\n ", HAND_INS, "Hello"]:
         way(text)
         lists.append(page.shown())
     return lists

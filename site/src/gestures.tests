@@ -54,7 +54,9 @@ pub fn Hand.draw(self, tab: BrowserTab, chart: Int, series: Series, path: [Spot]
   })
 
   (left, top) = corners[0]
-  if self == :finger { tab.finger_down(plot, left, top) } else {
+  if self == :finger {
+    tab.finger_down(plot, left, top)
+  } else {
     tab.point_at(plot, left, top)
     tab.pointer_down()
   }
@@ -63,11 +65,16 @@ pub fn Hand.draw(self, tab: BrowserTab, chart: Int, series: Series, path: [Spot]
   stride = if self == :finger { 32.0 } else { 4.0 }
   for i in 1..corners.size {
     ((x, y), (to_x, to_y)) = (corners[i - 1], corners[i])
-    moves = (max((to_x - x).abs(), (to_y - y).abs()) / stride).ceil().to_int() else panic("it's near")
+    moves =
+      (max((to_x - x).abs(), (to_y - y).abs()) / stride).ceil().to_int() else panic("it's near")
     for move in 1..=moves {
       along = F64(move) / F64(moves)
       (next_x, next_y) = (x + along * (to_x - x), y + along * (to_y - y))
-      if self == :finger { tab.finger_move(plot, next_x, next_y) } else { tab.point_at(plot, next_x, next_y) }
+      if self == :finger {
+        tab.finger_move(plot, next_x, next_y)
+      } else {
+        tab.point_at(plot, next_x, next_y)
+      }
     }
   }
 

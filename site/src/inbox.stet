@@ -11,8 +11,24 @@ pub view Inbox(lesson: Lesson) {
   live size = classroom.current.students.size
 
   fn collect(pasted: Str) {
+    if pasted.is_blank() { return }
     @receipts = classroom.collect(pasted)
     @pastes += 1
+  }
+
+  // Left to itself, Chromium inserts a line at a time, which takes minutes for a whole class.
+  fn intercept(event: TextEvent) {
+    if event.is_composing or event.text.is_empty() { return }
+    event.prevent_default()
+    collect(event.text)
+  }
+
+  // Text that does reach the field is reported once for each line, with no pause between.
+  action collect_input(held: Text) {
+    restart if running
+
+    await sleep(0ms)
+    collect(held)
   }
 
   action empty_class() {
@@ -36,7 +52,9 @@ pub view Inbox(lesson: Lesson) {
         placeholder="One or many, emails and all. They’re taken at once, and their text isn’t shown."
         value=""
         on.paste.prevent={collect(event.text)}
-        on.input={collect(value)}
+        on.beforeinput={if value.is_empty() { intercept(event) }}
+        on.input={if not event.is_composing and not value.is_blank() { collect_input(value) }}
+        on.compositionend={collect_input(event.text)}
       ></textarea>
     </label>
     <div aria-live="polite">
@@ -61,7 +79,9 @@ view Receipts(receipts: [Receipt], lesson: Lesson) {
   }
   <ol class="receipts" tabindex="0" aria-label="What became of each">
     for i, receipt in receipts key i {
-      <li class.danger={receipt.is_refusal()}>{describe(receipt, lesson)}</li>
+      <li class.danger={receipt.is_refusal()}>
+        {describe(receipt, lesson, @refused == receipts.size)}
+      </li>
     }
   </ol>
 }
@@ -72,7 +92,7 @@ table refusals(count: Int) -> Text {
   else => "{count} were"
 }
 
-fn describe(receipt: Receipt, lesson: Lesson) -> Text {
+fn describe(receipt: Receipt, lesson: Lesson, are_all_refused: Bool) -> Text {
   match receipt {
     :added(name, charts) => "Added {name}, with {charts.with_noun("chart", "charts")}."
     :extended(name, charts) => "Added {charts.with_noun("new chart", "new charts")} for {name}."
@@ -81,8 +101,7 @@ fn describe(receipt: Receipt, lesson: Lesson) -> Text {
     :full(name) =>
       "Refused: the class already has {most_students} students, so there’s no room for {name}."
     :damaged => "Refused: its code is damaged. Ask for the results to be copied again."
-    :without_code =>
-      "Nobody added: this text has no code. Ask for all that “Copy my results” now gives."
+    :without_code => "{if are_all_refused { "Nobody added" } else { "Refused" }}: this text has no code. Ask for all that “Copy my results” now gives."
   }
 }
 
