@@ -1,5 +1,5 @@
 import random
-import test_tabs { css, open_tab }
+import test_tabs { BrowserTab, css, open_tab }
 import ./rules/bumpy { rows_from }
 
 with test_tabs
@@ -45,4 +45,23 @@ test "the preview has every value, and the earliest of the lowest and of the hig
       "As read, the lowest is {values[low]}% in {2000 + low}, and the highest {values[high]}% in {2000 + high}.",
     ]
   }
+}
+
+fn extremes_of(tab: BrowserTab, values: [Text]) -> List<Text> {
+  tab.type("Years and values", List.filled_by(4, i => "{2000 + i}\t{values[i]}").join("\n"))
+  tab.texts(css(".extremes"))
+}
+
+test "a comma after thousands that are grouped by a space is a decimal one, in every row" {
+  (tab, space) = (open_tab("/#teach"), each(" ", "\u{a0}", "\u{202f}"))
+  expect extremes_of(tab, ["1{space}250,125", "1{space}300,500", "980,250", "1{space}410,750"])
+    == ["As read, the lowest is 980.25 in 2002, and the highest 1,410.75 in 2003."]
+}
+
+test "a point after such thousands is still decimal, and commas alone still group" {
+  tab = open_tab("/#teach")
+  expect extremes_of(tab, ["1 250.125", "1 300", "980", "1 410"])
+    == ["As read, the lowest is 980 in 2002, and the highest 1,410 in 2003."]
+  expect extremes_of(tab, ["1,250,125", "1,300", "980", "1,410"])
+    == ["As read, the lowest is 980 in 2002, and the highest 1,250,125 in 2000."]
 }
