@@ -143,3 +143,37 @@ test "an exponent isn't taken for a group of thousands" {
   expect first_value("2000\t1,5E3") == "1,500"
   expect first_value("2000\t1 E+3") == "Line 1: “1 E+3” isn’t a number like the others."
 }
+
+const spaces: List<Text> = [" ", "\u{a0}", "\u{202f}"]
+
+fn column(cells: [Text]) -> Text {
+  List.filled_by(cells.size, i => "{2000 + i}\t{cells[i]}").join("\n")
+}
+
+// One value has thousands, since 980,250 alone doesn't say which way it's meant.
+test "a column that groups by spaces reads as it was meant, with either decimal mark" (seed: u64) {
+  var rng = random.new(seed)
+  (space, point) = (spaces[rng.below(3)], pick(edit rng, [",", "."]))
+  var values = List.filled_by(4, _ => (rng.below(2000) - 500) * 10.pow(rng.below(9)) + rng.below(2))
+  values[rng.below(4)] = (1000 + rng.below(9000)) * 1000 + rng.below(2) * rng.below(1000)
+  cells = values.map(value => amounts.show(value).replace(",", space).replace(".", point))
+  expect read_rows(column(cells)).map(row => Int(row.value)) == values
+}
+
+test "no value groups its thousands by two different marks" {
+  marks = spaces + [",", "."]
+  (first, second, beside) = (each(marks), each(marks), each("5", "2,5", "2.5", "1 300", "1,300"))
+  read = values_in(column(["1{first}250{second}125", beside, "6", "7"])) catch _ { return }
+  if first == second or (spaces.has(first) and spaces.has(second)) {
+    expect read[0] == "1,250,125"
+  } else {
+    expect read[0] == "1,250.125"
+  }
+}
+
+test "a space between thousands settles a comma in another value, unless that can only group" {
+  expect values_in(column(["1 300", "980,250", "6", "7"])) == ["1,300", "980.25", "6", "7"]
+  expect values_in(column(["1 300", "1,250,125", "6", "7"])) == ["1,300", "1,250,125", "6", "7"]
+  expect values_in(column(["1 300", "1,250.5", "6", "7"])) == ["1,300", "1,250.5", "6", "7"]
+  expect values_in(column(["1 300", "1.050", "6", "7"])) == ["1,300", "1.05", "6", "7"]
+}
