@@ -53,6 +53,10 @@ tried only in Chromium.
   tell a point that groups thousands from a decimal one, so if no value has a decimal comma, a German
   spreadsheet's 950 and 1.050 are read as 950 and 1.05. Likewise 1,050 is 1050 unless another value
   shows otherwise.
+- **A space between thousands,** plain, no-break or narrow, makes a comma decimal. So 1 250,125 is
+  1,250.125, and the other values are read that way too. Beside 1 300, so is the comma in 980,250,
+  unless some value has a point or two commas. A value that groups by both a space and another mark
+  is refused.
 - **The preview** is where to spot that. It draws the hidden years too, dotted and labeled as hidden
   from students, and states the lowest and highest values as read, each with its earliest year.
 - **There's no link** while a saved chart can't be read, or repeats a Saltmere chart that's in the

@@ -7,6 +7,7 @@ import ./sketch { Year }
 // With more, a phone would have less than a pixel for each year.
 const most_rows = 250
 const fewest_rows = 2 * sketch.fewest_in_each_part
+const grouping_spaces: List<Text> = [" ", "\u{a0}", "\u{202f}"]
 
 pub data Row { year: Year, value: Amount }
 
@@ -101,7 +102,8 @@ fn split_cells(line: Str) -> List<Text> {
 }
 
 fn read_values(lines: [Line]) -> List<Amount> fails Problem {
-  has_decimal_comma = lines.any(line => needs_decimal_comma(line.value))
+  has_decimal_comma =
+    lines.any(line => needs_decimal_comma(line.value)) or groups_by_spaces_alone(lines)
   var values = List<Amount>(), is_rounded = false
   for line in lines {
     number = read_number(line.value, has_decimal_comma)
@@ -128,6 +130,16 @@ fn needs_decimal_comma(cell: Str) -> Bool {
     and read_number(cell, true) is not none
 }
 
+// Beside 1 300, the comma in 980,250 is a decimal one, unless a value shows another way of writing.
+fn groups_by_spaces_alone(lines: [Line]) -> Bool {
+  lines.any(line => is_grouped_by_space(line.value))
+    and lines.all(line => not line.value.has('.') and line.value.bytes.count(it => it == ',') <= 1)
+}
+
+fn is_grouped_by_space(cell: Str) -> Bool {
+  grouping_spaces.any(space => is_between_digits(space, cell))
+}
+
 fn read_number(cell: Str, has_decimal_comma: Bool) -> F64? {
   if not has_digit(cell) { return none }
   var bare = cell.replace("−", "-")
@@ -137,8 +149,9 @@ fn read_number(cell: Str, has_decimal_comma: Bool) -> F64? {
   }
 
   (point, grouping) = if has_decimal_comma { (",", ".") } else { (".", ",") }
+  if is_grouped_by_space(bare) and bare.contains(grouping) { return none }
   bare = Text(unicode.trim(bare))
-  for space in [" ", "\u{a0}", "\u{202f}"] { bare = bare.replace(space, grouping) }
+  for space in grouping_spaces { bare = bare.replace(space, grouping) }
 
   (whole, fraction) = bare.cut_text(point)
   groups = whole.split_text(grouping).list()
