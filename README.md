@@ -6,10 +6,10 @@ section names the mistakes that you made more than once. A teacher can collect h
 and project them.
 
 It's a page with no server, written in Stet. Stet's pages are experimental, and this one has been
-tried only in Chromium.
+tried only in Chromium. The site needs a web host, and doesn't run from a file on disk.
 
     stet run --watch    # serves it, with Node 22.15 or later
-    stet test           # some of the tests need Chromium
+    stet test --scripts # some of the tests need Chromium, and the script Python too
     stet prove          # proves the claims
     stet release        # writes a site that works in any folder, to site/dist
 
@@ -20,8 +20,15 @@ tried only in Chromium.
 - **A smooth series doesn't get the rule for [jagged lines](#jagged-lines).** A sketch with four small
   wobbles can trace a modest peak exactly, and be told that it missed it.
 - **Overlapping series are allowed,** since a teacher may want a sequel, and one can show another's
-  answer. Only the very same rows are refused.
-- **A browser that can't save still reveals and warns.** A reload then unlocks the guess.
+  answer. Only the very same rows are refused, and a Saltmere chart's only if they're also shown
+  through the same year.
+- **A browser that can't save still reveals and warns.** A reload then unlocks the guess. It also loses
+  a chart that was added to the lesson meanwhile, and its draft.
+- **A sketch that's never a twentieth out can still have a timing mistake,** since a turn goes by its
+  very highest or lowest year. So in a nearly level line, one pixel can decide between early, caught
+  and late.
+- **Large early values can make the hidden years too small to get wrong.** A rise can then be called a
+  good match for a fall, if both are within the twentieth.
 - **A shown turn counts for nothing,** in the slope or the timing, and a half-shown twin goes by its
   hidden year.
 - **A peak drawn between hidden twins is on time.**
@@ -45,9 +52,12 @@ tried only in Chromium.
   carries the whole lesson. A series has 4 to 250 years, which may have gaps. Values go up to a
   trillion either way, may be written as 1E+11 or 1.1E+11, and are rounded to three decimals. The
   lesson and a half-written chart are kept in the browser, and are the same in every tab.
+- **Years are taken as written,** so 98, 99, 00 and 01 are put in the order 0, 1, 98, 99.
+- **Blank cells are skipped,** so two columns of values become one series if no row fills both.
 - **A half-written chart is folded away** whenever the desk is opened or reloaded, and when another tab
-  fills a form that was empty. *Continue your chart*, or *Edit*, unfolds it in that tab alone. Until
-  then the page holds none of its rows, explanation or preview.
+  fills a form that was empty. *Continue your chart*, or *Edit*, unfolds it. Until then the page holds
+  none of its rows, explanation or preview. Other tabs stay folded, but one that's already unfolded
+  shows whichever chart is then edited, even on a projector.
 - **A pasted comma** groups thousands, unless one of the values, such as 2,5, can only have a decimal
   comma. Then they're all read that way. A comma at the end of a row is ignored. That rule can't
   tell a point that groups thousands from a decimal one, so if no value has a decimal comma, a German
@@ -60,9 +70,11 @@ tried only in Chromium.
 - **The preview** is where to spot that. It draws the hidden years too, dotted and labeled as hidden
   from students, and states the lowest and highest values as read, each with its earliest year.
 - **There's no link** while a saved chart can't be read, or repeats a Saltmere chart that's in the
-  lesson. The desk names that chart.
+  lesson and stops in the same year. The desk names that chart.
 - **On a shared computer,** *Hand over to the next reader* gives blank charts under a new reader's
   number. Earlier lines are kept, and show in gray once the new reader has revealed that chart.
+  Another lesson opens with the last reader's name, and offers no handing over until one of its
+  charts is revealed. That sketch then stays with the last reader.
 
 ## Class results
 
@@ -78,9 +90,10 @@ wrapped or quoted with ">". They're taken in order, and a list says what became 
   keyboard. Line breaks or spaces alone leave the list as it is. It says "Nobody added" only if
   nothing in that text was taken.
 - **A code that was changed or cut short is refused,** and so are results that have no code. The list
-  can't say whose they were, so go by their place in it.
+  can't say whose they were, so go by their place in it. But results with no code get no line at all
+  if the next student sent only their code.
 - **Names that differ only in case or extra spaces are one student,** spelled as at first. Accents
-  count, and so does the dot on a Turkish i.
+  count, and so does the dot on a Turkish i. O'Neil and O’Neil, with a curly apostrophe, are two.
 - **Namesakes can't be told apart.** If two students called Sam drew one chart differently, the second
   is refused. If they didn't, they become one student, whose habits mix their sketches. So have them
   add an initial. Likewise, someone who hands in under two names counts twice.
@@ -88,7 +101,8 @@ wrapped or quoted with ">". They're taken in order, and a list says what became 
   not, it's refused whole. Removing the student is the only way to replace a guess.
 - **The class has up to 200 students,** and is kept in the browser, apart from its readers' sketches.
 - **A sketch belongs to the chart with its exact series.** Those that fit no chart of the lesson in view
-  are kept and counted, and count toward nothing else.
+  are kept and counted, and count toward nothing else. So correcting a value cuts a chart off from its
+  sketches, with no warning, and a hand-in from the old link is still "Added".
 
 **Discussing.** A chart is uncovered in two steps, in that tab alone. It's covered again by a reload, by
 leaving the screen, by viewing the other lesson, or by losing its last sketch.
@@ -120,7 +134,7 @@ sentences and drawing it are only tested. The terms are explained under
 | The answer stays hidden until every missing year has a guess. | A sketch gives out the real values just when it's revealed, and it can be revealed just when it's complete. Until then, only the axis depends on them, and it tells [two things](#what-the-axis-gives-away). Earlier readers' lines wait for the reveal too. | That nothing else on the page shows the answer or the explanation. Whole pages are compared for two answers that have the same axis. |
 | Opening *For teachers* never by itself shows a hidden value or an explanation. | | All of it. Two tabs are used at random, and each has to show the form just if it asked for it. |
 | A revealed guess can't be changed. | Drawing, erasing, revealing, typing a name and handing over never change or remove a revealed sketch. No control saves anything except through six one-line functions, which app.stet lists. | That those six don't write over the saved sketches. That a guess outlasts a reload, a second tab and a reworded lesson. |
-| What's judged is what the student drew. | Until the reveal, drawing, erasing and revealing each take effect, on that chart alone. Both lines begin with the known part, and go on with the guesses or the real values. | Turning a drag or a key into guesses. |
+| What's judged is what the student drew. | Until the reveal, drawing, erasing and revealing each take effect, on that chart alone. Both lines begin with the known part, and go on with the guesses or the real values. | Turning a drag or a key into guesses. Random strokes are checked against where they passed, began and ended, and level lines are tried from any last known value. |
 | The next reader starts blank. | Handing over waits for a yes, clears the name, and leaves every chart blank and hidden. The gray lines are just the earlier readers' revealed sketches of that series. | |
 | Feedback names only years in the data. | The years of the widest gap, a crossing, each stretch and each turn are all in the series. | The year that a flat top or bottom is said to be timed by, when it's on time. |
 | What's said of level and slope is true. | Each verdict follows from the two lines' values, and the widest gap is the widest. The two averages are right, to within a two-hundredth of the chart's height or else to three decimals. The stretches leave out no year. They meet at the real turns that count, unless there are more than three. | Which stretch gets the headline. |
@@ -133,6 +147,7 @@ sentences and drawing it are only tested. The terms are explained under
 | The class's results judge each student just as their own page did. | A hand-in has just the present reader's revealed sketches of the lesson. Once it's taken, the class judges those very sketches, and finds their habits as the closing section does. | That the code carries a hand-in unchanged through wrapping and quoting, and that a damaged one is refused. That the findings are word for word the same. |
 | Each student counts once. | No two students have names that match, and there are at most 200. Each has one row in the table, and one line on each chart that they drew. Each count is the number of sketches, or of students, with that mistake or habit. The commonest come first, and there are no zeros. | That matching ignores just case and extra spaces. That the right sketches are handed over to be counted. "Drawn by", the number of sketches that fit no chart, the order of names, and the copied table. |
 | A guess that's held is never replaced by a later hand-in. | Taking a hand-in changes or drops no guess, and removing a student drops only theirs. A hand-in whose code reads is refused just if it has a different guess or there's no room, and then none of it goes in. *Remove* and *Empty the class* wait for a yes. | Finding each hand-in in a paste, trying it, and telling the teacher what became of it. That nothing else writes over the saved class, and that it outlasts a reload and a second tab. |
+| The list never says that nobody was added by a paste that added someone. | | All of it. Random pastes are checked against the size of the class. Inserted, composed and dropped text has to get the list that a paste does. |
 | The middle line is each year's median. | It's the median of the lines that it's given, rounded down, and lies between two of their guesses. | Giving it the class's lines. |
 | Opening or pasting into *Class results* never by itself shows a hidden value, a finding or an explanation. | | All of it. Whole screens are compared for two answers that have the same axis. Two tabs are used at random, and each has to show just what it asked for. |
 | Collecting never changes or reveals the charts of whoever reads in this browser. | Only the article can draw, reveal or hand over. Only *Class results* can get an answer from the saved class. | That saving the class doesn't write over the readers' sketches. |
