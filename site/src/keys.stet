@@ -33,5 +33,5 @@ fn nudged(series: Series, height: Int, direction: Int, is_fine: Bool) -> Int {
   }
 
   next = axis.snap(height + direction * max(axis.step / 5, grain))
-  if next == axis.snap(level) { level } else { next }
+  if next == axis.snap(level) and (level - height) * direction > 0 { level } else { next }
 }

@@ -37,3 +37,8 @@ test "small steps reach every height near the last known value, so it can be tra
   expect guesses(series, "rDrD") == [under, under - grain]
   expect guesses(series, "rUrU") == [over, over + grain]
 }
+
+test "down reaches zero and stays there, though the last known value is less than a step over it" {
+  series = Series.split([1, 2, 3, 4], [90_000, 300, 0, 0], 2) else panic("it has two of each")
+  expect guesses(series, "rdrd") == [0, 0]
+}
