@@ -44,7 +44,7 @@ tried only in Chromium. The site needs a web host, and doesn't run from a file o
 - **A drag** gives each year the height at which it last passed that year, or else began beside it.
   Ending on a year, or short of one that it hasn't met, sets that year too. So does moving straight
   up or down on a year, or beside the one where it began, and that height stays if the drag goes on.
-  Carrying on past the right edge changes nothing.
+  Once it's a few pixels past the right edge, the last year keeps the height at which it was passed.
 - **A ring's year** never covers another year or a ring. It's moved, or left out where there's no room
   beside its ring, and the sketch's years give way to the real line's. Every ring is drawn. The labels
   that follow the pointer can still pass over them.
