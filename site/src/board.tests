@@ -1,6 +1,8 @@
 import test_tabs { BrowserTab, css, open_tab }
 import ./gestures { part }
-import ./pupils { all_four, collect, cy_again, middle_of, open_class, uncover }
+import ./pupils {
+  all_four, collect, cy_again, middle_of, open_class, results_of, traced_1, uncover,
+}
 
 with test_tabs
 
@@ -111,4 +113,39 @@ test "a chart that has lost its last sketch isn't uncovered by the next paste" {
   acting.click("Empty it")
   _ = collect(acting, all_four())
   expect tab.count(answer()) == 0 and tab.count(css(".line")) == 6
+}
+
+// The real average's band, and then the drawn one's.
+fn bands(tab: BrowserTab) -> List<Text> {
+  expect tab.count(css(".band")) == 2
+  [".band.real", ".band.drawn"].map(band => tab.attribute(css(".own {band}"), "points") else "")
+}
+
+test "one finding is marked at a time, and a student's mark follows whoever is chosen" {
+  tab = open_class(all_four())
+  tab.set_reduced_motion(true)
+  uncover(tab, 1, steps: 2)
+  for control in ["Show the habits and students", "Ana"] { tab.press_in(control, "enter") }
+
+  tab.press_in(part(1, ".verdict > .findings .timing button"), "enter")
+  expect tab.texts(css(".ring")) == ["2015", "2016"] and tab.count(css(".own .ring")) == 0
+
+  // The axis runs from 10 to 40. The real line and Ben's average 27, and Ana's 26.2.
+  (at_27, at_26_2) = ("54.17,43.33 100.00,43.33", "54.17,46.00 100.00,46.00")
+  tab.press_in(part(1, ".own .level button"), "enter")
+  expect tab.count(css(".ring")) == 0 and bands(tab) == [at_27, at_26_2]
+  expect tab.count(css(".finding [aria-pressed=true]")) == 1
+
+  tab.press_in("Ben", "enter")
+  expect bands(tab) == [at_27, at_27]
+  tab.press_in("Dee", "enter")
+  expect tab.count(css(".band, .ring")) == 0
+}
+
+test "every student has a line, and they're drawn as a crowd once there are over 40" {
+  size = each(40, 41)
+  tab = open_class(List.filled_by(size, i => results_of("Student {i}", [traced_1])).join("\n"))
+  uncover(tab, 1, steps: 1)
+  expect tab.count(css(".line.student")) == size
+  expect tab.count(css(".crowded .line.student")) == if size == 41 { 41 } else { 0 }
 }

@@ -65,3 +65,19 @@ test "a point after such thousands is still decimal, and commas alone still grou
   expect extremes_of(tab, ["1,250,125", "1,300", "980", "1,410"])
     == ["As read, the lowest is 980 in 2002, and the highest 1,250,125 in 2000."]
 }
+
+test "one value's decimal comma decides how the others are read, or refuses them" {
+  tab = open_tab("/#teach")
+  expect extremes_of(tab, ["1 250.125", "2,5", "6", "7"]).is_empty()
+  expect tab.texts(css(".preview .alert"))
+    == ["Line 1: “1 250.125” isn’t a number like the others."]
+  expect extremes_of(tab, ["1.250", "2,5", "1 300", "7"])
+    == ["As read, the lowest is 2.5 in 2001, and the highest 1,300 in 2002."]
+}
+
+test "a space between thousands makes a comma decimal, amid signs and semicolons" {
+  tab = open_tab("/#teach")
+  tab.type("Years and values", "2000;1 300 €\n2001;−980,250 €\n2002;6 €\n2003;7 €")
+  expect tab.texts(css(".extremes"))
+    == ["As read, the lowest is −980.25 in 2001, and the highest 1,300 in 2000."]
+}

@@ -241,3 +241,23 @@ test "a chart with Saltmere's own figures isn't dropped from the link without a 
     "There’s no link until you edit “Les loutres”. “The last day of the dye works” already has these rows.",
   ]
 }
+
+// README.md gives this as its example.
+test "a level line on the example is too high, plays down the fall and misses the peak" {
+  tab = open_tab("/")
+  for control in [
+    "For teachers",
+    "Fill in an example",
+    "Add to the lesson",
+    "Try it as a student",
+  ] {
+    tab.click(control)
+  }
+
+  sketch_and_reveal(tab, 1, [0; 4])
+  expect tab.texts(css(".finding h3")) == ["Too high", "Played down the fall", "Missed the peak"]
+  expect tab.texts(css(".level p")) == [
+    "Your line averaged 33 shops, and the real one 14.5 shops.",
+    "You were furthest out in 2020: 32 shops over.",
+  ]
+}

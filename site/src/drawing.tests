@@ -185,3 +185,35 @@ test "a level drag from the last known point is late for the peak" {
   hand.draw(tab, 1, draft.series(), [at(2006, 60.4), at(2015, 60.4), at(2016, 20.0)])
   expect_eight_years_late(tab, "peak")
 }
+
+test "other keys draw nothing, and the pen stops at the first year and at the top" {
+  tab = open_tab("/")
+  tab.focus(part(6, ".pad"))
+  for key in ["ctrl+up", "alt+up", "meta+up", "a"] { tab.press(key) }
+  expect tab.count(part(6, ".guess")) == 0
+
+  tab.press("left")
+  expect tab.texts(part(6, ".pen")) == ["1960: 98 thousand"]
+  for _ in 0..12 { tab.press("up") }
+  expect tab.texts(part(6, ".pen")) == ["1960: 200 thousand"]
+  tab.press("down")
+  expect tab.texts(part(6, ".pen")) == ["1960: 190 thousand"]
+}
+
+test "a small step stops at a last known value that isn't round, and the others are round" {
+  tab = open_lesson([peak_after("60.4")])
+  tab.focus(part(1, ".pad"))
+  for (key, guess) in [
+    ("right", "60.4"),
+    ("up", "64"),
+    ("shift+down", "63"),
+    ("down", "59"),
+    ("shift+up", "60"),
+    ("shift+up", "60.4"),
+    ("down", "56"),
+    ("down", "52"),
+  ] {
+    tab.press(key)
+    expect tab.texts(part(1, ".pen")) == ["2007: {guess}"]
+  }
+}

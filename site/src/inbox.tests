@@ -198,3 +198,17 @@ test "whatever is pasted, the list tells of each student that the last paste wit
 fn count_students(tab: BrowserTab) -> Int {
   class_size(tab).cut(' ').0.to_int() else panic("it begins with a number")
 }
+
+test "results with no code are called nobody only if the rest of the paste is refused too" {
+  tab = open_class(results_of("Ben", [traced_1]))
+  no_code = ana().cut_text("This code").0
+  expect collect(tab, no_code + results_of("Ben", [traced_1])) == [
+    "Refused: this text has no code. Ask for all that “Copy my results” now gives.",
+    "Nothing changed: you already have all of this from Ben.",
+  ]
+  expect collect(tab, no_code + results_of("Ben", [level_1])) == [
+    nobody,
+    "Refused: Ben has already handed in a different guess for chart 1, “The road that would end traffic”. If this is another student, they need another name.",
+  ]
+  expect class_size(tab) == "1 student in the class"
+}

@@ -1,7 +1,7 @@
 import json
 import random
 import test_tabs { BrowserTab, css, open_tab }
-import ./gestures { markup, part }
+import ./gestures { copy_results, markup, part, sketch_and_reveal }
 import ./pupils { all_four, collect, open_class, results_of, traced_1, uncover }
 import ./rules/bumpy { rows_from }
 import ./rules/plan { Draft }
@@ -162,4 +162,35 @@ test "random use doesn't break it" {
   uncover(tab, 1, steps: 2)
   tab.press_in("Show the habits and students", "enter")
   tab.run_random_steps(30)
+}
+
+test "a chart with no explanation goes from the desk to the table, and each copy says so" {
+  set_time_limit(120s)
+  tab = open_tab("/#teach")
+  tab.type("Years and values", rows_from(2000, "10 20 30 40"))
+  tab.type("Headline", "Swifts")
+  for control in ["Add to the lesson", "Copy the link for students"] {
+    tab.press_in(control, "enter")
+  }
+
+  expect tab.is_visible("Copied. If you change the lesson, copy its link again.")
+
+  student = open_tab("/#{(tab.copied() else "").cut('#').1 else ""}", browser: "student")
+  sketch_and_reveal(student, 1, [0, 0])
+  expect student.count(css(".finding")) == 3 and student.count(css(".explanation")) == 0
+  handed_in = copy_results(student, "Ana")
+  expect student.is_visible("Copied. Paste it wherever you hand in work.")
+
+  for control in ["Class results", "My lesson"] { tab.press_in(control, "enter") }
+  expect tab.texts(css(".invitation")) == ["Nobody has handed this in"]
+  expect collect(tab, handed_in) == ["Added Ana, with 1 chart."]
+  expect tab.texts(css(".invitation")) == ["What did the class draw?"]
+  uncover(tab, 1, steps: 2)
+  expect tab.count(css(".finding")) == 3 and tab.count(css(".explanation")) == 0
+
+  for control in ["Show the habits and students", "Copy the table"] {
+    tab.press_in(control, "enter")
+  }
+
+  expect tab.is_visible("Copied. Paste it into a spreadsheet.")
 }
