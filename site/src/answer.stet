@@ -21,8 +21,7 @@ pub view Answer(number: Int, passage: Passage, review: Review, is_fresh: Bool) {
   live outcome = review.outcome
   live earlier = reader.book.earlier_outcomes(passage.series)
   live frame = Frame(passage.series)
-  live start = @frame.x(passage.series.anchor().year)
-  live edge = 100.0 - (1.0 - @progress) * (100.0 - @start)
+  live edge = 100.0 - (1.0 - @progress) * (100.0 - @frame.hidden_from())
   live is_unrolled = @progress >= 1.0
   live year = if @is_unrolled and @pointer_x is some(x) {
     some(@frame.nearest_year(passage.series.missing_years(), x))

@@ -68,10 +68,7 @@ pub view Board(number: Int, passage: Passage, chosen: Text?) {
         />
       } else {
         <Plot series={passage.series} unit={passage.unit}>
-          <p
-            class="invitation"
-            style.left="{Frame(passage.series).x(passage.series.anchor().year)}%"
-          >
+          <p class="invitation" style.left="{Frame(passage.series).hidden_from()}%">
             if @count == 0 { "Nobody has handed this in" } else { "What did the class draw?" }
           </p>
         </Plot>

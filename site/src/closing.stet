@@ -122,7 +122,7 @@ view Thumbnail(number: Int, passage: Passage, review: Review?) {
       if review is some(found) {
         <Lines frame={@frame} outcome={found.outcome}/>
       } else {
-        <span class="unknown" style.left="{@frame.x(passage.series.anchor().year)}%">"?"</span>
+        <span class="unknown" style.left="{@frame.hidden_from()}%">"?"</span>
       }
       <Layer aria-hidden="true">
         <polyline class="line known" points={@frame.trace(passage.series.known_points())}/>

@@ -12,7 +12,7 @@ pub view Drawing(saved: Sketch, unit: Str, on.reveal) {
   var pen: Point? = none
 
   live series = saved.series
-  live anchor_x = Frame(@series).x(@series.anchor().year)
+  live hidden_from = Frame(@series).hidden_from()
   live shown = with_stroke(saved, @held)
 
   fn press(event: PointerEvent) {
@@ -57,7 +57,7 @@ pub view Drawing(saved: Sketch, unit: Str, on.reveal) {
       current={if @held is some(held) { held.year() } else { @pen?.year }}
     />
     if @shown.is_blank() {
-      <p class="invitation" style.left="{@anchor_x}%">
+      <p class="invitation" style.left="{@hidden_from}%">
         <Icon name={icons.pencil_line}/>
         "Draw the rest"
       </p>
@@ -73,7 +73,7 @@ pub view Drawing(saved: Sketch, unit: Str, on.reveal) {
       on.pointerup={lift(event)}
       on.pointercancel={lift(event)}
     >
-      <div class="no-scrolling" style.left="{@anchor_x}%"></div>
+      <div class="no-scrolling" style.left="{@hidden_from}%"></div>
     </div>
   </Plot>
   <p class="sr-only pen" role="status">

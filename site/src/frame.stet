@@ -6,11 +6,17 @@ import ./rules/sketch { Point, Series, Year }
 // Labels that are this far apart don't touch on a phone.
 const label_spacing = 14.0
 
-pub data Frame { first_year: Year, last_year: Year, axis: Axis }
+// `anchor` is the last known point.
+pub data Frame { first_year: Year, last_year: Year, anchor: Point, axis: Axis }
 
 pub fn Frame.new(series: Series) -> Frame {
   years = series.years
-  Frame { first_year: years[0], last_year: years[years.size - 1], axis: series.axis() }
+  Frame {
+    first_year: years[0],
+    last_year: years[years.size - 1],
+    anchor: series.anchor(),
+    axis: series.axis(),
+  }
 }
 
 pub fn Frame.x(self, year: Year) -> F64 {
@@ -18,6 +24,9 @@ pub fn Frame.x(self, year: Year) -> F64 {
 }
 
 pub fn Frame.y(self, value: Int) -> F64 { 100.0 * F64(@axis.high - value) / F64(@axis.height()) }
+
+// Where the hidden part begins.
+pub fn Frame.hidden_from(self) -> F64 { @x(@anchor.year) }
 
 pub fn Frame.nearest_year(self, years: [Year], x: F64) -> Year {
   var nearest = years[0]
@@ -50,7 +59,7 @@ pub fn Frame.trace(self, points: [Point]) -> Text {
 // The ends and the anchor are labeled, and then as many of the data's other years as fit.
 pub fn Frame.years_to_label(self, series: Series) -> List<Year> {
   var labeled = List<Year>()
-  for year in [series.anchor().year, @last_year] + series.years {
+  for year in [@anchor.year, @last_year] + series.years {
     if labeled.all(other => (@x(other) - @x(year)).abs() >= label_spacing) { labeled.push(year) }
   }
 

@@ -7,20 +7,20 @@ import ./rules/sketch { Point, Series }
 // The axes and the known part of a series. `children` are drawn over them.
 pub view Plot(series: Series, unit: Str, children: view()) {
   live frame = Frame(series)
-  live anchor = series.anchor()
+  live anchor = @frame.anchor
 
   <div class="chart">
     <div class="values" aria-hidden="true">
       for tick in @frame.axis.ticks() { <span>{amounts.show(tick)}</span> }
     </div>
     <div class="plot">
-      <div class="unknown" style.left="{@frame.x(@anchor.year)}%"></div>
+      <div class="unknown" style.left="{@frame.hidden_from()}%"></div>
       for tick in @frame.axis.ticks() {
         <div class="gridline" style.top="{@frame.y(tick)}%"></div>
       }
       <div
         class="plumb-line"
-        style.left="{@frame.x(@anchor.year)}%"
+        style.left="{@frame.hidden_from()}%"
         style.top="{@frame.y(@anchor.value)}%"
       ></div>
       <Layer role="img" aria-label={spoken(series.known_points(), unit)}>
@@ -35,7 +35,7 @@ pub view Plot(series: Series, unit: Str, children: view()) {
       }
     </div>
     // A sketch can go anywhere in the plot, so the last known value is written outside it.
-    <div class="anchor" style.--x="{@frame.x(@anchor.year)}cqw">
+    <div class="anchor" style.--x="{@frame.hidden_from()}cqw">
       <span class="tag">{amounts.with_unit(@anchor.value, unit)}</span>
     </div>
   </div>

@@ -65,7 +65,7 @@ pub fn Stroke.move_to(edit self, x: F64, y: F64) {
 fn Stroke.value_at(self, y: F64) -> Int {
   (step, anchor) = (@frame.value_at(y), @series.anchor())
   level_y = @frame.y(anchor.value)
-  is_from_anchor = @year_beside(@start) is none or @start.x <= @frame.x(anchor.year) + on_the_spot
+  is_from_anchor = @year_beside(@start) is none or @start.x <= @frame.hidden_from() + on_the_spot
   reach = if is_from_anchor { on_the_spot } else { on_the_row }
   began_y = if (@start.y - level_y).abs() <= reach { @start.y } else { level_y }
   off_level = min((y - level_y).abs(), (y - began_y).abs())
