@@ -45,8 +45,8 @@ pub fn Frame.least_gap(self, years: [Year]) -> F64 {
   least
 }
 
-// The value that's meant by a pointer at `y`, which may be outside the plot.
-pub fn Frame.value_at(self, y: F64) -> Int {
+// The round value that's nearest `y`, which may be outside the plot. steps.stet says what's drawn.
+pub fn Frame.round_value_at(self, y: F64) -> Int {
   exact = F64(@axis.high) - y / 100.0 * F64(@axis.height())
   @axis.snap(exact.round().to_int_clamped(@axis.low, @axis.high))
 }

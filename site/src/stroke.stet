@@ -1,6 +1,7 @@
 // Turns one drag of a pointer into guesses.
 import ./frame { Frame }
 import ./rules/sketch { Series, Year }
+import ./steps
 
 // A pointer that's within this percentage of the plot from a year or a point is on it.
 const on_the_spot = 0.75
@@ -59,17 +60,15 @@ pub fn Stroke.move_to(edit self, x: F64, y: F64) {
   }
 }
 
-// The last known value may lie between the axis's steps, so it's a step of its own. Otherwise a
-// level line would rise or fall from it. A stroke that begins on that value also has it at its own
-// height.
-fn Stroke.value_at(self, y: F64) -> Int {
-  (step, anchor) = (@frame.value_at(y), @series.anchor())
-  level_y = @frame.y(anchor.value)
+fn Stroke.value_at(self, y: F64) -> Int { steps.nearest(@frame, y, @level_y()) }
+
+// Where the hand takes the last known value to be. A stroke that began just off that value is level
+// while it stays at its own height. One that sets out from the known part may be further off.
+fn Stroke.level_y(self) -> F64 {
   is_from_anchor = @year_beside(@start) is none or @start.x <= @frame.hidden_from() + on_the_spot
   reach = if is_from_anchor { on_the_spot } else { on_the_row }
-  began_y = if (@start.y - level_y).abs() <= reach { @start.y } else { level_y }
-  off_level = min((y - level_y).abs(), (y - began_y).abs())
-  if off_level <= (y - @frame.y(step)).abs() { anchor.value } else { step }
+  exact = @frame.y(@frame.anchor.value)
+  if (@start.y - exact).abs() <= reach { @start.y } else { exact }
 }
 
 fn Stroke.meet(edit self, year: Year, place: Place) {

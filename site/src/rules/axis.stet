@@ -76,14 +76,14 @@ pub fn Axis.ticks(self) -> List<Int> {
   List.filled_by(@height() / @step + 1, i => @low + i * @step)
 }
 
-// Guesses and averages are rounded to this, since a hand can't draw more finely.
+// Round values are this far apart, since a hand can't draw more finely.
 pub fn Axis.grain(self) -> Int {
   claim 1 <= result <= max(1, (@high - @low) / 100)
 
   power_of_ten_within(@height() / 100)
 }
 
-// Returns the nearest value that can be drawn.
+// Returns the nearest round value that's on the axis.
 pub fn Axis.snap(self, value: Int) -> Int { amounts.round_to(value, @grain()).clamp(@low, @high) }
 
 // A difference of up to a twentieth of the chart's height is put down to the hand, and not to the
