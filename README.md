@@ -41,10 +41,15 @@ tried only in Chromium. The site needs a web host, and doesn't run from a file o
   Choosing a finding marks it on the chart. *Copy my results* gives a text to
   [hand in](#class-results). The last known value is written under its year, where it can't hide a
   line or a ring.
-- **A drag** gives each year the height at which it last passed that year, or else began beside it.
-  Ending on a year, or short of one that it hasn't met, sets that year too. So does moving straight
-  up or down on a year, or beside the one where it began, and that height stays if the drag goes on.
-  Once it's a few pixels past the right edge, the last year keeps the height at which it was passed.
+- **A drag** follows six rules.
+  1. Each year gets the height at which the drag last passed it, or else began beside it.
+  2. Ending on a year, or short of one that the drag hasn't met, sets that year.
+  3. So does ending straight above or below where it began, if it has met no other year.
+  4. A height that's reached by moving straight up or down, on a year or beside the one where the drag
+     began, stays if the drag goes on.
+  5. Once it's a few pixels past the right edge, the last year keeps the height at which it was passed.
+  6. A drag that begins on the last known point, to within two pixels or so, is level for as long as it
+     stays at the height where it began.
 - **A ring's year** never covers another year or a ring. It's moved, or left out where there's no room
   beside its ring, and the sketch's years give way to the real line's. Every ring is drawn. The labels
   that follow the pointer can still pass over them.
@@ -192,8 +197,7 @@ A guess is rounded as it's drawn, to steps of at most a hundredth of the chart's
 three decimals. So a careful tracing of a peak of 210.4 and 209.8 can become a flat top, and be late.
 
 The last known value is a step of its own, so a line that's drawn level from it is exactly level. The
-keys carry it along, and come back to it. A drag that begins on that point, to within two pixels or so,
-is level for as long as it stays at the height where it began. The steps beside it can still be drawn.
+keys carry it along, and come back to it. The steps beside it can still be drawn.
 
 - **Level** compares the averages of the hidden years, and says so if errors only cancel out.
 - **Slope** compares each stretch between the real line's turns that count, or the whole span if there
