@@ -3,7 +3,7 @@
 import test_tabs { BrowserTab, open_tab, wait }
 import ./gestures { copy_results, markup, sketch_and_reveal, sketch_by_keys }
 import ./handout
-import ./rules/bumpy { rows_from }
+import ./rules/samples { rows_from }
 import ./rules/plan { Draft, Plan }
 
 with test_tabs

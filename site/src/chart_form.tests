@@ -1,6 +1,6 @@
 import random
 import test_tabs { BrowserTab, css, open_tab }
-import ./rules/bumpy { rows_from }
+import ./rules/samples { column, rows_from }
 
 with test_tabs
 
@@ -48,7 +48,7 @@ test "the preview has every value, and the earliest of the lowest and of the hig
 }
 
 fn extremes_of(tab: BrowserTab, values: [Text]) -> List<Text> {
-  tab.type("Years and values", List.filled_by(4, i => "{2000 + i}\t{values[i]}").join("\n"))
+  tab.type("Years and values", column(values))
   tab.texts(css(".extremes"))
 }
 

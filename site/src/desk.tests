@@ -1,7 +1,7 @@
 import random
 import test_tabs { BrowserTab, becomes_true, css, open_tab, wait }
 import ./gestures { sketch_and_reveal }
-import ./rules/bumpy { rows_from }
+import ./rules/samples { rows_from }
 
 with test_tabs
 

@@ -4,7 +4,7 @@ import ./gestures {
   sketch_by_keys,
 }
 import ./handout
-import ./rules/bumpy { rows_from }
+import ./rules/samples { rows_from }
 import ./rules/plan { Draft }
 import ./rules/sketch { Year }
 import ./saltmere

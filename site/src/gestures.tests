@@ -7,6 +7,7 @@ import ./rules/amounts
 import ./rules/bumpy
 import ./rules/notebook { Notebook }
 import ./rules/plan { Draft, Plan }
+import ./rules/samples { Figure }
 import ./rules/sketch { Series, Year }
 
 // Nothing in it scrolls smoothly, so a chart stays where it was measured.
@@ -111,7 +112,7 @@ pub fn copy_results(tab: BrowserTab, name: Str) -> Text {
 }
 
 // Drags in straight lines from the last known value through `points`, and reveals.
-pub fn reveal_through(tab: BrowserTab, chart: Int, draft: Draft, points: [(Year, F64)]) {
+pub fn reveal_through(tab: BrowserTab, chart: Int, draft: Draft, points: [(Year, Figure)]) {
   series = draft.series()
   frame = Frame(series)
   drag_along(

@@ -2,9 +2,9 @@ import random
 import test_tabs { BrowserTab, open_tab }
 import ./frame { Frame }
 import ./gestures { drag_along, open_lesson, part, reveal_through, sketch_and_reveal }
-import ./rules/bumpy { prices, rows_from }
+import ./rules/bumpy { prices }
 import ./rules/plan { Draft }
-import ./rules/samples
+import ./rules/samples { rows_from }
 
 with test_tabs
 

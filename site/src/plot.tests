@@ -2,6 +2,7 @@ import test_tabs { BoundingBox, BrowserTab }
 import ./gestures { open_lesson, part, reveal_through }
 import ./rules/bumpy { jobless, prices }
 import ./rules/plan { Draft }
+import ./rules/samples { Figure }
 import ./rules/sketch { Year }
 
 with test_tabs
@@ -70,7 +71,7 @@ test "the label is clear and whole wherever the chart stops, and wherever the sk
   // This goes from the bottom of the plot to the top and back, year after year.
   axis = draft.series().axis()
   scribble = draft.series().missing_years().map(year => {
-    (year, F64(if (year - last_shown) % 2 == 1 { axis.low } else { axis.high }) / 1000.0)
+    (year, Figure.units(if (year - last_shown) % 2 == 1 { axis.low } else { axis.high }))
   })
 
   reveal_through(tab, 1, draft, scribble)

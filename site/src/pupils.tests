@@ -1,24 +1,20 @@
-// The four students of the ticket's cases, and what a teacher does with their hand-ins.
+// A small class, and what a teacher does with its hand-ins. On Saltmere's charts 1 and 3, Ana stays
+// level and Ben traces the real line. Cy goes the wrong way on chart 1, and Dee on chart 3.
 import test_tabs { BrowserTab, css, open_tab }
 import ./gestures { part }
 import ./rules/lesson { Lesson }
 import ./rules/notebook { Notebook }
 import ./rules/report
-import ./rules/sketch { Year }
+import ./rules/samples { Figure, draw_and_reveal }
 import ./saltmere
 
-// A chart's number, and the guesses for it in thousandths.
-pub type Drawn = (Int, List<Int>)
+// A chart's number, and the guesses for it.
+pub type Drawn = (Int, List<Figure>)
 
 pub fn notebook_of(revealed: [Drawn], lesson: Lesson = saltmere.article) -> Notebook {
   var notebook = Notebook()
   for (chart, guesses) in revealed {
-    series = lesson.passages[chart - 1].series
-    var marks = Map<Year, Int>()
-    for i, year in series.missing_years() { marks[year] = guesses[i] }
-
-    notebook.apply(series, :draw(marks))
-    notebook.apply(series, :reveal)
+    draw_and_reveal(edit notebook, lesson.passages[chart - 1].series, guesses)
   }
 
   notebook
@@ -31,23 +27,25 @@ pub fn results_of(name: Str, revealed: [Drawn], lesson: Lesson = saltmere.articl
   report.write(lesson, notebook)
 }
 
-pub const traced_1: Drawn =
-  (1, [230, 215, 210, 220, 235, 255, 275, 290, 310, 325, 335, 340].map(it => it * 100))
-
-pub const traced_2: Drawn =
-  (2, [1190, 1215, 1230, 1240, 1245, 1240, 1250, 1255, 1250, 1260, 1265, 1270].map(it => it * 1000))
-
-const traced_3: Drawn =
-  (3, [795, 816, 833, 845, 850, 839, 817, 788, 756, 725, 698, 676].map(it => it * 10_000))
-
-pub const level_1: Drawn = (1, List.filled(11, 25_500) + [34_000])
-const falling_1: Drawn = (1, List.filled_by(12, i => 24_500 - i * 1000))
-const rising_3: Drawn = (3, List.filled_by(12, i => 7_870_000 + i * 150_000))
-
-pub fn ana() -> Text {
-  results_of("Ana", [level_1, (3, List.filled(11, 7_720_000) + [6_760_000])])
+// Twelve guesses in a straight line.
+pub fn straight(first: Figure, yearly_change: Figure) -> List<Figure> {
+  List.filled_by(12, i => first + yearly_change * i)
 }
 
+pub const traced_1: Drawn = (1, [23, 21.5, 21, 22, 23.5, 25.5, 27.5, 29, 31, 32.5, 33.5, 34])
+
+pub const traced_2: Drawn =
+  (2, [1190, 1215, 1230, 1240, 1245, 1240, 1250, 1255, 1250, 1260, 1265, 1270])
+
+const traced_3: Drawn =
+  (3, [7950, 8160, 8330, 8450, 8500, 8390, 8170, 7880, 7560, 7250, 6980, 6760])
+
+pub const level_1: Drawn = (1, List.filled(11, 25.5) + [34])
+const level_3: Drawn = (3, List.filled(11, 7720) + [6760])
+pub const falling_1: Drawn = (1, straight(24.5, -1))
+pub const rising_3: Drawn = (3, straight(7870, 150))
+
+pub fn ana() -> Text { results_of("Ana", [level_1, level_3]) }
 pub fn ben() -> Text { results_of("Ben", [traced_1, traced_3]) }
 pub fn cy() -> Text { results_of("Cy", [falling_1]) }
 pub fn cy_again() -> Text { results_of(" CY ", [falling_1, rising_3]) }

@@ -57,7 +57,7 @@ test "no control that saves anything changes a revealed guess" {
   for field in ["Years and values", "Lesson title", "Introduction"] { tab.type(field, "Words") }
 
   tab.press_in("Class results", "enter")
-  expect pupils.collect(tab, pupils.results_of("Ana", [(6, List.filled(7, 50_000))])).size == 1
+  expect pupils.collect(tab, pupils.results_of("Ana", [(6, List.filled(7, 50))])).size == 1
   for control in [
     "Empty the class",
     "Empty it",

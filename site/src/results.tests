@@ -3,7 +3,7 @@ import random
 import test_tabs { BrowserTab, css, open_tab }
 import ./gestures { copy_results, markup, part, sketch_and_reveal }
 import ./pupils { all_four, collect, open_class, results_of, traced_1, uncover }
-import ./rules/bumpy { rows_from }
+import ./rules/samples { Figure, rows_from }
 import ./rules/plan { Draft }
 
 with test_tabs
@@ -28,7 +28,7 @@ test "a sketch belongs to the chart with its exact series, in whichever lesson i
   link = desk.attribute("Try it as a student", "href") else ""
   lesson = handout.unpack(link.cut('=').1 else "") else panic("the link is whole")
 
-  tab = open_class(results_of("Eve", [traced_1, (7, List.filled(4, 30_000))], lesson: lesson))
+  tab = open_class(results_of("Eve", [traced_1, (7, List.filled(4, 30))], lesson: lesson))
   tab.press_in("Show the habits and students", "enter")
   expect drawers(tab) == "1 0 0 0 0 0" and tab.texts(css("#students td"))[..2] == ["Eve", "1"]
   expect tab.texts(css(".strays")) == ["1 sketch fits no chart in view, and will be kept."]
@@ -69,7 +69,7 @@ fn open_against(hidden: Str, browser: Str) -> BrowserTab {
   tab = open_tab("/#class=own", browser: browser)
   tab.store(:local, "plan", json.encode(Plan { charts: [draft] }))
   lesson = own_lesson(Plan { charts: [draft] }).lesson
-  guesses: List<Int> = [560_000, 530_000, 540_000]
+  guesses: List<Figure> = [560, 530, 540]
   expect collect(
     tab,
     results_of("Ana", [(1, guesses)], lesson: lesson)

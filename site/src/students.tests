@@ -1,6 +1,9 @@
 import test_tabs { BrowserTab, css, open_tab }
 import ./gestures { part }
-import ./pupils { all_four, collect, cy_again, open_class, results_of, traced_1, traced_2, uncover }
+import ./pupils {
+  all_four, collect, cy_again, falling_1, open_class, results_of, rising_3, straight, traced_1,
+  traced_2, uncover,
+}
 
 with test_tabs
 
@@ -136,12 +139,12 @@ test "the class's crossing and the chosen student's wait for the second step" {
 
 fn with_six_habits(name: Str) -> Text {
   results_of(name, [
-    (1, List.filled_by(12, i => 24_500 - i * 1000)),
-    (2, List.filled_by(12, i => 1_190_000 + i * 50_000)),
-    (3, List.filled_by(12, i => 7_870_000 + i * 150_000)),
-    (4, List.filled(12, 1_000_000)),
-    (5, List.filled_by(12, i => 44_000 - i * 4000)),
-    (6, [140, 130, 120, 110, 100, 20, 10].map(it => it * 1000)),
+    falling_1,
+    (2, straight(1190, 50)),
+    rising_3,
+    (4, List.filled(12, 1000)),
+    (5, straight(44, -4)),
+    (6, [140, 130, 120, 110, 100, 20, 10]),
   ])
 }
 

@@ -1,7 +1,7 @@
 // Jagged series like those that teachers paste, and a way to sketch them.
-import ./amounts
 import ./plan { Draft }
-import ./sketch { Outcome, Point, Series, Sketch, Year }
+import ./samples { Figure, outcome_of, rows_from }
+import ./sketch { Outcome, Point, Series, Year }
 
 pub const jobless = Draft {
   title: "Jobless",
@@ -30,29 +30,17 @@ pub const prices = Draft {
   ),
 }
 
-pub fn rows_from(first: Year, values: Str) -> Text {
-  words = values.split(' ').list()
-  List.filled_by(words.size, i => "{first + i},{words[i]}").join("\n")
-}
-
-// The last known value, and then `points` in thousandths.
-pub fn corners(series: Series, points: [(Year, F64)]) -> List<Point> {
-  [series.anchor()] + points.map(((year, value)) => {
-    Point { year, value: (value * F64(amounts.one)).round().to_int() else panic("it's small") }
-  })
+// The last known point, and then `points`.
+pub fn corners(series: Series, points: [(Year, Figure)]) -> List<Point> {
+  [series.anchor()] + points.map(((year, value)) => Point { year, value: value.units })
 }
 
 // A sketch that runs in straight lines from the last known value through `points`.
-pub fn through(series: Series, points: [(Year, F64)]) -> Outcome {
+pub fn through(series: Series, points: [(Year, Figure)]) -> Outcome {
   path = corners(series, points)
-  var sketch = Sketch.blank(series)
-  for i in 1..path.size {
-    (from, to) = (path[i - 1], path[i])
-    sketch.draw(Map.of(series.years.filter(year => from.year < year <= to.year), year => {
-      (year, from.value + (to.value - from.value) * (year - from.year) / (to.year - from.year))
-    }))
-  }
-
-  sketch.reveal()
-  sketch.outcome() else panic("the points stop short of the last year")
+  outcome_of(series, series.missing_years().map(year => {
+    next = path.find_where(it => year <= it.year) else panic("the points stop short of {year}")
+    (from, to) = (path[next - 1], path[next])
+    Figure.units(from.value + (to.value - from.value) * (year - from.year) / (to.year - from.year))
+  }))
 }

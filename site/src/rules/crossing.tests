@@ -30,8 +30,8 @@ test "the first change is given, and all of them are counted" {
     == Crossing { year: 2004, from: :under, changes: 3 }
 }
 
-// The ticket's words, followed in 27,720ths of a year. The gaps are from −6 to 6, so the lines can
-// only meet at such a moment.
+// README.md's rule for a crossing, followed in 27,720ths of a year. The gaps are from −6 to 6, so
+// the lines can only meet at such a moment.
 const moments = 27_720
 
 fn slowly(years: [Year], gaps: [Int], tolerance: Int) -> Crossing? {

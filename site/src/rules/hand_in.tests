@@ -1,6 +1,6 @@
 import ./amounts
-import ./samples { handed, lesson_of, marks, revealed, yearly }
-import ./sketch { Series, Year }
+import ./samples { Figure, draw_and_reveal, handed, lesson_of, marks, revealed, yearly }
+import ./sketch { Series }
 
 const rising = yearly([10, 20], [30, 40])
 const falling = yearly([40, 30], [20, 10])
@@ -11,12 +11,11 @@ fn ben() -> HandIn { handed("Bén 李", [(falling, [20, 10])]) }
 test "a hand-in leaves out what's hidden, other lessons' sketches, and earlier readers'" {
   (elsewhere, earlier) = (yearly([1, 2], [3, 4]), yearly([4, 3], [2, 1]))
   var notebook = Notebook()
-  for series in [earlier, elsewhere, rising, falling] {
-    notebook.apply(series, :draw(marks(series, [2, 3])))
-    if series != falling { notebook.apply(series, :reveal) }
-    if series == earlier { notebook.hand_on() }
-  }
+  draw_and_reveal(edit notebook, earlier, [2, 3])
+  notebook.hand_on()
+  for series in [elsewhere, rising] { draw_and_reveal(edit notebook, series, [2, 3]) }
 
+  notebook.apply(falling, :draw(marks(falling, [2, 3])))
   expect HandIn("Ana", lesson_of([earlier, falling, rising]), notebook).entries
     == [Entry { title: "Chart 3", sketch: revealed(rising, [2, 3]) }]
 }
@@ -74,12 +73,8 @@ test "any sketch that can be drawn reads back" (
   second: Int,
 ) {
   series = Series.split([1, 2, 3, 9999], values, 2) else panic("it has two of each")
-  var sketch = Sketch.blank(series)
-  sketch.draw(Map.of([(Year(3), first), (Year(9999), second)], ((year, guess)) => {
-    (year, series.axis().snap(guess / 2))
-  }))
-
-  sketch.reveal()
+  sketch =
+    revealed(series, [first, second].map(guess => Figure.units(series.axis().snap(guess / 2))))
   hand_in = HandIn { name: "Ana", entries: [Entry { title: "", sketch }] }
   expect find_all(hand_in.code()) == [:whole(hand_in)]
 }

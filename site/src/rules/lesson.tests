@@ -1,13 +1,8 @@
 import ./habits
-import ./samples { marks, yearly }
+import ./samples { draw_and_reveal, yearly }
 
 fn passage(series: Series) -> Passage {
   Passage { title: "", story: "", measure: "", unit: "", series, explanation: "" }
-}
-
-fn overshoot(edit notebook: Notebook, series: Series) {
-  notebook.apply(series, :draw(marks(series, [90, 90])))
-  notebook.apply(series, :reveal)
 }
 
 test "a series that's given twice is one chart" {
@@ -19,11 +14,11 @@ test "two readers' mistakes don't add up to a habit" {
   (first, second) = (yearly([1, 2], [3, 4]), yearly([1, 2], [3, 5]))
   lesson = Lesson("", "", [passage(first), passage(second)])
   var notebook = Notebook()
-  overshoot(edit notebook, first)
+  draw_and_reveal(edit notebook, first, [90, 90])
   notebook.hand_on()
-  overshoot(edit notebook, second)
+  draw_and_reveal(edit notebook, second, [90, 90])
   expect habits.find(lesson.reviews(notebook)).is_empty()
 
-  overshoot(edit notebook, first)
+  draw_and_reveal(edit notebook, first, [90, 90])
   expect habits.find(lesson.reviews(notebook)).map(it => it.habit) == [:overdoes_rises, :aims_high]
 }

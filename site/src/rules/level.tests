@@ -1,6 +1,6 @@
-import ./bumpy { rows_from, through }
+import ./bumpy { through }
 import ./plan { Draft }
-import ./samples { outcome }
+import ./samples { outcome, rows_from }
 
 test "the averages leave out the years that were shown" {
   expect compare(outcome([60, 70, 80], [70, 95, 90])) == Level {

@@ -1,4 +1,4 @@
-import ./samples { marks, yearly }
+import ./samples { draw_and_reveal, marks, yearly }
 
 test "a sketch can be redrawn and cleared until it's revealed, and not after" {
   series = yearly([1, 2], [3, 4])
@@ -7,8 +7,7 @@ test "a sketch can be redrawn and cleared until it's revealed, and not after" {
   notebook.apply(series, :clear)
   expect notebook.sketch(series).years_to_guess() == [2002, 2003]
 
-  notebook.apply(series, :draw(marks(series, [1, 1])))
-  notebook.apply(series, :reveal)
+  draw_and_reveal(edit notebook, series, [1, 1])
   notebook.apply(series, :draw(marks(series, [3, 4])))
   notebook.apply(series, :clear)
   expect notebook.sketch(series).outcome()?.drawn == [1000, 2000, 1000, 1000]
@@ -18,14 +17,12 @@ test "a sketch can be redrawn and cleared until it's revealed, and not after" {
 test "the next reader starts blank, and sees earlier sketches only after revealing" {
   series = yearly([1, 2], [3, 4])
   var notebook = Notebook()
-  notebook.apply(series, :draw(marks(series, [1, 1])))
-  notebook.apply(series, :reveal)
+  draw_and_reveal(edit notebook, series, [1, 1])
   notebook.hand_on()
   expect notebook.sketch(series) == Sketch.blank(series)
   expect notebook.earlier_outcomes(series).is_empty()
 
-  notebook.apply(series, :draw(marks(series, [2, 2])))
-  notebook.apply(series, :reveal)
+  draw_and_reveal(edit notebook, series, [2, 2])
   expect notebook.earlier_outcomes(series).map(outcome => outcome.drawn[3]) == [1000]
 }
 

@@ -1,4 +1,5 @@
 import random { Rng }
+import ./samples { column }
 
 // Three plain rows follow the one that's tried.
 fn first_value(line: Str) -> Text {
@@ -145,10 +146,6 @@ test "an exponent isn't taken for a group of thousands" {
 }
 
 const spaces: List<Text> = [" ", "\u{a0}", "\u{202f}"]
-
-fn column(cells: [Text]) -> Text {
-  List.filled_by(cells.size, i => "{2000 + i}\t{cells[i]}").join("\n")
-}
 
 // One value has thousands, since 980,250 alone doesn't say which way it's meant.
 test "a column that groups by spaces reads as it was meant, with either decimal mark" (seed: u64) {

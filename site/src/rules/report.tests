@@ -1,5 +1,5 @@
 import ./hand_in { Found }
-import ./samples { handed, lesson_of, marks, outcome, yearly }
+import ./samples { draw_and_reveal, handed, lesson_of, outcome, yearly }
 
 test "the summary says why there are no habits" {
   (high, low) = (Review(outcome([60, 70], [80, 90])), Review(outcome([60, 70], [50, 50])))
@@ -33,8 +33,7 @@ test "each mistake that's made twice is given its own name" {
 test "the results end with their code, and are still noticed without it" {
   series = yearly([10, 20], [30, 40])
   var notebook = Notebook()
-  notebook.apply(series, :draw(marks(series, [25, 30])))
-  notebook.apply(series, :reveal)
+  draw_and_reveal(edit notebook, series, [25, 30])
   notebook.sign(" Ana ")
   text = write(lesson_of([series]), notebook)
   words = text.cut_text("This code").0

@@ -2,8 +2,8 @@
 // couldn't be judged would break the lesson for good.
 import random { Rng }
 import ./amounts { Amount }
-import ./samples { outcome }
-import ./sketch { Series, Sketch, Year }
+import ./samples { Figure, outcome, revealed }
+import ./sketch { Series, Year }
 
 // With few heights, a line often comes back to the very same one.
 fn bumpy_line(edit rng: Rng, size: Int, unit: Int) -> List<Amount> {
@@ -17,11 +17,8 @@ test "a bumpy sketch can be judged at any scale, with gaps in its years" (seed: 
     years = List.filled_by(size, i => Year(5 * i + rng.below(5)))
     series = Series.split(years, bumpy_line(edit rng, size, unit), 2 + rng.below(size - 3))
       else panic("each part has two years")
-    drawn = bumpy_line(edit rng, size, unit)
-    var sketch = Sketch.blank(series)
-    sketch.draw(Map.of(years, year => (year, Int(drawn[year / 5]))))
-    sketch.reveal()
-    expect sketch.outcome().map(it => Review(it)) is not none
+    drawn = bumpy_line(edit rng, size, unit)[series.known.size..].map(it => Figure.units(it))
+    expect revealed(series, drawn).outcome().map(it => Review(it)) is not none
   }
 }
 

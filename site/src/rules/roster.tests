@@ -1,4 +1,4 @@
-import ./samples { handed, lesson_of, revealed, yearly }
+import ./samples { Figure, handed, lesson_of, revealed, yearly }
 
 const rising = yearly([10, 20], [30, 40])
 const falling = yearly([40, 30], [20, 10])
@@ -46,7 +46,7 @@ type Step = hand(Spelling, [Line?; 3]) | remove(Spelling) | spoil | clear
 
 const charts = [rising, falling, steeper]
 
-fn Line.guesses(self) -> List<Int> {
+fn Line.guesses(self) -> List<Figure> {
   if self == :low { [20, 15] } else { [20, 45] }
 }
 

@@ -1,4 +1,5 @@
-// Small series for the rules' tests. Their values are in whole units.
+// Small series for the tests, and ways to sketch them. A test writes each value and guess as its
+// chart would show it, and only the program counts in thousandths.
 import random { Rng }
 import ./amounts { Amount }
 import ./axis { Axis }
@@ -7,6 +8,20 @@ import ./lesson { Lesson, Passage }
 import ./names { Name }
 import ./notebook { Notebook }
 import ./sketch { Outcome, Series, Sketch, Year }
+
+// A number as a chart shows it, such as 25.5. Its `units` are the program's thousandths.
+pub type Figure = Decimal(3)
+
+// What a teacher would paste. `values` has spaces between them, and there's one for each year.
+pub fn rows_from(first: Year, values: Str) -> Text {
+  words = values.split(' ').list()
+  List.filled_by(words.size, i => "{first + i},{words[i]}").join("\n")
+}
+
+// Rows from 2000, with a tab after each year, for cells that have spaces or commas in them.
+pub fn column(cells: [Text]) -> Text {
+  List.filled_by(cells.size, i => "{2000 + i}\t{cells[i]}").join("\n")
+}
 
 // The series begins in 2000, and has every year.
 pub fn yearly(known: [Int], hidden: [Int]) -> Series {
@@ -25,18 +40,27 @@ pub fn unrounded(edit rng: Rng) -> Series {
 }
 
 // Marks for the first missing years of `series`.
-pub fn marks(series: Series, guesses: [Int]) -> Map<Year, Int> {
+pub fn marks(series: Series, guesses: [Figure]) -> Map<Year, Int> {
   var marked = Map<Year, Int>()
-  for i, guess in guesses { marked[series.missing_years()[i]] = guess * amounts.one }
+  for i, guess in guesses { marked[series.missing_years()[i]] = guess.units }
 
   marked
 }
 
-pub fn revealed(series: Series, guesses: [Int]) -> Sketch {
+pub fn revealed(series: Series, guesses: [Figure]) -> Sketch {
   var sketch = Sketch.blank(series)
   sketch.draw(marks(series, guesses))
   sketch.reveal()
   sketch
+}
+
+pub fn outcome_of(series: Series, guesses: [Figure]) -> Outcome {
+  revealed(series, guesses).outcome() else panic("a year has no guess")
+}
+
+pub fn draw_and_reveal(edit notebook: Notebook, series: Series, guesses: [Figure]) {
+  notebook.apply(series, :draw(marks(series, guesses)))
+  notebook.apply(series, :reveal)
 }
 
 // Both lines rise from 40 in 2000 to 50 in 2001, and then go their own ways.
@@ -44,7 +68,7 @@ pub fn outcome(real: [Int], drawn: [Int]) -> Outcome { outcome_after([40, 50], r
 
 // The axis runs from 0 to 100, so the tolerance is 5.
 pub fn outcome_after(known: [Int], real: [Int], drawn: [Int]) -> Outcome {
-  found = revealed(yearly(known, real), drawn).outcome() else panic("the sample is unfinished")
+  found = outcome_of(yearly(known, real), drawn.map(guess => Figure(guess)))
   Outcome { ..found, axis: Axis { low: 0, high: 100_000, step: 20_000 } }
 }
 
@@ -62,12 +86,9 @@ pub fn lesson_of(charts: [Series]) -> Lesson {
 }
 
 // What a reader hands in after drawing and revealing each of these.
-pub fn handed(name: Name, drawn: [(Series, List<Int>)]) -> HandIn {
+pub fn handed(name: Name, drawn: [(Series, List<Figure>)]) -> HandIn {
   var notebook = Notebook()
-  for (series, guesses) in drawn {
-    notebook.apply(series, :draw(marks(series, guesses)))
-    notebook.apply(series, :reveal)
-  }
+  for (series, guesses) in drawn { draw_and_reveal(edit notebook, series, guesses) }
 
   HandIn(name, lesson_of(drawn.map(it => it.0)), notebook)
 }

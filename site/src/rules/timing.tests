@@ -1,5 +1,5 @@
 import ./bumpy { jobless, prices, through, zigzag }
-import ./samples { outcome, outcome_after }
+import ./samples { Figure, outcome, outcome_after }
 
 fn peak(year: Year, value: Int) -> Turn {
   Turn { kind: :peak, value: value * 1000, first: year, last: year }
@@ -90,7 +90,7 @@ test "a small turn that both lines make is on time" {
   expect summary(exact) == large + ["2003 on time in 2003", "2006-2007 on time in 2006"]
   expect summary(near) == large + ["2003 on time in 2004", "2006-2007 on time in 2007"]
 
-  drawn: List<(Year, F64)> = [
+  drawn: List<(Year, Figure)> = [
     (2004, 60.0), (2005, 50.0), (2006, 54.0), (2007, 60.0), (2008, 64.0), (2009, 70.0),
   ]
   expect summary(through(zigzag.series(), drawn))
@@ -101,7 +101,7 @@ test "a small bump needn't be drawn, and doesn't excuse a peak that's far above 
   expect summary(through(jobless.series(), [(2014, 9.6), (2023, 3.6)]))
     == ["2010 late in 2014", "2019 missed", "2020 missed"]
 
-  drawn: List<(Year, F64)> = [(2005, 70.0), (2006, 84.0), (2007, 70.0), (2009, 50.0)]
+  drawn: List<(Year, Figure)> = [(2005, 70.0), (2006, 84.0), (2007, 70.0), (2009, 50.0)]
   expect summary(through(zigzag.series(), drawn)) == ["2006 imagined"]
 }
 

@@ -1,6 +1,6 @@
 import ./amounts { Amount }
-import ./samples { outcome }
-import ./sketch { Series, Sketch, Year }
+import ./samples { Figure, outcome, outcome_of }
+import ./sketch { Series, Year }
 
 fn said(aspect: Aspect, real: [Int], drawn: [Int], unit: Str = "cm") -> List<Text> {
   note = describe(Review(outcome(real, drawn)), aspect, unit)
@@ -90,10 +90,7 @@ data Row { gap: u8, real: Amount, drawn: Amount }
 fn review_of(rows: [Row]) -> Review {
   years = List.filled_by(rows.size, i => Year(1000 + rows[..i].sum(row => 2 + Int(row.gap) % 9)))
   series = Series.split(years, rows.map(row => row.real), rows.size / 2) else panic("too few rows")
-  var sketch = Sketch.blank(series)
-  sketch.draw(Map.of(List.filled_by(rows.size, i => i), i => (years[i], Int(rows[i].drawn))))
-  sketch.reveal()
-  Review(sketch.outcome() else panic("every year was drawn"))
+  Review(outcome_of(series, rows[rows.size / 2..].map(row => Figure.units(row.drawn))))
 }
 
 test "the words name only years in the data" (first: [Row; 4], more: List<Row>) {
