@@ -1,6 +1,6 @@
 import json
 import test_tabs { css, open_tab, wait }
-import ./gestures { copy_results, drag_along, part, point, sketch_and_reveal, sketch_by_keys }
+import ./gestures { copy_results, drag, part, sketch_and_reveal, sketch_by_keys, spot }
 import ./pupils { level_1, notebook_of }
 
 with test_tabs
@@ -48,7 +48,7 @@ test "both lines are drawn from their own values, and the findings describe them
 test "dragging over a revealed chart only reads it, and a reload doesn't unlock it" {
   tab = open_tab("/")
   sketch_and_reveal(tab, 6, late_peak)
-  drag_along(tab, 6, [(52.0, 10.0), (72.0, 10.0)])
+  drag(tab, 6, [spot(52.0, 10.0), spot(72.0, 10.0)])
   expect tab.texts(css(".readout")) == ["You: 118 thousand", "Real, 1980: 71 thousand"]
   tab.reload()
   expect tab.attribute(part(6, ".line.drawn"), "points") == late_peak_line

@@ -1,5 +1,5 @@
 import test_tabs { BoundingBox, css, open_tab }
-import ./gestures { drag_along, sketch_and_reveal, sketch_by_keys }
+import ./gestures { drag, sketch_and_reveal, sketch_by_keys, spot }
 
 with test_tabs
 
@@ -64,7 +64,7 @@ fn center(box: BoundingBox) -> (F64, F64) { (box.x + box.width / 2.0, box.y + bo
 test "a guess is drawn over its year's label, and level with its value's" {
   tab = open_tab("/")
   tab.set_reduced_motion(true)
-  drag_along(tab, 6, [(64.0, 25.0)])
+  drag(tab, 6, [spot(64.0, 25.0)])
   dot = center(tab.bounding_box(css(".guess")))
   year = center(tab.bounding_box(css("#chart-6 .years span", text: "1970")))
   value = center(tab.bounding_box(css("#chart-6 .values span", text: "150")))

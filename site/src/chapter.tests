@@ -1,8 +1,9 @@
 // No claim can say what a view draws. So this reads a lesson twice, with two different answers that
 // have the same axis, and compares the pages element by element.
 import test_tabs { BrowserTab, open_tab, wait }
-import ./gestures { copy_results, markup, sketch_and_reveal, sketch_by_keys }
-import ./handout
+import ./gestures {
+  Hand, copy_results, link_to, lock_in, markup, sketch_and_reveal, sketch_by_keys,
+}
 import ./rules/samples { rows_from }
 import ./rules/plan { Draft, Plan }
 
@@ -23,7 +24,7 @@ const bust = Draft {
 const martins = Draft { title: "Martins", rows: rows_from(2000, "1 2 3 4") }
 
 fn open_with(draft: Draft, browser: Str) -> BrowserTab {
-  open_tab("/#lesson={handout.pack(Plan { charts: [draft, martins] })}", browser: browser)
+  open_tab(link_to(Plan { charts: [draft, martins] }), browser: browser)
 }
 
 // This leaves out the address, which has the whole lesson encoded in it.
@@ -48,7 +49,7 @@ test "the page is the same for two answers with one axis, until the reveal" {
   wait(1m)
   expect all_that_shows(tabs[0]) == all_that_shows(tabs[1])
 
-  for tab in tabs { sketch_and_reveal(tab, 1, []) }
+  for tab in tabs { lock_in(tab, 1) }
   expect markup(tabs[0], "#chart-1 .plot") != markup(tabs[1], "#chart-1 .plot")
 }
 

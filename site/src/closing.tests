@@ -1,6 +1,7 @@
 import test_tabs { css, open_tab, wait }
 import ./gestures {
-  copy_results, open_lesson, part, reveal_through, sketch_and_reveal, sketch_by_keys,
+  Hand, copy_results, drag, lock_in, open_lesson, part, path_through, sketch_and_reveal,
+  sketch_by_keys,
 }
 import ./rules/bumpy { jobless, zigzag }
 
@@ -17,7 +18,7 @@ test "a habit is named only once a second revealed sketch shows it" {
   expect tab.has_text(css(".summary"), "Reveal one more chart")
   expect tab.count(css(".habits li")) == 0 and tab.count(css(".gallery .real")) == 1
 
-  sketch_and_reveal(tab, 3, [])
+  lock_in(tab, 3)
   expect tab.has_text(css(".summary"), "Your 2 sketches so far show 1 habit.")
   expect tab.texts(css(".habits h3")) == ["You guess too high"]
   expect tab.texts(css(".habits .kicker")) == ["In 2 of your 2 sketches"]
@@ -61,10 +62,12 @@ test "the next reader starts blank, and later sees the first one's line unchange
 
 test "small turns that did come make no habit" {
   tab = open_lesson([jobless, zigzag])
-  reveal_through(tab, 1, jobless, [(2003, 6.0), (2006, 4.6), (2010, 9.6), (2023, 3.6)])
-  reveal_through(tab, 2, zigzag, [
+  drag(tab, 1, path_through(jobless.series(), [(2003, 6.0), (2006, 4.6), (2010, 9.6), (2023, 3.6)]))
+  lock_in(tab, 1)
+  drag(tab, 2, path_through(zigzag.series(), [
     (2004, 60.0), (2005, 50.0), (2006, 54.0), (2007, 60.0), (2008, 64.0), (2009, 70.0),
-  ])
+  ]))
+  lock_in(tab, 2)
   expect tab.texts(css(".timing h3")) == ["Missed the low point", "Caught the peak"]
   expect tab.texts(part(1, ".drawn .ring")) == ["2010", "2003", "2006"]
   expect tab.count(css(".habits li")) == 0

@@ -1,10 +1,9 @@
 import test_tabs { BrowserTab, open_tab }
 import ./gestures {
-  Hand, Spot, at, drag_along, open_lesson, part, pixels, point, saved_guesses, sketch_and_reveal,
-  sketch_by_keys,
+  Hand, at, drag, lesson_in, lock_in, open_lesson, part, path_through, pixels, saved_guesses,
+  sketch_by_keys, spot,
 }
-import ./handout
-import ./rules/samples { rows_from }
+import ./rules/samples { Figure, rows_from }
 import ./rules/plan { Draft }
 import ./rules/sketch { Year }
 import ./saltmere
@@ -15,14 +14,14 @@ with test_tabs
 test "a sketch with a gap in it can't be revealed" {
   tab = open_tab("/")
   expect tab.is_disabled(part(6, ".reveal"))
-  drag_along(tab, 6, [(50.0, 50.0), (72.0, 50.0)])
+  drag(tab, 6, [spot(50.0, 50.0), spot(72.0, 50.0)])
   expect tab.texts(part(6, ".remaining")) == ["4 years still need a guess, starting with 1990."]
 
-  drag_along(tab, 6, [(85.0, 25.0), (101.0, 25.0)])
+  drag(tab, 6, [spot(85.0, 25.0), spot(101.0, 25.0)])
   expect tab.texts(part(6, ".remaining")) == ["Only 1990 still needs a guess."]
   expect tab.count(part(6, ".line.drawn")) == 2 and tab.is_disabled(part(6, ".reveal"))
 
-  drag_along(tab, 6, [(78.0, 75.0)])
+  drag(tab, 6, [spot(78.0, 75.0)])
   expect tab.is_enabled(part(6, ".reveal"))
   expect tab.attribute(part(6, ".line.drawn"), "points")
     == "50.00,51.00 57.14,50.00 64.29,50.00 71.43,50.00 78.57,75.00 85.71,25.00 92.86,25.00 100.00,25.00"
@@ -30,7 +29,8 @@ test "a sketch with a gap in it can't be revealed" {
 
 test "only a pressed pointer draws, and it shows the value that it's on" {
   tab = open_tab("/")
-  point(tab, 6, 64.0, 25.0)
+  (left, top) = pixels(tab, 6, [spot(64.0, 25.0)])[0]
+  tab.point_at(part(6, ".plot"), left, top)
   expect tab.count(part(6, ".guess")) == 0
   tab.pointer_down()
   expect tab.texts(part(6, ".guess .tag")) == ["1970: 150 thousand"]
@@ -38,7 +38,7 @@ test "only a pressed pointer draws, and it shows the value that it's on" {
 
 test "an unfinished sketch outlasts a reload, and can be erased" {
   tab = open_tab("/")
-  drag_along(tab, 6, [(50.0, 50.0), (72.0, 20.0)])
+  drag(tab, 6, [spot(50.0, 50.0), spot(72.0, 20.0)])
   tab.reload()
   expect tab.count(part(6, ".guess")) == 3
   tab.click(part(6, ".controls .ghost"))
@@ -48,7 +48,7 @@ test "an unfinished sketch outlasts a reload, and can be erased" {
 test "a second finger doesn't draw, and an interrupted stroke is kept" {
   tab = open_tab("/")
   pad = part(6, ".pad")
-  (width, height) = pixels(tab, 6, 100.0, 100.0)
+  (width, height) = pixels(tab, 6, [spot(100.0, 100.0)])[0]
   tab.finger_down(pad, 0.52 * width, 0.5 * height)
   tab.finger_move(pad, 0.65 * width, 0.5 * height)
   tab.finger_down(pad, 0.9 * width, 0.2 * height, finger: 2)
@@ -80,27 +80,27 @@ test "after erasing, the keys start again from the first missing year" {
 
 // The level's, the slope's and the timing's.
 fn reveal_headlines(tab: BrowserTab, chart: Int) -> List<Text> {
-  sketch_and_reveal(tab, chart, [])
+  lock_in(tab, chart)
   tab.texts(part(chart, ".finding h3"))
 }
 
 test "a tracing of the example that starts just right of 2005 has no mistake" {
   set_time_limit(120s)
-  (hand, right) = (each(Hand.all), each(1.0, 10.0))
+  (hand, right) = (each(Hand.mouse, Hand.finger), each(1.0, 10.0))
   tab = open_tab("/#teach")
   tab.set_reduced_motion(true)
   for button in ["Fill in an example", "Add to the lesson", "Try it as a student"] {
     tab.press_in(button, "enter")
   }
 
-  lesson = handout.unpack(tab.address().cut('=').1 else "") else panic("it's a lesson's link")
-  series = lesson.passages[0].series
-  hand.draw(tab, 1, series, [
-    at(2005, 36.0, right: right),
-    at(2010, 17.0),
-    at(2015, 4.0),
-    at(2020, 1.0),
-  ])
+  series = lesson_in(tab.address()).passages[0].series
+  path = [
+    at(series, 2005, 36.0, right: right),
+    at(series, 2010, 17.0),
+    at(series, 2015, 4.0),
+    at(series, 2020, 1.0),
+  ]
+  drag(tab, 1, path, hand: hand)
   expect (saved_guesses(tab, series)[0] - 36.0).abs() <= 1.5
   expect reveal_headlines(tab, 1)
     == ["About the right height", "About the right slope", "Caught the peak"]
@@ -110,26 +110,27 @@ const census = saltmere.article.passages[5].series
 
 test "a tracing keeps the height at which it began, in either direction" {
   set_time_limit(120s)
-  (hand, tab) = (each(Hand.all), open_tab("/"))
-  between: List<Spot> = [
-    at(1970, 92.0), at(1980, 71.0), at(1990, 60.0), at(2000, 68.0), at(2010, 81.0),
-  ]
-  hand.draw(tab, 6, census, [at(1960, 109.0, right: 2.0)] + between + [at(2020, 95.0)])
+  (hand, tab) = (each(Hand.mouse, Hand.finger), open_tab("/"))
+  values: List<Figure> = [109, 92, 71, 60, 68, 81, 95]
+  path = List.filled_by(7, i => at(census, Year(1960 + 10 * i), values[i]))
+  drag(tab, 6, [at(census, 1960, 109, right: 2.0)] + path[1..], hand: hand)
   expect (saved_guesses(tab, census)[0] - 109.0).abs() <= 3.0
 
   tab.press_in(part(6, ".controls .ghost"), "enter")
-  hand.draw(tab, 6, census, [at(2020, 95.0, right: -2.0)] + between.reversed() + [at(1960, 109.0)])
+  drag(tab, 6, [at(census, 2020, 95, right: -2.0)] + path.reversed()[1..], hand: hand)
   expect (saved_guesses(tab, census)[6] - 95.0).abs() <= 3.0
 }
 
 test "pressing beside a year and dragging straight down sets that year alone" {
   set_time_limit(120s)
-  (hand, tab) = (each(Hand.all), open_tab("/"))
+  (hand, tab) = (each(Hand.mouse, Hand.finger), open_tab("/"))
   sketch_by_keys(tab, 6, [0; 7])
   for (year, right) in [(Year(1990), 10.0), (Year(2020), 5.0)] {
-    hand.draw(tab, 6, census, List.filled_by(20, i => {
-      at(year, 98.0 - 2.0 * F64(i), right: right + [0.0, 1.0, 0.0, -1.0][i % 4])
-    }))
+    path = List.filled_by(20, i => {
+      at(census, year, Figure(98 - 2 * i), right: right + [0.0, 1.0, 0.0, -1.0][i % 4])
+    })
+
+    drag(tab, 6, path, hand: hand)
   }
 
   expect saved_guesses(tab, census) == [98.0, 98.0, 98.0, 60.0, 98.0, 98.0, 60.0]
@@ -137,13 +138,13 @@ test "pressing beside a year and dragging straight down sets that year alone" {
 
 test "the last year keeps the height at which it was passed, unless the stroke comes back" {
   set_time_limit(120s)
-  (hand, comes_back, tab) = (each(Hand.all), each(false, true), open_tab("/"))
+  (hand, comes_back, tab) = (each(Hand.mouse, Hand.finger), each(false, true), open_tab("/"))
   otters = saltmere.article.passages[4].series
-  values = [48.0, 43.0, 37.0, 33.0, 28.0, 24.0, 22.0, 20.0, 23.0, 28.0, 35.0, 44.0, 55.0]
-  var path = List.filled_by(values.size, i => at(Year(2012 + i), values[i]))
-  path.push(at(2024, 69.0, right: 40.0))
-  if comes_back { path.push(at(2024, 70.0)) }
-  hand.draw(tab, 5, otters, path)
+  values: List<Figure> = [48, 43, 37, 33, 28, 24, 22, 20, 23, 28, 35, 44, 55]
+  var path = List.filled_by(values.size, i => at(otters, Year(2012 + i), values[i]))
+  path.push(at(otters, 2024, 69.0, right: 40.0))
+  if comes_back { path.push(at(otters, 2024, 70.0)) }
+  drag(tab, 5, path, hand: hand)
   if comes_back {
     expect saved_guesses(tab, otters)[11] == 70.0
   } else {
@@ -180,9 +181,9 @@ test "a level line by the keys is late for the low point" {
 
 test "a level drag from the last known point is late for the peak" {
   set_time_limit(120s)
-  (hand, draft) = (each(Hand.all), peak_after("60.4"))
+  (hand, draft) = (each(Hand.mouse, Hand.finger), peak_after("60.4"))
   tab = open_lesson([draft])
-  hand.draw(tab, 1, draft.series(), [at(2006, 60.4), at(2015, 60.4), at(2016, 20.0)])
+  drag(tab, 1, path_through(draft.series(), [(2015, 60.4), (2016, 20.0)]), hand: hand)
   expect_eight_years_late(tab, "peak")
 }
 

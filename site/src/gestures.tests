@@ -3,89 +3,88 @@ import json
 import test_tabs { BrowserTab, css, open_tab, wait }
 import ./frame { Frame }
 import ./handout
-import ./rules/amounts
 import ./rules/bumpy
+import ./rules/lesson { Lesson }
 import ./rules/notebook { Notebook }
 import ./rules/plan { Draft, Plan }
 import ./rules/samples { Figure }
 import ./rules/sketch { Series, Year }
 
+pub fn link_to(plan: Plan) -> Text { "/#lesson={handout.pack(plan)}" }
+
+pub fn lesson_in(link: Str) -> Lesson {
+  handout.unpack(link.cut('=').1 else "") else panic("it's a lesson's whole link")
+}
+
 // Nothing in it scrolls smoothly, so a chart stays where it was measured.
 pub fn open_lesson(charts: [Draft]) -> BrowserTab {
-  tab = open_tab("/#lesson={handout.pack(Plan { charts })}")
+  tab = open_tab(link_to(Plan { charts }))
   tab.set_reduced_motion(true)
   tab
 }
 
 pub fn part(chart: Int, selector: Str) -> Text { css("#chart-{chart} {selector}") }
 
-// Turns percentages of a chart's plot into pixels.
-pub fn pixels(tab: BrowserTab, chart: Int, x: F64, y: F64) -> (F64, F64) {
+// A place on a chart's plot, in percentages from its top left corner, and then some pixels right.
+pub data Spot { x: F64, y: F64, right: F64 = 0.0 }
+
+pub fn spot(x: F64, y: F64) -> Spot { Spot { x, y } }
+
+pub fn at(series: Series, year: Year, value: Figure, right: F64 = 0.0) -> Spot {
+  Spot { x: Frame(series).x(year), y: Frame(series).y(value.units), right }
+}
+
+// From the last known point through `points`.
+pub fn path_through(series: Series, points: [(Year, Figure)]) -> List<Spot> {
+  bumpy.corners(series, points).map(it => at(series, it.year, Figure.units(it.value)))
+}
+
+pub fn pixels(tab: BrowserTab, chart: Int, path: [Spot]) -> List<(F64, F64)> {
   box = tab.bounding_box(part(chart, ".plot"))
-  (box.width * x / 100.0, box.height * y / 100.0)
+  path.map(it => (box.width * it.x / 100.0 + it.right, box.height * it.y / 100.0))
 }
 
-pub fn point(tab: BrowserTab, chart: Int, x: F64, y: F64) {
-  (left, top) = pixels(tab, chart, x, y)
-  tab.point_at(part(chart, ".plot"), left, top)
-}
-
-pub fn drag_along(tab: BrowserTab, chart: Int, path: [(F64, F64)]) {
-  point(tab, chart, path[0].0, path[0].1)
-  tab.pointer_down()
-  for (x, y) in path[1..] { point(tab, chart, x, y) }
-
-  tab.pointer_up()
-}
-
-pub type Hand = mouse | finger
-
-// A value in whole units, some pixels to the right of a year.
-pub data Spot { year: Year, value: F64, right: F64 = 0.0 }
-
-pub fn at(year: Year, value: F64, right: F64 = 0.0) -> Spot { Spot { year, value, right } }
-
-// Draws one stroke in straight lines through `path`, in moves of about four pixels.
-pub fn Hand.draw(self, tab: BrowserTab, chart: Int, series: Series, path: [Spot]) {
-  (frame, plot) = (Frame(series), part(chart, ".plot"))
-  (width, height) = pixels(tab, chart, 1.0, 1.0)
-  corners = path.map(spot => {
-    value = (spot.value * F64(amounts.one)).round().to_int() else panic("it's small")
-    (frame.x(spot.year) * width + spot.right, frame.y(value) * height)
-  })
-
-  (left, top) = corners[0]
-  if self == :finger {
-    tab.finger_down(plot, left, top)
-  } else {
-    tab.point_at(plot, left, top)
-    tab.pointer_down()
-  }
-
-  // A finger makes eight moves of each one that it's given.
-  stride = if self == :finger { 32.0 } else { 4.0 }
+// Where a hand is after each move, as it follows straight legs in moves of at most `stride`.
+pub fn moves_along(corners: [(F64, F64)], stride: F64) -> List<(F64, F64)> {
+  var places = List<(F64, F64)>()
   for i in 1..corners.size {
     ((x, y), (to_x, to_y)) = (corners[i - 1], corners[i])
     moves =
       (max((to_x - x).abs(), (to_y - y).abs()) / stride).ceil().to_int() else panic("it's near")
     for move in 1..=moves {
       along = F64(move) / F64(moves)
-      (next_x, next_y) = (x + along * (to_x - x), y + along * (to_y - y))
-      if self == :finger {
-        tab.finger_move(plot, next_x, next_y)
-      } else {
-        tab.point_at(plot, next_x, next_y)
-      }
+      places.push((x + along * (to_x - x), y + along * (to_y - y)))
     }
   }
 
-  if self == :finger { tab.finger_up() } else { tab.pointer_up() }
+  places
 }
 
-// The saved guesses, in whole units.
-pub fn saved_guesses(tab: BrowserTab, series: Series) -> List<F64> {
+// A quick mouse jumps from corner to corner, and the others move about four pixels at a time.
+pub type Hand = quick_mouse | mouse | finger
+
+// Draws one stroke in straight lines through `path`.
+pub fn drag(tab: BrowserTab, chart: Int, path: [Spot], hand: Hand = :quick_mouse) {
+  (plot, corners) = (part(chart, ".plot"), pixels(tab, chart, path))
+  (left, top) = corners[0]
+  if hand == :finger {
+    tab.finger_down(plot, left, top)
+
+    // A finger makes eight moves of each one that it's given.
+    for (x, y) in moves_along(corners, 32.0) { tab.finger_move(plot, x, y) }
+    tab.finger_up()
+  } else {
+    tab.point_at(plot, left, top)
+    tab.pointer_down()
+    moves: List<(F64, F64)> = if hand == :mouse { moves_along(corners, 4.0) } else { corners[1..] }
+    for (x, y) in moves { tab.point_at(plot, x, y) }
+    tab.pointer_up()
+  }
+}
+
+pub fn saved_guesses(tab: BrowserTab, series: Series) -> List<Figure> {
   notebook = json.decode<Notebook>(tab.stored(:local, "notebook") else panic("it's been saved"))
-  notebook.sketch(series).guesses.filter_map(guess => F64(try guess) / F64(amounts.one))
+  notebook.sketch(series).guesses.filter_map(guess => Figure.units(try guess))
 }
 
 // Sketches with the keys. Each number is how many nudges a year is above the one before it.
@@ -99,28 +98,21 @@ pub fn sketch_by_keys(tab: BrowserTab, chart: Int, nudges: [Int]) {
   }
 }
 
-pub fn sketch_and_reveal(tab: BrowserTab, chart: Int, nudges: [Int]) {
-  sketch_by_keys(tab, chart, nudges)
+// Waits until the real line has unrolled.
+pub fn lock_in(tab: BrowserTab, chart: Int) {
   tab.press_in(part(chart, ".reveal"), "enter")
   wait(2s)
+}
+
+pub fn sketch_and_reveal(tab: BrowserTab, chart: Int, nudges: [Int]) {
+  sketch_by_keys(tab, chart, nudges)
+  lock_in(tab, chart)
 }
 
 pub fn copy_results(tab: BrowserTab, name: Str) -> Text {
   tab.type("Your name", name)
   tab.press_in("Copy my results", "enter")
   tab.copied() else ""
-}
-
-// Drags in straight lines from the last known value through `points`, and reveals.
-pub fn reveal_through(tab: BrowserTab, chart: Int, draft: Draft, points: [(Year, Figure)]) {
-  series = draft.series()
-  frame = Frame(series)
-  drag_along(
-    tab,
-    chart,
-    bumpy.corners(series, points).map(it => (frame.x(it.year), frame.y(it.value))),
-  )
-  sketch_and_reveal(tab, chart, [])
 }
 
 // Where each element under `parent` is put, how it looks, and what it says to a screen reader.

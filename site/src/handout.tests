@@ -1,12 +1,10 @@
 import test_tabs { css, open_tab }
-import ./gestures { drag_along, sketch_and_reveal }
+import ./gestures { drag, link_to, lock_in, sketch_and_reveal, spot }
 import ./rules/plan { Draft }
 
 with test_tabs
 
 const swifts = Draft { title: "Swifts", rows: "1990,90\n1995,80\n2005,20\n2020,50" }
-
-fn link_to(plan: Plan) -> Text { "/#lesson={pack(plan)}" }
 
 test "a link opens the teacher's lesson, after Saltmere's if she chose that" {
   tab = open_tab(link_to(Plan { title: "Birds", charts: [swifts] }))
@@ -48,8 +46,8 @@ test "the longest series is drawn in one sweep" {
   set_time_limit(120s)
   rows = List.filled_by(250, i => "{1775 + i},{i + i * i % 37}").join("\n")
   tab = open_tab(link_to(Plan { charts: [Draft { ..swifts, rows }] }))
-  drag_along(tab, 1, [(45.0, 50.0), (101.0, 10.0)])
-  sketch_and_reveal(tab, 1, [])
+  drag(tab, 1, [spot(45.0, 50.0), spot(101.0, 10.0)])
+  lock_in(tab, 1)
   expect tab.count(css(".finding")) == 3
 }
 

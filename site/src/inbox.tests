@@ -1,6 +1,6 @@
 import random
 import test_tabs { BrowserTab, css, open_tab }
-import ./gestures { copy_results, part, sketch_and_reveal, sketch_by_keys }
+import ./gestures { Hand, copy_results, part, sketch_and_reveal, sketch_by_keys }
 import ./pupils {
   all_four, ana, ben, collect, cy, cy_again, dee, level_1, open_class, results_of, traced_1,
   traced_2,

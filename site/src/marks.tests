@@ -1,8 +1,8 @@
 import random
 import test_tabs { BrowserTab, open_tab }
 import ./frame { Frame }
-import ./gestures { drag_along, open_lesson, part, reveal_through, sketch_and_reveal }
-import ./rules/bumpy { prices }
+import ./gestures { drag, lock_in, open_lesson, part, path_through, sketch_and_reveal, spot }
+import ./rules/bumpy { jobless, prices }
 import ./rules/plan { Draft }
 import ./rules/samples { rows_from }
 
@@ -18,15 +18,26 @@ fn expect_clear_years(tab: BrowserTab) {
 
 test "ten rings and their years all stay clear of each other, even on a phone" {
   tab = open_lesson([prices])
-  reveal_through(tab, 1, prices, [
+  drag(tab, 1, path_through(prices.series(), [
     (2008, 3.8), (2010, -0.4), (2012, 3.5), (2016, 0.0), (2021, 7.0), (2023, 4.1),
-  ])
+  ]))
+  lock_in(tab, 1)
   for width in [320, 390, 1280] {
     tab.resize(width, 800)
     expect tab.count(part(1, ".ring")) == 10
     expect_clear_years(tab)
     expect tab.texts(part(1, ".real .ring .tag")).sorted()
       == ["2008", "2009", "2011", "2015", "2022"]
+  }
+}
+
+test "the years of a turn that both lines make cover neither each other nor their rings" {
+  tab = open_lesson([jobless])
+  drag(tab, 1, path_through(jobless.series(), [(2004, 6.4), (2007, 4.9), (2014, 9.6), (2023, 3.6)]))
+  lock_in(tab, 1)
+  for width in [390, 1280] {
+    tab.resize(width, 800)
+    expect_clear_years(tab)
   }
 }
 
@@ -38,10 +49,11 @@ test "no ring's year covers a year or a ring, whatever the lines and the screen"
   values = List.filled_by(size, _ => "{3 * rng.below(5)}")
   draft = Draft { title: "Noise", rows: rows_from(1950, values.join(" ")) }
   series = draft.series()
-  scribble = series.missing_years().map(year => (Frame(series).x(year), 25.0 * F64(rng.below(5))))
+  scribble =
+    series.missing_years().map(year => spot(Frame(series).x(year), 25.0 * F64(rng.below(5))))
   tab = open_lesson([draft])
-  drag_along(tab, 1, [(25.0, 50.0)] + scribble)
-  sketch_and_reveal(tab, 1, [])
+  drag(tab, 1, [spot(25.0, 50.0)] + scribble)
+  lock_in(tab, 1)
   rings = tab.count(part(1, ".ring"))
   for (width, height) in [(320, 568), (390, 800), (768, 400), (1280, 1000)] {
     tab.resize(width, height)

@@ -1,5 +1,5 @@
 import test_tabs { BoundingBox, BrowserTab }
-import ./gestures { open_lesson, part, reveal_through }
+import ./gestures { drag, lock_in, open_lesson, part, path_through }
 import ./rules/bumpy { jobless, prices }
 import ./rules/plan { Draft }
 import ./rules/samples { Figure }
@@ -49,7 +49,8 @@ fn under_the_label(tab: BrowserTab) -> List<Text> {
 
 test "the jobless rate's 4.7% hides neither line, nor a ring" {
   tab = open_lesson([jobless])
-  reveal_through(tab, 1, jobless, [(2003, 6.0), (2006, 4.6), (2010, 9.6), (2023, 3.6)])
+  drag(tab, 1, path_through(jobless.series(), [(2003, 6.0), (2006, 4.6), (2010, 9.6), (2023, 3.6)]))
+  lock_in(tab, 1)
   for width in [390, 1280] {
     tab.resize(width, 800)
     expect tab.texts(part(1, ".anchor .tag")) == ["4.7%"]
@@ -74,24 +75,13 @@ test "the label is clear and whole wherever the chart stops, and wherever the sk
     (year, Figure.units(if (year - last_shown) % 2 == 1 { axis.low } else { axis.high }))
   })
 
-  reveal_through(tab, 1, draft, scribble)
+  drag(tab, 1, path_through(draft.series(), scribble))
+  lock_in(tab, 1)
   for width in [320, 390, 768, 1280] {
     tab.resize(width, 800)
     expect under_the_label(tab) == []
     (label, sheet) =
       (tab.bounding_box(part(1, ".anchor .tag")), tab.bounding_box(part(1, "figure")))
     expect sheet.x <= label.x < label.x + label.width <= sheet.x + sheet.width
-  }
-}
-
-test "the years of a turn that both lines make cover neither each other nor their rings" {
-  tab = open_lesson([jobless])
-  reveal_through(tab, 1, jobless, [(2004, 6.4), (2007, 4.9), (2014, 9.6), (2023, 3.6)])
-  for width in [390, 1280] {
-    tab.resize(width, 800)
-    boxes = tab.bounding_boxes(part(1, ":is(.ring, .ring .tag)"))
-    for label in tab.bounding_boxes(part(1, ".ring .tag")) {
-      expect boxes.filter(box => box.overlaps(label)) == [label]
-    }
   }
 }

@@ -1,8 +1,8 @@
 import test_tabs { open_tab }
-import ./gestures { part, sketch_and_reveal, sketch_by_keys }
-import ./handout
+import ./gestures { Hand, link_to, part, sketch_and_reveal, sketch_by_keys }
 import ./pupils
 import ./rules/plan { Draft, Plan }
+import ./rules/samples { rows_from }
 
 with test_tabs
 
@@ -85,9 +85,10 @@ test "a guess that couldn't be saved stays revealed while other charts are drawn
 test "a notebook that was saved before readers had names still opens" {
   series = `{"years":[2000,2001,2002,2003],"known":[1000,2000],"hidden":[3000,4000]}`
   sketch = `{"series":` + series + `,"guesses":[2000,2000],"is_revealed":true}`
-  tab = open_tab(
-    "/#lesson={handout.pack(Plan { charts: [Draft { title: "Old", rows: "2000,1\n2001,2\n2002,3\n2003,4" }] })}"
-  )
+  tab = open_tab(link_to(Plan {
+    charts: [Draft { title: "Old", rows: rows_from(2000, "1 2 3 4") }],
+  }))
+
   tab.store(
     :local,
     "notebook",

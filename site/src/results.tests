@@ -1,7 +1,7 @@
 import json
 import random
 import test_tabs { BrowserTab, css, open_tab }
-import ./gestures { copy_results, markup, part, sketch_and_reveal }
+import ./gestures { copy_results, lesson_in, link_to, markup, part, sketch_and_reveal }
 import ./pupils { all_four, collect, open_class, results_of, traced_1, uncover }
 import ./rules/samples { Figure, rows_from }
 import ./rules/plan { Draft }
@@ -25,8 +25,7 @@ test "a sketch belongs to the chart with its exact series, in whichever lesson i
   rows = desk.value("Years and values")
   desk.click("Add to the lesson")
   desk.click("Begin with the six Saltmere charts")
-  link = desk.attribute("Try it as a student", "href") else ""
-  lesson = handout.unpack(link.cut('=').1 else "") else panic("the link is whole")
+  lesson = lesson_in(desk.attribute("Try it as a student", "href") else "")
 
   tab = open_class(results_of("Eve", [traced_1, (7, List.filled(4, 30))], lesson: lesson))
   tab.press_in("Show the habits and students", "enter")
@@ -68,7 +67,7 @@ fn open_against(hidden: Str, browser: Str) -> BrowserTab {
 
   tab = open_tab("/#class=own", browser: browser)
   tab.store(:local, "plan", json.encode(Plan { charts: [draft] }))
-  lesson = own_lesson(Plan { charts: [draft] }).lesson
+  lesson = lesson_in(link_to(Plan { charts: [draft] }))
   guesses: List<Figure> = [560, 530, 540]
   expect collect(
     tab,

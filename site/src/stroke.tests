@@ -1,4 +1,5 @@
 import random { Rng }
+import ./gestures
 import ./rules/samples { unrounded, yearly }
 
 // The years 2000 to 2004 are at x = 0, 25, 50, 75 and 100. The axis has 70 at y = 0, and 0 at 100.
@@ -57,18 +58,9 @@ fn some_series(edit rng: Rng) -> Series {
   yearly([10, 30], List.filled_by(size - 2, i => if i == 0 { 60 } else { 40 }))
 }
 
-// Follows straight legs from corner to corner, in moves that are at most `stride` long.
 fn draw_slowly(series: Series, corners: [(F64, F64)], stride: F64) -> Map<Year, Int> {
   var stroke = Stroke.begin(series, 1, corners[0].0, corners[0].1)
-  for i in 1..corners.size {
-    ((x, y), (to_x, to_y)) = (corners[i - 1], corners[i])
-    moves =
-      (max((to_x - x).abs(), (to_y - y).abs()) / stride).ceil().to_int() else panic("it's near")
-    for move in 1..=moves {
-      along = F64(move) / F64(moves)
-      stroke.move_to(x + along * (to_x - x), y + along * (to_y - y))
-    }
-  }
+  for (x, y) in gestures.moves_along(corners, stride) { stroke.move_to(x, y) }
 
   stroke.marks()
 }
