@@ -3,18 +3,11 @@
 
 A page test can only type or paste, so this drives the built site through Chromium's own protocol.
 """
-import fcntl, functools, http.server, json, os, shutil, signal, subprocess, sys, tempfile, threading, time
+import fcntl, functools, http.server, json, os, pathlib, shutil, signal, subprocess, sys, tempfile, threading, time
 
-# Ana's, Ben's, and Ana's again with another guess. They're all of Saltmere's chart 1.
-SERIES = """\
-Zmljg3Odn7Mg6IMhB8Q+28TpDNhZ/FMIUvBVzFucY2xrSHEYefR+3ILQhOkN
-OEogTghS5FfAXahheGlUbzB1GHkAfVRvnGPpGBnQB9EH0gfTB9QH1QfWB9cH
-2AfZB9oH2wfcB90H3gffB+AH4QfiB+MH5AflB+YH5wfoB2wZnGMZnGMZnGMZ"""
-HAND_INS = "\n".join(
-    f"Reader 1 in this browser\n\n[trend-code]\ngt8wq+1D{name}oQJsLQGJWB9UaGUgcm9hZCB0aGF0IHdvdWxkIGVuZCB0cmFm\n"
-    f"{SERIES}\nnGMZnGMZnGMZnGMZnGMZnGMZnGMZnGMZ{guess}==\n[end-of-code]"
-    for name, guess in [("QW5h", "hGcBn9N1rw"), ("QmVu", "bGsBOPE6AA"), ("QW5h", "VG8B2oPKlw")]
-)
+# Ana's results, Ben's, and Ana's again with another guess. To remake them, from the project's top:
+#     stet eval -v site/src/pupils.tests 'ana_twice()' | sed '1,2d; $d; s/^ *//' > test/hand_ins.txt
+HAND_INS = pathlib.Path(__file__).with_name("hand_ins.txt").read_text(encoding="utf-8").strip()
 
 
 class Page:

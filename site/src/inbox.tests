@@ -2,15 +2,27 @@ import random
 import test_tabs { BrowserTab, css, open_tab }
 import ./gestures { Hand, copy_results, part, sketch_and_reveal, sketch_by_keys }
 import ./pupils {
-  all_four, ana, ben, collect, cy, cy_again, dee, level_1, open_class, results_of, traced_1,
-  traced_2,
+  all_four, ana, ana_twice, ben, collect, cy, cy_again, dee, inbox_field, level_1, listed,
+  open_class, results_of, traced_1, traced_2,
 }
 
 with test_tabs
 
 const damaged = "Refused: its code is damaged. Ask for the results to be copied again."
+const no_code = "Refused: this text has no code. Ask for all that “Copy my results” now gives."
+const nobody = "Nobody added: this text has no code. Ask for all that “Copy my results” now gives."
+
+fn conflict(name: Str) -> Text {
+  "Refused: {name} has already handed in a different guess for chart 1, “The road that would end traffic”. If this is another student, they need another name."
+}
+
+fn without_code(results: Str) -> Text { results.cut_text("This code").0 }
 
 fn class_size(tab: BrowserTab) -> Text { tab.texts(css(".class-size")).join("") }
+
+fn count_students(tab: BrowserTab) -> Int {
+  class_size(tab).cut(' ').0.to_int() else panic("it begins with a number")
+}
 
 test "four hand-ins go in at once, amid greetings, though one is wrapped and quoted" {
   tab = open_tab("/")
@@ -45,10 +57,10 @@ test "the field never holds any text, whether it's pasted or comes as input" {
   tab = open_tab("/#class")
   expect ana().contains("8 min under")
   expect collect(tab, ana()) == ["Added Ana, with 2 charts."]
-  expect tab.value("Paste hand-ins here") == "" and not tab.screen().contains("8 min under")
+  expect tab.value(inbox_field) == "" and not tab.screen().contains("8 min under")
 
-  tab.type("Paste hand-ins here", "Hi")
-  expect tab.value("Paste hand-ins here") == "" and tab.has_text(css(".receipts"), "has no code")
+  tab.type(inbox_field, "Hi")
+  expect tab.value(inbox_field) == "" and tab.has_text(css(".receipts"), "has no code")
 }
 
 test "a later hand-in adds new charts under the first spelling, and then changes nothing" {
@@ -63,9 +75,7 @@ test "a later hand-in adds new charts under the first spelling, and then changes
 test "a different guess is refused whole, naming the student and the chart" {
   tab = open_class(all_four())
   saved = tab.stored(:local, "class")
-  expect collect(tab, results_of("ana", [traced_1, traced_2])) == [
-    "Refused: Ana has already handed in a different guess for chart 1, “The road that would end traffic”. If this is another student, they need another name.",
-  ]
+  expect collect(tab, results_of("ana", [traced_1, traced_2])) == [conflict("Ana")]
   tab.click("My lesson")
   expect tab.has_text(
     css(".receipts"),
@@ -82,8 +92,7 @@ test "damaged codes are refused, and the others still go in" {
     == [damaged, damaged, "Added Dee, with 1 chart."]
   expect tab.texts(css(".tally")) == ["Of 3 hand-ins, 2 were refused."]
 
-  expect collect(tab, each("Hello", ana().cut_text("This code").0))
-    == ["Nobody added: this text has no code. Ask for all that “Copy my results” now gives."]
+  expect collect(tab, each("Hello", without_code(ana()))) == [nobody]
   expect class_size(tab) == "1 student in the class"
 }
 
@@ -104,7 +113,7 @@ test "the class is emptied only after a yes" {
   expect class_size(tab) == "4 students in the class"
   tab.click("Empty the class")
   tab.click("Empty it")
-  expect tab.count(css(".receipts")) == 0 and tab.is_focused("Paste hand-ins here")
+  expect tab.count(css(".receipts")) == 0 and tab.is_focused(inbox_field)
   tab.reload()
   expect class_size(tab) == "0 students in the class"
 }
@@ -137,37 +146,22 @@ test "a browser that can't save the class says so, and still keeps a guess until
   expect collect(tab, results_of("Ana", [traced_1]))[0].starts_with("Refused: Ana has")
 }
 
-const field = "Paste hand-ins here"
-const nobody = "Nobody added: this text has no code. Ask for all that “Copy my results” now gives."
-
-fn listed(tab: BrowserTab) -> List<Text> { tab.texts(css(".receipts li")) }
-
-fn ana_twice() -> Text {
-  [results_of("Ana", [level_1]), results_of("Ben", [traced_1]), results_of("Ana", [traced_1])].join(
-    "\n"
-  )
-}
-
-const two_of_three: List<Text> = [
-  "Added Ana, with 1 chart.",
-  "Added Ben, with 1 chart.",
-  "Refused: Ana has already handed in a different guess for chart 1, “The road that would end traffic”. If this is another student, they need another name.",
-]
-
 test "Enter or a space leaves the list as it is, and other text is refused" {
   tab = open_class(ana_twice())
+  two_of_three: List<Text> = [
+    "Added Ana, with 1 chart.",
+    "Added Ben, with 1 chart.",
+    conflict("Ana"),
+  ]
   expect listed(tab) == two_of_three
-  tab.press_in(field, each("enter", "space"))
-  expect listed(tab) == two_of_three and tab.value(field) == ""
+  tab.press_in(inbox_field, each("enter", "space"))
+  expect listed(tab) == two_of_three and tab.value(inbox_field) == ""
   expect collect(tab, "Hello") == [nobody]
 }
 
 test "results with no code aren't called nobody, in a paste that added someone" {
-  tab = open_class(ana().cut_text("This code").0 + ben())
-  expect listed(tab) == [
-    "Refused: this text has no code. Ask for all that “Copy my results” now gives.",
-    "Added Ben, with 2 charts.",
-  ]
+  tab = open_class(without_code(ana()) + ben())
+  expect listed(tab) == [no_code, "Added Ben, with 2 charts."]
 }
 
 test "whatever is pasted, the list tells of each student that the last paste with text added" {
@@ -180,7 +174,7 @@ test "whatever is pasted, the list tells of each student that the last paste wit
         results = results_of("Student {rng.below(30)}", [[level_1, traced_1][rng.below(2)]])
         match rng.below(6) {
           0 | 1 => results
-          2 => Text(results.cut_text("This code").0)
+          2 => without_code(results)
           3 => "Hello"
           else => Text(blanks[rng.below(blanks.size)])
         }
@@ -195,20 +189,11 @@ test "whatever is pasted, the list tells of each student that the last paste wit
   }
 }
 
-fn count_students(tab: BrowserTab) -> Int {
-  class_size(tab).cut(' ').0.to_int() else panic("it begins with a number")
-}
-
 test "results with no code are called nobody only if the rest of the paste is refused too" {
   tab = open_class(results_of("Ben", [traced_1]))
-  no_code = ana().cut_text("This code").0
-  expect collect(tab, no_code + results_of("Ben", [traced_1])) == [
-    "Refused: this text has no code. Ask for all that “Copy my results” now gives.",
-    "Nothing changed: you already have all of this from Ben.",
-  ]
-  expect collect(tab, no_code + results_of("Ben", [level_1])) == [
-    nobody,
-    "Refused: Ben has already handed in a different guess for chart 1, “The road that would end traffic”. If this is another student, they need another name.",
-  ]
+  expect collect(tab, without_code(ana()) + results_of("Ben", [traced_1]))
+    == [no_code, "Nothing changed: you already have all of this from Ben."]
+  expect collect(tab, without_code(ana()) + results_of("Ben", [level_1]))
+    == [nobody, conflict("Ben")]
   expect class_size(tab) == "1 student in the class"
 }

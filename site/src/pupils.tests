@@ -51,6 +51,13 @@ pub fn cy() -> Text { results_of("Cy", [falling_1]) }
 pub fn cy_again() -> Text { results_of(" CY ", [falling_1, rising_3]) }
 pub fn dee() -> Text { results_of("Dee", [rising_3]) }
 
+// Ana's second guess is refused. test/hand_ins.txt is a copy of these three, for a script.
+pub fn ana_twice() -> Text {
+  [results_of("Ana", [level_1]), results_of("Ben", [traced_1]), results_of("Ana", [traced_1])].join(
+    "\n"
+  )
+}
+
 // Ben's has been wrapped at 60 columns, and quoted.
 pub fn all_four() -> Text {
   var quoted = ""
@@ -67,10 +74,14 @@ pub fn all_four() -> Text {
   "Dear Ms. Roy,\n{ana()}\nThanks!\n\nOn Monday, Ben wrote:{quoted}\nHi {cy()} Hello, {dee()}\nBye"
 }
 
-// Returns what became of each hand-in.
+pub const inbox_field = "Paste hand-ins here"
+
+// What the teacher is told became of each hand-in.
+pub fn listed(tab: BrowserTab) -> List<Text> { tab.texts(css(".receipts li")) }
+
 pub fn collect(tab: BrowserTab, pasted: Str) -> List<Text> {
-  tab.paste("Paste hand-ins here", pasted)
-  tab.texts(css(".receipts li"))
+  tab.paste(inbox_field, pasted)
+  listed(tab)
 }
 
 pub fn open_class(pasted: Str) -> BrowserTab {
