@@ -97,7 +97,7 @@ view Discussion(lesson: Lesson) {
 
   <div>
     for i, passage in lesson.passages key passage.series {
-      <Board number={i + 1} passage={passage} chosen={@chosen}/>
+      <Board number={i + 1} passage={passage} chosen_key={@chosen}/>
     }
     <Students lesson={lesson} chosen={edit @chosen}/>
   </div>
