@@ -2,8 +2,8 @@
 import codec
 import json { Json }
 import ./rules/lesson { Lesson, Passage }
-import ./rules/paste { Problem }
 import ./rules/plan { Plan }
+import ./rules/problem { Problem }
 import ./saltmere
 
 pub const default_title = "What happened next?"

@@ -2,18 +2,15 @@
 import csv
 import unicode
 import ./amounts { Amount }
+import ./notation
+import ./problem { Problem }
 import ./sketch { Year }
 
 // With more, a phone would have less than a pixel for each year.
 const most_rows = 250
 const fewest_rows = 2 * sketch.fewest_in_each_part
-const grouping_spaces: List<Text> = [" ", "\u{a0}", "\u{202f}"]
 
 pub data Row { year: Year, value: Amount }
-
-// Why something that the teacher entered can't be used, in words for her. If they quote a cell,
-// `unquoted` says the same where a student might read it.
-pub data Problem { message: Text, unquoted: Text? = none }
 
 data Line { number: Int, year: Year, value: Text }
 
@@ -65,7 +62,7 @@ fn read_lines(text: Str) -> List<Line> fails Problem {
     first = cells.first() else continue
 
     // A heading has no digits, so a mistyped first year isn't taken for one.
-    if lines.is_empty() and not has_digit(first) { continue }
+    if lines.is_empty() and not notation.has_digit(first) { continue }
     year = Year.of(first.to_int() else -1) else fail in_cell(number, first, "isn’t a year.")
     if cells.size != 2 { fail on_line(number, "give a year and just one value.") }
     lines.push(Line { number, year, value: cells[1] })
@@ -83,13 +80,12 @@ fn without_last_commas(line: Str) -> Str {
 
 // Returns the cells that aren't blank. A bare comma is tried last, since it may be inside a number.
 fn split_cells(line: Str) -> List<Text> {
-  is_spaced = line.cut(' ').0.to_int() is not none and line.cut(',').0.trim().to_int() is none
   tidy = if line.has('"') { Text(line) } else { line.replace(", ", "\t") }
   separator: csv.Separator = if tidy.has('\t') {
     '\t'
   } else if tidy.has(';') {
     ';'
-  } else if is_spaced {
+  } else if has_space_after_year(line) {
     ' '
   } else {
     ','
@@ -101,12 +97,17 @@ fn split_cells(line: Str) -> List<Text> {
     .filter(cell => not cell.is_empty())
 }
 
+// In "2000 1,250" the space parts the cells. In "2000 ,9" it only pads the comma that does, which
+// shows in there being nothing but the year before that comma.
+fn has_space_after_year(line: Str) -> Bool {
+  line.cut(' ').0.to_int() is not none and line.cut(',').0.trim().to_int() is none
+}
+
 fn read_values(lines: [Line]) -> List<Amount> fails Problem {
-  has_decimal_comma =
-    lines.any(line => needs_decimal_comma(line.value)) or groups_by_spaces_alone(lines)
+  written = notation.of_column(lines.map(line => line.value))
   var values = List<Amount>(), is_rounded = false
   for line in lines {
-    number = read_number(line.value, has_decimal_comma)
+    number = written.read(line.value)
       else fail in_cell(line.number, line.value, "isn’t a number like the others.")
     exact = number * F64(amounts.one)
     value = Amount.of(exact.round().to_int() else Int.max_value())
@@ -121,54 +122,4 @@ fn read_values(lines: [Line]) -> List<Amount> fails Problem {
   }
 
   values
-}
-
-// One such cell changes how all the others are read, so a stray comma isn't enough.
-fn needs_decimal_comma(cell: Str) -> Bool {
-  is_between_digits(",", cell)
-    and read_number(cell, false) is none
-    and read_number(cell, true) is not none
-}
-
-// Beside 1 300, the comma in 980,250 is a decimal one, unless a value shows another way of writing.
-fn groups_by_spaces_alone(lines: [Line]) -> Bool {
-  lines.any(line => is_grouped_by_space(line.value))
-    and lines.all(line => not line.value.has('.') and line.value.bytes.count(it => it == ',') <= 1)
-}
-
-fn is_grouped_by_space(cell: Str) -> Bool {
-  grouping_spaces.any(space => is_between_digits(space, cell))
-}
-
-fn read_number(cell: Str, has_decimal_comma: Bool) -> F64? {
-  if not has_digit(cell) { return none }
-  var bare = cell.replace("−", "-")
-  for mark in ["$", "£", "€", "¥", "₹", "%"] {
-    if is_between_digits(mark, bare) { return none }
-    bare = bare.replace(mark, "")
-  }
-
-  (point, grouping) = if has_decimal_comma { (",", ".") } else { (".", ",") }
-  if is_grouped_by_space(bare) and bare.contains(grouping) { return none }
-  bare = Text(unicode.trim(bare))
-  for space in grouping_spaces { bare = bare.replace(space, grouping) }
-
-  (whole, fraction) = bare.cut_text(point)
-  groups = whole.split_text(grouping).list()
-  if groups.size > 1 and not are_thousands(groups) { return none }
-  decimals = if fraction is some(digits) { ".{digits}" } else { "" }
-  "{groups.join("")}{decimals}".to_float()
-}
-
-fn has_digit(cell: Str) -> Bool { cell.bytes.any(byte => byte.is_digit()) }
-
-fn is_between_digits(mark: Str, cell: Str) -> Bool {
-  cell.split_text(mark).list().count(has_digit) > 1
-}
-
-fn are_thousands(groups: [Str]) -> Bool {
-  leading = groups[0].to_int() else return false
-  leading != 0
-    and -999 <= leading <= 999
-    and groups[1..].all(group => group.size == 3 and group.parse_digits(10) is not none)
 }

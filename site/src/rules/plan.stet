@@ -2,7 +2,8 @@
 import json { Json }
 import unicode
 import ./lesson { Passage }
-import ./paste { Problem, Row }
+import ./paste { Row }
+import ./problem { Problem }
 import ./sketch { Series, Year, fewest_in_each_part }
 
 // A passage as it was typed. It has no `id` until it's in the plan.
