@@ -1,5 +1,6 @@
 // A chart after its reveal. The real line unrolls, and then the findings appear.
 import ./comparison { Lines, Readout }
+import ./explanation { Explanation }
 import ./findings { Findings }
 import ./frame { Frame }
 import ./marks { Marks }
@@ -73,9 +74,7 @@ pub view Answer(number: Int, passage: Passage, review: Review, is_fresh: Bool) {
     if @is_unrolled {
       <div class="verdict">
         <Findings review={review} unit={passage.unit} marked={@marked} on.mark={mark(value)}/>
-        if not passage.explanation.is_empty() {
-          <p class="explanation"><strong>"What happened. "</strong>{passage.explanation}</p>
-        }
+        <Explanation words={passage.explanation}/>
         <Numbers outcome={@outcome} measure={passage.measure}/>
       </div>
     }

@@ -13,6 +13,7 @@ import ./rules/notebook { Notebook }
 import ./rules/roster { Roster }
 import ./rules/sketch { Sketch }
 import ./saltmere
+import ./sections { go_to }
 import ./teacher
 
 const config = site.Config { base: "./" }
@@ -63,10 +64,7 @@ view Page() {
   task start_at_the_top {
     restart on @place
 
-    if router.arrival != :loaded {
-      Window.focus("top")
-      Window.scroll_to("top")
-    }
+    if router.arrival != :loaded { go_to(:top) }
   }
 
   if @place == "teach" {

@@ -5,6 +5,7 @@ import ./masthead { Masthead }
 import ./reader
 import ./rules/lesson { Lesson }
 import ./rules/review { Review }
+import ./sections { go_to }
 import ./skyline { Skyline }
 
 pub view Article(lesson: Lesson) {
@@ -34,7 +35,7 @@ view Progress(reviews: [Review?]) {
         class="plain"
         class.done={is_done}
         aria-label="Chart {i + 1}{if is_done { ", revealed" } else { "" }}"
-        on.click={chapter.go_to(i + 1)}
+        on.click={go_to(:chart(i + 1))}
       >
         "{i + 1}"
       </button>
@@ -42,7 +43,7 @@ view Progress(reviews: [Review?]) {
     <button
       class="plain"
       class.done={reviews.all(review => review is not none)}
-      on.click={closing.go_to()}
+      on.click={go_to(:habits)}
     >
       "Habits"
     </button>

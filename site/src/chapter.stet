@@ -39,8 +39,3 @@ pub view Chapter(number: Int, passage: Passage, review: Review?) {
     </figure>
   </section>
 }
-
-pub fn go_to(number: Int) {
-  Window.focus("chart-{number}")
-  Window.scroll_to("chart-{number}")
-}

@@ -1,7 +1,7 @@
 // The end of the article, where the sketches are laid side by side and their habits are named.
 import icons { Icon }
-import widgets/toasts
 import ./comparison { Lines }
+import ./copying { copy_and_tell }
 import ./frame { Frame }
 import ./plot { Layer }
 import ./reader
@@ -11,7 +11,7 @@ import ./rules/names
 import ./rules/report
 import ./rules/review { Review }
 import ./rules/wording { Aspect }
-import ./chapter
+import ./sections { go_to }
 
 pub view Closing(lesson: Lesson, reviews: [Review?]) {
   var refusal: names.Refusal? = none
@@ -33,14 +33,7 @@ pub view Closing(lesson: Lesson, reviews: [Review?]) {
       return
     }
 
-    is_copied = await Clipboard.write(text)
-    toasts.show(
-      if is_copied {
-        "Copied. Paste it wherever you hand in work."
-      } else {
-        "This browser wouldn’t copy it."
-      }
-    )
+    await copy_and_tell(text, "Paste it wherever you hand in work.")
   }
 
   <section id="habits" tabindex="-1" aria-label="Your habits">
@@ -65,7 +58,7 @@ pub view Closing(lesson: Lesson, reviews: [Review?]) {
         <button class="primary" on.click={copy_report()}>
           <Icon name={icons.clipboard}/>"Copy my results"
         </button>
-        <button on.click={if await reader.ask_to_hand_on() { chapter.go_to(1) }}>
+        <button on.click={if await reader.ask_to_hand_on() { go_to(:chart(1)) }}>
           <Icon name={icons.users}/>
           "Hand over to the next reader"
         </button>
@@ -105,7 +98,7 @@ view HabitNote(pattern: Pattern, lesson: Lesson, reviews: [Review?]) {
     <div>{report.advice_for(pattern.habit)}</div>
     <div class="evidence">
       for chart in pattern.charts {
-        <button class="link" on.click={chapter.go_to(chart + 1)}>
+        <button class="link" on.click={go_to(:chart(chart + 1))}>
           {lesson.passages[chart].title}
         </button>
       }
@@ -116,7 +109,7 @@ view HabitNote(pattern: Pattern, lesson: Lesson, reviews: [Review?]) {
 view Thumbnail(number: Int, passage: Passage, review: Review?) {
   live frame = Frame(passage.series)
 
-  <button class="plain thumbnail" on.click={chapter.go_to(number)}>
+  <button class="plain thumbnail" on.click={go_to(:chart(number))}>
     <strong>"{number}. {passage.title}"</strong>
     <span class="miniature">
       if review is some(found) {
@@ -139,9 +132,4 @@ view Thumbnail(number: Int, passage: Passage, review: Review?) {
       <small>"Not revealed yet"</small>
     }
   </button>
-}
-
-pub fn go_to() {
-  Window.focus("habits")
-  Window.scroll_to("habits")
 }

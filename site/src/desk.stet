@@ -3,8 +3,8 @@ import browser
 import icons { Icon }
 import router
 import extra/sortable { Sortable }
-import widgets/toasts
 import ./chart_form { ChartForm }
+import ./copying { copy_and_tell }
 import ./handout
 import ./masthead { Masthead }
 import ./rules/plan { Draft, Plan }
@@ -92,11 +92,11 @@ view LinkButtons(code: Str) {
   action copy_link() {
     skip if running
 
-    if await Clipboard.write("{window.origin}{router.url.cut('#').0}#lesson={code}") {
-      toasts.show("Copied. If you change the lesson, copy its link again.")
-    } else {
-      toasts.show("This browser wouldn’t copy it. Try it as a student, and copy the address there.")
-    }
+    await copy_and_tell(
+      "{window.origin}{router.url.cut('#').0}#lesson={code}",
+      "If you change the lesson, copy its link again.",
+      other_way: "Try it as a student, and copy the address there.",
+    )
   }
 
   if @size > 0 {

@@ -1,6 +1,5 @@
 // The screen on which a teacher collects her class's sketches, and projects them.
 import ./board { Board }
-import ./chapter
 import ./classroom
 import ./handout
 import ./inbox { Inbox }
@@ -8,6 +7,7 @@ import ./masthead { Masthead }
 import ./rules/lesson { Lesson }
 import ./rules/plan { Plan }
 import ./saltmere
+import ./sections { go_to }
 import ./students { Students }
 import ./teacher
 
@@ -48,11 +48,11 @@ pub view Results(is_own: Bool) {
   <Masthead>
     <nav aria-label="Charts">
       for i, _ in @viewed.lesson.passages key i {
-        <button class="plain" aria-label="Chart {i + 1}" on.click={chapter.go_to(i + 1)}>
+        <button class="plain" aria-label="Chart {i + 1}" on.click={go_to(:chart(i + 1))}>
           "{i + 1}"
         </button>
       }
-      <button class="plain" on.click={students.go_to()}>"Students"</button>
+      <button class="plain" on.click={go_to(:students)}>"Students"</button>
     </nav>
     <a href="#teach">"For teachers"</a>
   </Masthead>

@@ -2,8 +2,8 @@
 import fields
 import icons { Icon }
 import extra/data_table
-import widgets/toasts
 import ./classroom
+import ./copying { copy_and_tell }
 import ./rules/lesson { Lesson }
 import ./rules/roster { most_students }
 import ./rules/sheet
@@ -53,14 +53,7 @@ view Standings(lesson: Lesson, edit chosen: Text?) {
   action copy_table() {
     skip if running
 
-    is_copied = await Clipboard.write(sheet.write(lesson, @standings))
-    toasts.show(
-      if is_copied {
-        "Copied. Paste it into a spreadsheet."
-      } else {
-        "This browser wouldn’t copy it."
-      }
-    )
+    await copy_and_tell(sheet.write(lesson, @standings), "Paste it into a spreadsheet.")
   }
 
   <h3>"The class’s habits"</h3>
@@ -131,9 +124,4 @@ view Table(standings: [Standing], edit chosen: Text?) {
       }
     }
   </data_table.Table>
-}
-
-pub fn go_to() {
-  Window.focus("students")
-  Window.scroll_to("students")
 }

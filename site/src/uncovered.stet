@@ -1,5 +1,6 @@
 // A chart of the class's once it's uncovered: their lines, and then the real one and the findings.
 import ./classroom
+import ./explanation { Explanation }
 import ./findings { Findings }
 import ./frame { Frame }
 import ./marks { Marks }
@@ -64,7 +65,13 @@ pub view Uncovered(number: Int, passage: Passage, shows_answer: Bool, chosen_key
   middle_line = @maybe_middle else return
 
   <Plot series={passage.series} unit={passage.unit}>
-    <ClassLines number={number} frame={@frame} outcomes={@outcomes} middle_line={middle_line} unit={passage.unit}/>
+    <ClassLines
+      number={number}
+      frame={@frame}
+      outcomes={@outcomes}
+      middle_line={middle_line}
+      unit={passage.unit}
+    />
     if shows_answer {
       <Layer class="sweeping" aria-hidden="true">
         <polyline class="line real" points={@frame.trace(middle_line.real_points())}/>
@@ -90,9 +97,7 @@ pub view Uncovered(number: Int, passage: Passage, shows_answer: Bool, chosen_key
             <FindingsOn line={line} unit={passage.unit} marked={@marked} on.mark={mark(value)}/>
           </div>
         }
-        if not passage.explanation.is_empty() {
-          <p class="explanation"><strong>"What happened. "</strong>{passage.explanation}</p>
-        }
+        <Explanation words={passage.explanation}/>
         <Numbers outcome={middle_line} measure={passage.measure} drawer="Middle line"/>
       </div>
     }

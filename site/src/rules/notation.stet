@@ -4,8 +4,8 @@ import unicode
 
 // A space can group thousands in either.
 pub table Notation | decimal_mark: Str | group_mark: Str {
-  decimal_point | "." | ","
-  decimal_comma | "," | "."
+  decimal_point    | "."               | ","
+  decimal_comma    | ","               | "."
 }
 
 const grouping_spaces: List<Text> = [" ", "\u{a0}", "\u{202f}"]
@@ -54,7 +54,8 @@ fn without_units(cell: Str) -> Text? {
   Text(unicode.trim(bare))
 }
 
-// Turns grouping spaces into the group mark. No number groups by both, so 1 250,125 can only have a decimal comma, and 1 250.125 a decimal point.
+// Turns grouping spaces into the group mark. No number groups by both, so 1 250,125 can only have a
+// decimal comma, and 1 250.125 a decimal point.
 fn Notation.with_one_group_mark(self, number: Str) -> Text? {
   if is_grouped_by_space(number) and number.contains(@group_mark) { return none }
   var marked = Text(number)
