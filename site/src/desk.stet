@@ -7,7 +7,7 @@ import ./chart_form { ChartForm }
 import ./copying { copy_and_tell }
 import ./handout
 import ./masthead { Masthead }
-import ./rules/plan { Draft, Plan }
+import ./rules/plan { Draft }
 import ./teacher
 
 pub view Desk() {
@@ -71,24 +71,17 @@ pub view Desk() {
   </main>
 }
 
-type Link = ready(Text) | refused(Text)
-
-fn link_for(plan: Plan) -> Link {
-  :ready(handout.pack(plan) catch problem { return :refused(problem.message) })
-}
-
 view Sharing() {
-  live link = link_for(teacher.current)
+  live offer = handout.offer(teacher.current)
 
-  match @link {
-    :ready(code) => <LinkButtons code={code}/>
+  match @offer {
+    :ready(code, lesson) => <LinkButtons code={code} size={lesson.passages.size}/>
+    :empty => {}
     :refused(message) => <p class="alert warning" role="status">{message}</p>
   }
 }
 
-view LinkButtons(code: Str) {
-  live size = handout.unpack(code)?.passages.size else 0
-
+view LinkButtons(code: Str, size: Int) {
   action copy_link() {
     skip if running
 
@@ -99,20 +92,18 @@ view LinkButtons(code: Str) {
     )
   }
 
-  if @size > 0 {
-    <div class="row">
-      <button class="primary" on.click={copy_link()}>
-        <Icon name={icons.link}/>"Copy the link for students"
-      </button>
-      <a class="button" href="#lesson={code}">
-        <Icon name={icons.pencil_line}/>"Try it as a student"
-      </a>
-      <span class="muted size">
-        "{@size.with_noun("chart", "charts")}."
-        if @size == 1 { " It takes two to find a habit." }
-      </span>
-    </div>
-  }
+  <div class="row">
+    <button class="primary" on.click={copy_link()}>
+      <Icon name={icons.link}/>"Copy the link for students"
+    </button>
+    <a class="button" href="#lesson={code}">
+      <Icon name={icons.pencil_line}/>"Try it as a student"
+    </a>
+    <span class="muted size">
+      "{size.with_noun("chart", "charts")}."
+      if size == 1 { " It takes two to find a habit." }
+    </span>
+  </div>
 }
 
 view ChartList(on.open: Draft) {

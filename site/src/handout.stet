@@ -66,3 +66,13 @@ pub fn unpack(code: Str) -> Lesson? {
   if passages.is_empty() { return none }
   Lesson(handout.title, handout.introduction, passages)
 }
+
+// What a plan has for students. It's `empty` if it has no charts.
+pub type Offer = ready(code: Text, lesson: Lesson) | empty | refused(Text)
+
+// The lesson is read back from its link, so that the teacher sees just what her students get.
+pub fn offer(plan: Plan) -> Offer {
+  code = pack(plan) catch problem { return :refused(problem.message) }
+  lesson = unpack(code) else return :empty
+  :ready(code, lesson)
+}

@@ -14,16 +14,13 @@ import ./teacher
 // `excuse` says why the lesson has no charts.
 data Viewed { lesson: Lesson, excuse: Text? = none }
 
-// It's read back from the link, so that it's just what her students get.
 fn own_lesson(plan: Plan) -> Viewed {
   nothing = Lesson("", "", [])
-  code = handout.pack(plan) catch problem {
-    return Viewed { lesson: nothing, excuse: "Your lesson can’t be shown. {problem.message}" }
+  match handout.offer(plan) {
+    :ready(_, lesson) => Viewed { lesson }
+    :empty => Viewed { lesson: nothing, excuse: "Your lesson has no charts yet." }
+    :refused(message) => Viewed { lesson: nothing, excuse: "Your lesson can’t be shown. {message}" }
   }
-
-  lesson = handout.unpack(code)
-    else return Viewed { lesson: nothing, excuse: "Your lesson has no charts yet." }
-  Viewed { lesson }
 }
 
 pub view Results(is_own: Bool) {
