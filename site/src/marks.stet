@@ -29,7 +29,7 @@ pub table caption(aspect: Aspect) -> Str {
 }
 
 view Averages(frame: Frame, review: Review) {
-  live ends = [review.outcome.years[review.outcome.anchor + 1], frame.last_year]
+  live ends = [review.outcome.years[review.outcome.anchor_position + 1], frame.last_year]
 
   fn flat_at(value: Int) -> Text { frame.trace(@ends.map(year => Point { year, value })) }
 

@@ -65,6 +65,6 @@ test "it matches a slow model, with and without gaps in the years" (seed: u64) {
     gaps = List.filled_by(size, i => if i < 2 { 0 } else { rng.below(13) - 6 })
     drawn = List.filled_by(size, i => real[i] + gaps[i])
     axis = Axis { low: 0, high: 60, step: 10 }
-    expect find(Outcome { years, anchor: 1, real, drawn, axis }) == slowly(years, gaps, 3)
+    expect find(Outcome { years, anchor_position: 1, real, drawn, axis }) == slowly(years, gaps, 3)
   }
 }

@@ -43,7 +43,10 @@ fn swings(outcome: Outcome, line: [Int]) -> List<Turn> {
       drops = line.map(other => if kind == :peak { value - other } else { other - value })
       from = drops[..at].find_last_where(drop => drop <= 0 or drop > tolerance) else continue
       to = at + (drops[at..].find_where(drop => drop < 0 or drop > tolerance) else continue)
-      if drops[from] <= tolerance or drops[to] <= tolerance or to <= outcome.anchor { continue }
+      if drops[from] <= tolerance or drops[to] <= tolerance or to <= outcome.anchor_position {
+        continue
+      }
+
       last = drops[..to].find_last_where(drop => drop == 0) else panic("the turn itself is one")
       found.push(Turn { kind, value, first: outcome.years[at], last: outcome.years[last] })
     }
@@ -52,7 +55,7 @@ fn swings(outcome: Outcome, line: [Int]) -> List<Turn> {
   found
 }
 
-fn leeway(outcome: Outcome) -> Int { (outcome.years.size - 1 - outcome.anchor) / 10 }
+fn leeway(outcome: Outcome) -> Int { (outcome.years.size - 1 - outcome.anchor_position) / 10 }
 
 data Couple { real: Turn, drawn: Turn }
 

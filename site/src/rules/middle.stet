@@ -24,14 +24,14 @@ pub fn line(outcomes: [Outcome]) -> Outcome? {
   claim (result is none) == outcomes.is_empty()
   claim if result is some(middle) {
     middle == Outcome { ..outcomes[0], drawn: middle.drawn }
-      and every i in middle.anchor + 1..middle.years.size {
+      and every i in middle.anchor_position + 1..middle.years.size {
         is_median(middle.drawn[i], outcomes.map(it => it.drawn[i]))
       }
   }
 
   first = try outcomes.first()
   drawn = List.filled_by(first.years.size, i => {
-    if i <= first.anchor { first.real[i] } else { median(outcomes.map(it => it.drawn[i])) }
+    if i <= first.anchor_position { first.real[i] } else { median(outcomes.map(it => it.drawn[i])) }
   })
 
   Outcome { ..first, drawn }

@@ -22,7 +22,7 @@ pub type Review {
   // No finding is about a turn that was already plain in the years shown.
   claim every finding in @timings { finding.was_unseen(@outcome) }
   // No year of the sketch goes unjudged, whatever the real line does there.
-  claim every year in @outcome.years[@outcome.anchor + 1..] {
+  claim every year in @outcome.years[@outcome.anchor_position + 1..] {
     any stretch in @stretches { stretch.from.year < year <= stretch.to.year }
   }
   // What's said of the level and the slope is true.

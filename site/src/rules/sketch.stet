@@ -144,13 +144,19 @@ pub fn Sketch.years_to_guess(self) -> List<Year> {
 }
 
 // A revealed sketch beside the truth. Both lines have a value for every year, and they're the same
-// up to the position `anchor`.
-pub data Outcome { years: List<Year>, anchor: Size, real: List<Int>, drawn: List<Int>, axis: Axis }
+// up to `anchor_position`, which is where the last known year is in `years`.
+pub data Outcome {
+  years: List<Year>,
+  anchor_position: Size,
+  real: List<Int>,
+  drawn: List<Int>,
+  axis: Axis,
+}
   where real.size == years.size
     and drawn.size == years.size
-    and anchor + 1 < years.size
+    and anchor_position + 1 < years.size
     and every i in 1..years.size { years[i - 1] < years[i] }
-    and every i in 0..=anchor { real[i] == drawn[i] }
+    and every i in 0..=anchor_position { real[i] == drawn[i] }
 
 pub fn Sketch.outcome(self) -> Outcome? {
   claim (result is not none) == @is_revealed
@@ -169,10 +175,10 @@ pub fn Sketch.outcome(self) -> Outcome? {
   // What's compared is the real data, and just what the reader drew.
   claim if result is some(outcome) {
     outcome.years == @series.years
-      and outcome.anchor == @series.known.size - 1
+      and outcome.anchor_position == @series.known.size - 1
       and every i, guess in @guesses {
-        guess == outcome.drawn[outcome.anchor + 1 + i]
-          and @series.hidden[i] == outcome.real[outcome.anchor + 1 + i]
+        guess == outcome.drawn[outcome.anchor_position + 1 + i]
+          and @series.hidden[i] == outcome.real[outcome.anchor_position + 1 + i]
       }
   }
 
@@ -180,7 +186,7 @@ pub fn Sketch.outcome(self) -> Outcome? {
   known = @series.known.map(value => Int(value))
   Outcome {
     years: @series.years,
-    anchor: known.size - 1,
+    anchor_position: known.size - 1,
     real: known + @series.hidden.map(value => Int(value)),
     drawn: known + @guesses.map(guess => guess else panic("a revealed sketch is complete")),
     axis: @series.axis(),
@@ -220,13 +226,13 @@ pub fn Outcome.reading(self, position: Size) -> Reading {
 }
 
 pub fn Outcome.guessed_readings(self) -> List<Reading> {
-  claim result.size == @years.size - @anchor - 1
+  claim result.size == @years.size - @anchor_position - 1
   claim every i, reading in result {
-    at = @anchor + 1 + i
+    at = @anchor_position + 1 + i
     reading.year == @years[at] and reading.real == @real[at] and reading.drawn == @drawn[at]
   }
 
-  List.filled_by(@years.size - @anchor - 1, i => @reading(@anchor + 1 + i))
+  List.filled_by(@years.size - @anchor_position - 1, i => @reading(@anchor_position + 1 + i))
 }
 
 pub fn Outcome.reading_in(self, year: Year) -> Reading {
@@ -238,5 +244,5 @@ pub fn Outcome.real_points(self) -> List<Point> { @points_of(@real) }
 pub fn Outcome.drawn_points(self) -> List<Point> { @points_of(@drawn) }
 
 fn Outcome.points_of(self, line: [Int]) -> List<Point> {
-  List.filled_by(line.size, i => Point { year: @years[i], value: line[i] })[@anchor..]
+  List.filled_by(line.size, i => Point { year: @years[i], value: line[i] })[@anchor_position..]
 }

@@ -35,7 +35,7 @@ spec fn Verdict.fits(self, real: Int, drawn: Int, tolerance: Int) -> Bool {
 pub spec fn Stretch.is_true_of(self, outcome: Outcome) -> Bool {
   @from.is_of(outcome)
     and @to.is_of(outcome)
-    and outcome.years[outcome.anchor] <= @from.year < @to.year
+    and outcome.years[outcome.anchor_position] <= @from.year < @to.year
     and @verdict.fits(@to.real - @from.real, @to.drawn - @from.drawn, outcome.axis.tolerance())
 }
 
@@ -52,7 +52,7 @@ pub spec fn divide(stretches: [Stretch], outcome: Outcome) -> Bool {
     and (every stretch in stretches {
       every turn in breaks { not (stretch.from.year < turn.first < stretch.to.year) }
     })
-    and every year in outcome.years[outcome.anchor + 1..] {
+    and every year in outcome.years[outcome.anchor_position + 1..] {
       any stretch in stretches { stretch.from.year < year <= stretch.to.year }
     }
 }
@@ -63,10 +63,10 @@ pub fn compare(outcome: Outcome) -> List<Stretch> {
   claim divide(result, outcome)
 
   var stretches = List<Stretch>()
-  var from = outcome.years[outcome.anchor]
+  var from = outcome.years[outcome.anchor_position]
   breaks = dividing_turns(outcome)
   for done, turn in breaks {
-    spec start = outcome.years[outcome.anchor]
+    spec start = outcome.years[outcome.anchor_position]
 
     invariant from == if done == 0 { start } else { max(start, breaks[done - 1].first) }
     invariant stretches.is_empty()
@@ -105,7 +105,7 @@ fn dividing_turns(outcome: Outcome) -> List<turns.Turn> {
 
 fn between(outcome: Outcome, first: Year, last: Year) -> Stretch {
   proved require outcome.years.has(first) and outcome.years.has(last)
-  proved require outcome.years[outcome.anchor] <= first < last
+  proved require outcome.years[outcome.anchor_position] <= first < last
   claim result.from.year == first and result.to.year == last and result.is_true_of(outcome)
 
   (from, to) = (outcome.reading_in(first), outcome.reading_in(last))

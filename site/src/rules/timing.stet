@@ -1,7 +1,7 @@
 // Did the sketch turn when the real line did?
 import ./pairs { Pair }
 import ./sketch { Outcome, Year }
-import ./timing_spec { Side, are_partners, is_by_nearest, is_nearest, tenth_of_span }
+import ./timing_spec { ChartLine, are_partners, is_by_nearest, is_nearest, tenth_of_span }
 import ./turns { Turn }
 
 part proofs/timing
@@ -207,7 +207,7 @@ pub fn pair_nearest(real: [Turn], drawn: [Turn], leeway_years: Int) -> List<Timi
   var findings = List<Timing>()
   for done, turn in real {
     invariant findings.size == done
-    invariant every i in 0..done { Side.real.turn_in(findings[i]) == real[i] }
+    invariant every i in 0..done { ChartLine.real.turn_in(findings[i]) == real[i] }
     invariant every finding in findings { is_by_nearest(finding, real, drawn, leeway_years) }
 
     findings.push(judge(turn, partner(turn, real, drawn), leeway_years))
@@ -234,7 +234,7 @@ pub fn pair_nearest(real: [Turn], drawn: [Turn], leeway_years: Int) -> List<Timi
 pub fn leeway(outcome: Outcome) -> Int {
   claim result == tenth_of_span(outcome) >= 0
 
-  (outcome.years[outcome.years.size - 1] - outcome.years[outcome.anchor]) / 10
+  (outcome.years[outcome.years.size - 1] - outcome.years[outcome.anchor_position]) / 10
 }
 
 fn judge(real: Turn, matched: Turn?, leeway_years: Int) -> Timing {

@@ -5,9 +5,10 @@ import ./sketch { Outcome }
 import ./timing { Timing }
 import ./turns { Turn }
 
-pub type Side = real | drawn
+// Which of the two lines a turn is on.
+pub type ChartLine = real | drawn
 
-pub spec fn Side.all_turns(self, outcome: Outcome) -> [Turn] {
+pub spec fn ChartLine.all_turns(self, outcome: Outcome) -> [Turn] {
   if self == :real {
     turns.all_of(outcome, outcome.real)
   } else {
@@ -15,7 +16,7 @@ pub spec fn Side.all_turns(self, outcome: Outcome) -> [Turn] {
   }
 }
 
-pub spec fn Side.counted_turns(self, outcome: Outcome) -> [Turn] {
+pub spec fn ChartLine.counted_turns(self, outcome: Outcome) -> [Turn] {
   if self == :real {
     turns.of_line(outcome, outcome.real)
   } else {
@@ -23,7 +24,7 @@ pub spec fn Side.counted_turns(self, outcome: Outcome) -> [Turn] {
   }
 }
 
-pub spec fn Side.turn_in(self, finding: Timing) -> Turn? {
+pub spec fn ChartLine.turn_in(self, finding: Timing) -> Turn? {
   match finding {
     :on_time(real, drawn) | :late(real, drawn) | :early(real, drawn) =>
       some(if self == :real { real } else { drawn })
@@ -33,10 +34,10 @@ pub spec fn Side.turn_in(self, finding: Timing) -> Turn? {
 }
 
 pub spec fn tenth_of_span(outcome: Outcome) -> Int {
-  (outcome.years[outcome.years.size - 1] - outcome.years[outcome.anchor]) / 10
+  (outcome.years[outcome.years.size - 1] - outcome.years[outcome.anchor_position]) / 10
 }
 
-pub spec fn is_jagged(outcome: Outcome) -> Bool { Side.real.all_turns(outcome).size > 3 }
+pub spec fn is_jagged(outcome: Outcome) -> Bool { ChartLine.real.all_turns(outcome).size > 3 }
 
 spec fn years_between(a: Turn, b: Turn) -> Int { max(0, max(a.first - b.last, b.first - a.last)) }
 
@@ -84,7 +85,7 @@ pub spec fn is_by_nearest(
 }
 
 // A finding names a place where the line turns, and a mistake is about a turn that counts.
-pub spec fn Side.is_named_truly(self, finding: Timing, outcome: Outcome) -> Bool {
+pub spec fn ChartLine.is_named_truly(self, finding: Timing, outcome: Outcome) -> Bool {
   turn = @turn_in(finding) else return true
   turn.is_made_of(@all_turns(outcome))
     and (finding is :on_time(_, _) or any whole in @counted_turns(outcome) { whole.includes(turn) })
@@ -98,8 +99,8 @@ pub spec fn is_timed_truly(finding: Timing, outcome: Outcome) -> Bool {
     :late(real, drawn) => real.kind == drawn.kind and is_late(real, drawn, leeway) and leeway >= 0
     :early(real, drawn) => real.kind == drawn.kind and real.first - drawn.last > leeway >= 0
     :on_time(real, drawn) => Pair { real, drawn }.is_same_turn(outcome, leeway)
-      or any whole_real in Side.real.counted_turns(outcome) {
-        any whole_drawn in Side.drawn.counted_turns(outcome) {
+      or any whole_real in ChartLine.real.counted_turns(outcome) {
+        any whole_drawn in ChartLine.drawn.counted_turns(outcome) {
           whole_real.includes(real)
             and whole_drawn.includes(drawn)
             and is_timely(whole_real, whole_drawn, leeway)
@@ -114,22 +115,23 @@ pub spec fn is_timed_truly(finding: Timing, outcome: Outcome) -> Bool {
 pub spec fn is_not_caught_by_waiting(finding: Timing, outcome: Outcome) -> Bool {
   :on_time(real, drawn) = finding else return true
   leeway = tenth_of_span(outcome)
-  not (Side.drawn.all_turns(outcome).has(drawn) and Side.drawn.counted_turns(outcome).has(drawn))
+  not (ChartLine.drawn.all_turns(outcome).has(drawn)
+      and ChartLine.drawn.counted_turns(outcome).has(drawn))
     or (is_jagged(outcome) and Pair { real, drawn }.is_same_turn(outcome, leeway))
-    or any whole in Side.real.counted_turns(outcome) {
+    or any whole in ChartLine.real.counted_turns(outcome) {
       whole.includes(real) and whole.first - leeway <= drawn.last <= whole.last + leeway
     }
 }
 
 pub spec fn is_true(finding: Timing, outcome: Outcome) -> Bool {
-  Side.real.is_named_truly(finding, outcome)
-    and Side.drawn.is_named_truly(finding, outcome)
+  ChartLine.real.is_named_truly(finding, outcome)
+    and ChartLine.drawn.is_named_truly(finding, outcome)
     and is_timed_truly(finding, outcome)
 }
 
 // Unless the real line is jagged, the turns that count are simply paired with their nearest.
 pub spec fn are_plain_if_smooth(findings: [Timing], outcome: Outcome) -> Bool {
-  (real, drawn) = (Side.real.counted_turns(outcome), Side.drawn.counted_turns(outcome))
+  (real, drawn) = (ChartLine.real.counted_turns(outcome), ChartLine.drawn.counted_turns(outcome))
   is_jagged(outcome) or every finding in findings {
     any whole: Timing {
       is_by_nearest(whole, real, drawn, tenth_of_span(outcome)) and is_part_of(finding, whole)
@@ -150,18 +152,22 @@ pub spec fn is_part_of(part: Timing, whole: Timing) -> Bool {
   }
 }
 
-pub spec fn Side.is_judged_in(self, whole: Turn, findings: [Timing]) -> Bool {
+pub spec fn ChartLine.is_judged_in(self, whole: Turn, findings: [Timing]) -> Bool {
   any finding in findings { @turn_in(finding) is some(turn) and whole.includes(turn) }
 }
 
 // Every turn that counts has a finding.
 pub spec fn are_complete(findings: [Timing], outcome: Outcome) -> Bool {
-  (every turn in Side.real.counted_turns(outcome) { Side.real.is_judged_in(turn, findings) })
-    and every turn in Side.drawn.counted_turns(outcome) { Side.drawn.is_judged_in(turn, findings) }
+  (every turn in ChartLine.real.counted_turns(outcome) {
+    ChartLine.real.is_judged_in(turn, findings)
+  })
+    and every turn in ChartLine.drawn.counted_turns(outcome) {
+      ChartLine.drawn.is_judged_in(turn, findings)
+    }
 }
 
 // A turn is in two findings only if it's the middle of a large one, and both are on time.
-pub spec fn Side.keeps_apart(self, one: Timing, other: Timing) -> Bool {
+pub spec fn ChartLine.keeps_apart(self, one: Timing, other: Timing) -> Bool {
   a = @turn_in(one) else return true
   b = @turn_in(other) else return true
   not a.meets(b)
@@ -172,19 +178,19 @@ pub spec fn Side.keeps_apart(self, one: Timing, other: Timing) -> Bool {
 pub spec fn are_one_for_one(findings: [Timing]) -> Bool {
   every later in 0..findings.size {
     every earlier in 0..later {
-      Side.real.keeps_apart(findings[earlier], findings[later])
-        and Side.drawn.keeps_apart(findings[earlier], findings[later])
+      ChartLine.real.keeps_apart(findings[earlier], findings[later])
+        and ChartLine.drawn.keeps_apart(findings[earlier], findings[later])
     }
   }
 }
 
-pub spec fn Side.is_blamed(self, part: Turn, findings: [Timing]) -> Bool {
+pub spec fn ChartLine.is_blamed(self, part: Turn, findings: [Timing]) -> Bool {
   any finding in findings {
     finding is not :on_time(_, _) and @turn_in(finding) is some(turn) and turn.includes(part)
   }
 }
 
-pub spec fn Side.is_on_time(self, part: Turn, findings: [Timing]) -> Bool {
+pub spec fn ChartLine.is_on_time(self, part: Turn, findings: [Timing]) -> Bool {
   any finding in findings {
     finding is :on_time(_, _) and @turn_in(finding) is some(turn) and turn.includes(part)
   }
@@ -199,13 +205,17 @@ pub spec fn are_fair(findings: [Timing], outcome: Outcome) -> Bool {
 }
 
 pub spec fn is_treated_fairly(pair: Pair, findings: [Timing]) -> Bool {
-  (if Side.real.is_blamed(pair.real, findings) { Side.drawn.is_on_time(pair.drawn, findings) })
-    and if Side.drawn.is_blamed(pair.drawn, findings) { Side.real.is_on_time(pair.real, findings) }
+  (if ChartLine.real.is_blamed(pair.real, findings) {
+    ChartLine.drawn.is_on_time(pair.drawn, findings)
+  })
+    and if ChartLine.drawn.is_blamed(pair.drawn, findings) {
+      ChartLine.real.is_on_time(pair.real, findings)
+    }
 }
 
 // Two turns that count are each other's nearest, and are close enough.
 pub spec fn is_plainly_on_time(pair: Pair, outcome: Outcome) -> Bool {
-  (real, drawn) = (Side.real.counted_turns(outcome), Side.drawn.counted_turns(outcome))
+  (real, drawn) = (ChartLine.real.counted_turns(outcome), ChartLine.drawn.counted_turns(outcome))
   are_partners(pair.real, pair.drawn, real, drawn)
     and is_timely(pair.real, pair.drawn, tenth_of_span(outcome))
 }

@@ -80,7 +80,7 @@ pub spec fn are_in_order(turns: [Turn]) -> Bool {
 
 // It took the hidden years to show that `line` turns here.
 pub spec fn Turn.was_unseen(self, outcome: Outcome, line: [Int]) -> Bool {
-  @is_held_by(outcome.years, line[..outcome.anchor + 1], outcome.axis.tolerance())
+  @is_held_by(outcome.years, line[..outcome.anchor_position + 1], outcome.axis.tolerance())
 }
 
 // None of the `values` that come after this turn is more than `tolerance` away from it.
@@ -145,22 +145,24 @@ fn Turn.follow(edit self, year: Year, value: Int) {
 }
 
 // A turn counts if the line moves by more than `tolerance` on its way there, and again on its way
-// back. It's left out if the line was already back by the position `anchor`.
-fn find_unseen(years: [Year], values: [Int], anchor: Size, tolerance: Int) -> List<Turn> {
-  require values.size == years.size and anchor < years.size
+// back. It's left out if the line was already back by `anchor_position`.
+fn find_unseen(years: [Year], values: [Int], anchor_position: Size, tolerance: Int) -> List<Turn> {
+  require values.size == years.size and anchor_position < years.size
   require every i in 1..years.size { years[i - 1] < years[i] }
   require tolerance >= 0
   claim are_in_order(result)
   claim every turn in result { turn.is_made_by(years, values, tolerance) }
   claim every swing: Swing {
-    if swing.is_made_by(values, tolerance) and swing.to > anchor {
+    if swing.is_made_by(values, tolerance) and swing.to > anchor_position {
       any turn in result { turn.covers(swing, years, values) }
     }
   }
 
   claim every turn in result { turn.is_among(years) and not turn.is_twin }
   claim every turn in result { turn.last < years[years.size - 1] }
-  claim every turn in result { turn.is_held_by(years, values[..anchor + 1], tolerance) }
+  claim every turn in result {
+    turn.is_held_by(years, values[..anchor_position + 1], tolerance)
+  }
 
   var turns = List<Turn>()
   var top = Turn.at(:peak, years[0], values[0]), bottom = Turn.at(:trough, years[0], values[0])
@@ -203,7 +205,7 @@ fn find_unseen(years: [Year], values: [Int], anchor: Size, tolerance: Int) -> Li
 
     // Once it's back, it's in the list.
     invariant every swing: Swing {
-      if swing.is_made_by(values, tolerance) and anchor < swing.to < i {
+      if swing.is_made_by(values, tolerance) and anchor_position < swing.to < i {
         any turn in turns { turn.covers(swing, years, values) }
       }
     }
@@ -214,12 +216,12 @@ fn find_unseen(years: [Year], values: [Int], anchor: Size, tolerance: Int) -> Li
     top.follow(years[i], value)
     bottom.follow(years[i], value)
     if heading_for != Kind.trough and top.value - value > tolerance {
-      if heading_for is not none and i > anchor { turns.push(top) }
+      if heading_for is not none and i > anchor_position { turns.push(top) }
       spec from = top_at
       heading_for = Kind.trough
       bottom = Turn.at(:trough, years[i], value)
     } else if heading_for != Kind.peak and value - bottom.value > tolerance {
-      if heading_for is not none and i > anchor { turns.push(bottom) }
+      if heading_for is not none and i > anchor_position { turns.push(bottom) }
       spec from = bottom_at
       heading_for = Kind.peak
       top = Turn.at(:peak, years[i], value)
@@ -244,7 +246,7 @@ pub fn all_of(outcome: Outcome, line: [Int]) -> List<Turn> {
   }
 
   claim every swing: Swing {
-    if swing.is_made_by(line, outcome.axis.tolerance()) and swing.to > outcome.anchor {
+    if swing.is_made_by(line, outcome.axis.tolerance()) and swing.to > outcome.anchor_position {
       any turn in result { turn.covers(swing, outcome.years, line) }
     }
   }
@@ -252,7 +254,7 @@ pub fn all_of(outcome: Outcome, line: [Int]) -> List<Turn> {
   claim are_in_order(result)
   claim every turn in result { turn.last < outcome.years[outcome.years.size - 1] }
 
-  find_unseen(outcome.years, line, outcome.anchor, outcome.axis.tolerance())
+  find_unseen(outcome.years, line, outcome.anchor_position, outcome.axis.tolerance())
 }
 
 // The turns to judge one of an outcome's lines by. Real data are often jagged, and nobody could
@@ -286,7 +288,7 @@ pub fn of_line(outcome: Outcome, line: [Int]) -> List<Turn> {
   }
 
   claim all.size <= 3 or every swing: Swing {
-    if swing.is_made_by(line, large_swing) and swing.to > outcome.anchor {
+    if swing.is_made_by(line, large_swing) and swing.to > outcome.anchor_position {
       every part in all {
         if part.covers(swing, outcome.years, line) {
           any turn in result { turn.includes(part) }
@@ -297,7 +299,7 @@ pub fn of_line(outcome: Outcome, line: [Int]) -> List<Turn> {
 
   found = all_of(outcome, line)
   if found.size <= few_turns { return found }
-  large = find_unseen(outcome.years, line, outcome.anchor, 3 * outcome.axis.tolerance())
+  large = find_unseen(outcome.years, line, outcome.anchor_position, 3 * outcome.axis.tolerance())
   prove every whole in large {
     every part in found {
       if whole.meets(part) { whole.includes(part) }

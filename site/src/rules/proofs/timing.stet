@@ -13,24 +13,24 @@ spec data Left {
   drawn_parts: List<Turn>,
 }
 
-spec fn turn_of(side: Side, pair: Pair) -> Turn {
-  if side == :real { pair.real } else { pair.drawn }
+spec fn turn_of(line: ChartLine, pair: Pair) -> Turn {
+  if line == :real { pair.real } else { pair.drawn }
 }
 
-spec fn names_each(side: Side, findings: [Timing], wanted: [Turn]) -> Bool {
+spec fn names_each(line: ChartLine, findings: [Timing], wanted: [Turn]) -> Bool {
   every turn in wanted {
-    any finding in findings { side.turn_in(finding) == turn }
+    any finding in findings { line.turn_in(finding) == turn }
   }
 }
 
 spec fn is_judged_or_excused(
-  side: Side,
+  line: ChartLine,
   findings: [Timing],
   same: [Pair],
   outcome: Outcome,
 ) -> Bool {
-  every whole in side.counted_turns(outcome) {
-    side.is_judged_in(whole, findings) or any pair in same { whole.includes(turn_of(side, pair)) }
+  every whole in line.counted_turns(outcome) {
+    line.is_judged_in(whole, findings) or any pair in same { whole.includes(turn_of(line, pair)) }
   }
 }
 
@@ -54,10 +54,10 @@ proof fn narrowed_is_true(
 ) {
   require finding.narrows(whole, real_parts, drawn_parts)
   require is_by_nearest(whole, real, drawn, tenth_of_span(outcome)) and tenth_of_span(outcome) >= 0
-  require every turn in real { Side.real.counted_turns(outcome).has(turn) }
-  require every turn in drawn { Side.drawn.counted_turns(outcome).has(turn) }
-  require every turn in real_parts { Side.real.all_turns(outcome).has(turn) }
-  require every turn in drawn_parts { Side.drawn.all_turns(outcome).has(turn) }
+  require every turn in real { ChartLine.real.counted_turns(outcome).has(turn) }
+  require every turn in drawn { ChartLine.drawn.counted_turns(outcome).has(turn) }
+  require every turn in real_parts { ChartLine.real.all_turns(outcome).has(turn) }
+  require every turn in drawn_parts { ChartLine.drawn.all_turns(outcome).has(turn) }
   claim timing_spec.is_true(finding, outcome)
 }
 
@@ -86,7 +86,7 @@ proof fn true_is_not_by_waiting(finding: Timing, outcome: Outcome) {
   require timing_spec.are_plain_if_smooth([finding], outcome)
   claim timing_spec.is_not_caught_by_waiting(finding, outcome)
 
-  counted = Side.drawn.counted_turns(outcome)
+  counted = ChartLine.drawn.counted_turns(outcome)
   if finding is :on_time(_, drawn) and counted.has(drawn) {
     prove every whole in counted { not whole.includes(drawn) or whole == drawn }
   }
@@ -99,10 +99,10 @@ spec fn lists_those_on_time(on_time: [Pair], outcome: Outcome) -> Bool {
 }
 
 // No two findings have any part of a turn in common.
-spec fn are_apart(side: Side, findings: [Timing]) -> Bool {
+spec fn are_apart(line: ChartLine, findings: [Timing]) -> Bool {
   every later in 0..findings.size {
     every earlier in 0..later {
-      if side.turn_in(findings[earlier]) is some(a) and side.turn_in(findings[later]) is some(b) {
+      if line.turn_in(findings[earlier]) is some(a) and line.turn_in(findings[later]) is some(b) {
         not a.meets(b)
       }
     }
@@ -110,20 +110,20 @@ spec fn are_apart(side: Side, findings: [Timing]) -> Bool {
 }
 
 // Once the `same` turns are set aside, these `wholes` are left to judge, and these `parts` to name.
-spec fn is_left(side: Side, wholes: [Turn], parts: [Turn], paired: Paired) -> Bool {
-  counted = side.counted_turns(paired.outcome)
+spec fn is_left(line: ChartLine, wholes: [Turn], parts: [Turn], paired: Paired) -> Bool {
+  counted = line.counted_turns(paired.outcome)
   turns.are_in_order(wholes)
-    and (every part in parts { is_free(side, part, paired.same, paired.outcome) })
-    and (every part in side.all_turns(paired.outcome) {
-      parts.has(part) or not is_free(side, part, paired.same, paired.outcome)
+    and (every part in parts { is_free(line, part, paired.same, paired.outcome) })
+    and (every part in line.all_turns(paired.outcome) {
+      parts.has(part) or not is_free(line, part, paired.same, paired.outcome)
     })
-    and (every whole in wholes { counted.has(whole) and not is_excused(side, whole, paired) })
-    and every whole in counted { wholes.has(whole) or is_excused(side, whole, paired) }
+    and (every whole in wholes { counted.has(whole) and not is_excused(line, whole, paired) })
+    and every whole in counted { wholes.has(whole) or is_excused(line, whole, paired) }
 }
 
-spec fn is_excused(side: Side, whole: Turn, paired: Paired) -> Bool {
-  (any pair in paired.same { whole.includes(turn_of(side, pair)) })
-    and every pair in paired.on_time { turn_of(side, pair) != whole }
+spec fn is_excused(line: ChartLine, whole: Turn, paired: Paired) -> Bool {
+  (any pair in paired.same { whole.includes(turn_of(line, pair)) })
+    and every pair in paired.on_time { turn_of(line, pair) != whole }
 }
 
 // The `wholes` come from pairing what's left, and the `findings` from narrowing those.
@@ -141,29 +141,29 @@ spec fn are_from(findings: [Timing], wholes: [Timing], left: Left, paired: Paire
     }
 }
 
-spec fn is_free(side: Side, part: Turn, same: [Pair], outcome: Outcome) -> Bool {
-  side.all_turns(outcome).has(part) and every pair in same { turn_of(side, pair) != part }
+spec fn is_free(line: ChartLine, part: Turn, same: [Pair], outcome: Outcome) -> Bool {
+  line.all_turns(outcome).has(part) and every pair in same { turn_of(line, pair) != part }
 }
 
 // The finding doesn't begin or end with one of the `same` turns. If it's a mistake, it's about a
 // turn that has no part in any pair.
-spec fn spares(side: Side, finding: Timing, paired: Paired) -> Bool {
-  turn = side.turn_in(finding) else return true
-  all = side.all_turns(paired.outcome)
+spec fn spares(line: ChartLine, finding: Timing, paired: Paired) -> Bool {
+  turn = line.turn_in(finding) else return true
+  all = line.all_turns(paired.outcome)
   (any part in all {
     turn.includes(part)
       and part.first == turn.first
-      and is_free(side, part, paired.same, paired.outcome)
+      and is_free(line, part, paired.same, paired.outcome)
   })
     and (any part in all {
       turn.includes(part)
         and part.last == turn.last
-        and is_free(side, part, paired.same, paired.outcome)
+        and is_free(line, part, paired.same, paired.outcome)
     })
-    and (finding is :on_time(_, _) or any whole in side.counted_turns(paired.outcome) {
+    and (finding is :on_time(_, _) or any whole in line.counted_turns(paired.outcome) {
       whole.includes(turn)
-        and (every pair in paired.same { not whole.includes(turn_of(side, pair)) })
-        and every pair in paired.on_time { turn_of(side, pair) != whole }
+        and (every pair in paired.same { not whole.includes(turn_of(line, pair)) })
+        and every pair in paired.on_time { turn_of(line, pair) != whole }
     })
 }
 
@@ -172,12 +172,12 @@ spec fn is_kept(pair: Pair, finding: Timing, same: [Pair], outcome: Outcome) -> 
   :on_time(real, drawn) = finding else return false
   pair.real.includes(real)
     and pair.drawn.includes(drawn)
-    and (every part in Side.real.all_turns(outcome) {
+    and (every part in ChartLine.real.all_turns(outcome) {
       if pair.real.includes(part) {
         real.includes(part) or any other in same { other.real == part }
       }
     })
-    and every part in Side.drawn.all_turns(outcome) {
+    and every part in ChartLine.drawn.all_turns(outcome) {
       if pair.drawn.includes(part) {
         drawn.includes(part) or any other in same { other.drawn == part }
       }
@@ -198,14 +198,14 @@ proof fn close_partners_are_on_time(
   claim findings.has(:on_time(pair.real, pair.drawn))
 }
 
-proof fn narrowed_are_apart(side: Side, findings: [Timing], wholes: [Timing]) {
-  require findings.size == wholes.size and are_apart(side, wholes)
+proof fn narrowed_are_apart(line: ChartLine, findings: [Timing], wholes: [Timing]) {
+  require findings.size == wholes.size and are_apart(line, wholes)
   require every i, whole in wholes { timing_spec.is_part_of(findings[i], whole) }
-  claim are_apart(side, findings)
+  claim are_apart(line, findings)
 }
 
 proof fn narrowed_spares(
-  side: Side,
+  line: ChartLine,
   finding: Timing,
   at: Int,
   wholes: [Timing],
@@ -214,14 +214,14 @@ proof fn narrowed_spares(
   paired: Paired,
 ) {
   require 0 <= at < wholes.size and timing_spec.is_part_of(finding, wholes[at])
-  require if side.turn_in(finding) is some(turn) { turn.is_made_of(parts) }
-  require if side.turn_in(wholes[at]) is some(whole) {
+  require if line.turn_in(finding) is some(turn) { turn.is_made_of(parts) }
+  require if line.turn_in(wholes[at]) is some(whole) {
     left.has(whole) and whole.first <= whole.last
   }
 
-  require is_left(side, left, parts, paired) and are_apart(side, wholes)
+  require is_left(line, left, parts, paired) and are_apart(line, wholes)
   require every pair in paired.on_time { wholes.has(:on_time(pair.real, pair.drawn)) }
-  claim spares(side, finding, paired)
+  claim spares(line, finding, paired)
 }
 
 proof fn rest_are_true(findings: [Timing], wholes: [Timing], left: Left, paired: Paired) {
@@ -304,12 +304,12 @@ proof fn joined_are_one_for_one(findings: [Timing], rest: [Timing], paired: Pair
 }
 
 // What's known of one line when the `rest` of the findings are joined to the `same` turns.
-spec fn is_ready(side: Side, rest: [Timing], paired: Paired) -> Bool {
-  are_nested(side.all_turns(paired.outcome), side.counted_turns(paired.outcome))
-    and are_apart(side, rest)
-    and (every finding in rest { spares(side, finding, paired) })
-    and (every pair in paired.same { side.all_turns(paired.outcome).has(turn_of(side, pair)) })
-    and every pair in paired.on_time { side.counted_turns(paired.outcome).has(turn_of(side, pair)) }
+spec fn is_ready(line: ChartLine, rest: [Timing], paired: Paired) -> Bool {
+  are_nested(line.all_turns(paired.outcome), line.counted_turns(paired.outcome))
+    and are_apart(line, rest)
+    and (every finding in rest { spares(line, finding, paired) })
+    and (every pair in paired.same { line.all_turns(paired.outcome).has(turn_of(line, pair)) })
+    and every pair in paired.on_time { line.counted_turns(paired.outcome).has(turn_of(line, pair)) }
 }
 
 proof fn joined_keep_those_on_time(findings: [Timing], rest: [Timing], paired: Paired) {
@@ -323,27 +323,27 @@ proof fn joined_keep_those_on_time(findings: [Timing], rest: [Timing], paired: P
 }
 
 // A turn that has a part in some pair is called on time.
-proof fn paired_is_on_time(side: Side, findings: [Timing], rest: [Timing], paired: Paired) {
-  require are_joined(findings, rest, paired.same) and is_ready(side, rest, paired)
+proof fn paired_is_on_time(line: ChartLine, findings: [Timing], rest: [Timing], paired: Paired) {
+  require are_joined(findings, rest, paired.same) and is_ready(line, rest, paired)
   require every pair in paired.on_time {
     any finding in rest { is_kept(pair, finding, paired.same, paired.outcome) }
   }
 
-  claim every part in side.all_turns(paired.outcome) {
+  claim every part in line.all_turns(paired.outcome) {
     every pair in paired.same + paired.on_time {
-      if turn_of(side, pair).meets(part) { side.is_on_time(part, findings) }
+      if turn_of(line, pair).meets(part) { line.is_on_time(part, findings) }
     }
   }
 
-  prove every pair in paired.same { side.is_on_time(turn_of(side, pair), findings) }
+  prove every pair in paired.same { line.is_on_time(turn_of(line, pair), findings) }
 }
 
-proof fn blamed_is_unpaired(side: Side, findings: [Timing], rest: [Timing], paired: Paired) {
-  require are_joined(findings, rest, paired.same) and is_ready(side, rest, paired)
-  claim every part in side.all_turns(paired.outcome) {
-    not side.is_blamed(part, findings) or any whole in side.counted_turns(paired.outcome) {
+proof fn blamed_is_unpaired(line: ChartLine, findings: [Timing], rest: [Timing], paired: Paired) {
+  require are_joined(findings, rest, paired.same) and is_ready(line, rest, paired)
+  claim every part in line.all_turns(paired.outcome) {
+    not line.is_blamed(part, findings) or any whole in line.counted_turns(paired.outcome) {
       whole.includes(part)
-        and every pair in paired.same + paired.on_time { not turn_of(side, pair).meets(whole) }
+        and every pair in paired.same + paired.on_time { not turn_of(line, pair).meets(whole) }
     }
   }
 }
@@ -352,8 +352,8 @@ spec fn overlooks_none(paired: Paired) -> Bool {
   every pair: Pair {
     if pair.is_same_turn(paired.outcome, tenth_of_span(paired.outcome)) {
       pair.is_not_overlooked(
-        Side.real.counted_turns(paired.outcome),
-        Side.drawn.counted_turns(paired.outcome),
+        ChartLine.real.counted_turns(paired.outcome),
+        ChartLine.drawn.counted_turns(paired.outcome),
         paired.same + paired.on_time,
       )
     }
@@ -380,12 +380,12 @@ proof fn joined_are_fair(findings: [Timing], rest: [Timing], paired: Paired) {
     }
   } by {
     unfold pair.is_not_overlooked(
-      Side.real.counted_turns(paired.outcome),
-      Side.drawn.counted_turns(paired.outcome),
+      ChartLine.real.counted_turns(paired.outcome),
+      ChartLine.drawn.counted_turns(paired.outcome),
       paired.same + paired.on_time,
     )
-    prove Side.real.all_turns(paired.outcome).has(pair.real)
-    prove Side.drawn.all_turns(paired.outcome).has(pair.drawn)
+    prove ChartLine.real.all_turns(paired.outcome).has(pair.real)
+    prove ChartLine.drawn.all_turns(paired.outcome).has(pair.drawn)
   }
 }
 
@@ -443,12 +443,12 @@ proof fn tracing_is_on_time(rest: [Timing], paired: Paired) {
   claim outcome.drawn != outcome.real or every finding in rest { finding is :on_time(_, _) }
 
   if outcome.drawn == outcome.real {
-    prove Side.drawn.counted_turns(outcome) == Side.real.counted_turns(outcome)
-    prove every turn in Side.real.counted_turns(outcome) {
+    prove ChartLine.drawn.counted_turns(outcome) == ChartLine.real.counted_turns(outcome)
+    prove every turn in ChartLine.real.counted_turns(outcome) {
       timing_spec.is_plainly_on_time(Pair { real: turn, drawn: turn }, outcome)
     }
 
-    prove every turn in Side.real.counted_turns(outcome) {
+    prove every turn in ChartLine.real.counted_turns(outcome) {
       paired.on_time.has(Pair { real: turn, drawn: turn })
     }
   }
