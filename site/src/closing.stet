@@ -5,6 +5,7 @@ import ./copying { copy_and_tell }
 import ./frame { Frame }
 import ./plot { Layer }
 import ./reader
+import ./rules/habit_words
 import ./rules/habits { Pattern }
 import ./rules/lesson { Lesson, Passage }
 import ./rules/names
@@ -94,8 +95,8 @@ view Signature(refusal: names.Refusal?) {
 view HabitNote(pattern: Pattern, lesson: Lesson, reviews: [Review?]) {
   <li>
     <span class="kicker">{report.how_often(pattern, reviews)}</span>
-    <h3>{report.name_of(pattern.habit)}</h3>
-    <div>{report.advice_for(pattern.habit)}</div>
+    <h3>{habit_words.to_reader(pattern.habit)}</h3>
+    <div>{habit_words.advice(pattern.habit)}</div>
     <div class="evidence">
       for chart in pattern.charts {
         <button class="link" on.click={go_to(:chart(chart + 1))}>

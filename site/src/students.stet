@@ -4,6 +4,7 @@ import icons { Icon }
 import extra/data_table
 import ./classroom
 import ./copying { copy_and_tell }
+import ./rules/habit_words
 import ./rules/lesson { Lesson }
 import ./rules/roster { most_students }
 import ./rules/sheet
@@ -63,7 +64,7 @@ view Standings(lesson: Lesson, edit chosen: Text?) {
   <ul class="counts class-habits">
     for count in @counts {
       <li>
-        "{tally.habit_name(count.habit)}: "
+        "{habit_words.as_habit(count.habit)}: "
         <strong>"{count.students} of {@standings.size.with_noun("student", "students")}"</strong>
       </li>
     }

@@ -6,6 +6,7 @@ import ./frame { Frame }
 import ./marks { Marks }
 import ./numbers { Numbers }
 import ./plot { Layer, Plot }
+import ./rules/habit_words
 import ./rules/lesson { Passage }
 import ./rules/middle
 import ./rules/review { Review }
@@ -157,7 +158,7 @@ view Mistakes(outcomes: [Outcome]) {
     <ul class="counts">
       for count in @counts {
         <li>
-          "{tally.mistake_name(count.habit)}: "
+          "{habit_words.as_mistake(count.habit)}: "
           <strong>"{count.students} of {outcomes.size}"</strong>
         </li>
       }

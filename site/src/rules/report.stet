@@ -1,37 +1,12 @@
 // The words of the closing section, and the report that a reader hands in.
-import ./habits { Habit, Pattern }
+import ./habit_words
+import ./habits { Pattern }
 import ./hand_in { HandIn }
 import ./lesson { Lesson }
 import ./names
 import ./notebook { Notebook }
 import ./review { Review }
 import ./wording { Aspect }
-
-pub table name_of(habit: Habit) -> Str {
-  :misses_turns      => "You miss turning points"
-  :turns_late        => "You expect turns too late"
-  :turns_early       => "You expect turns too soon"
-  :imagines_turns    => "You expect turns that never come"
-  :overdoes_rises    => "You exaggerate rises"
-  :overdoes_falls    => "You exaggerate falls"
-  :plays_down_change => "You play down change"
-  :goes_wrong_way    => "You back the wrong direction"
-  :aims_high         => "You guess too high"
-  :aims_low          => "You guess too low"
-}
-
-pub table advice_for(habit: Habit) -> Str {
-  :misses_turns      => "A trend lasts only as long as its cause. Ask what could make it stop."
-  :turns_late        => "You see the change coming. Ask whether its cause is already at work."
-  :turns_early       => "Effects trail their causes. Ask how long this one needs to work through."
-  :imagines_turns    => "A story wants a twist, but data don’t. Ask whether anything has really changed."
-  :overdoes_rises    => "Growth makes headlines, and its limits don’t. Ask what will push back."
-  :overdoes_falls    => "Few things fall without end. Ask where the floor might be."
-  :plays_down_change => "A flat line feels safe, but it’s a prediction too. Small steps add up."
-  :goes_wrong_way    => "Before you draw, try to make the best case for the opposite direction."
-  :aims_high         => "Picture the lowest line that you could believe, and then move toward it."
-  :aims_low          => "Picture the highest line that you could believe, and then move toward it."
-}
 
 pub fn count_revealed(reviews: [Review?]) -> Int { reviews.count(review => review is not none) }
 
@@ -69,7 +44,7 @@ pub fn write(lesson: Lesson, notebook: Notebook) -> Text fails names.Refusal {
   ]
   for pattern in habits.find(reviews) {
     lines.push(
-      "- {name_of(pattern.habit)} (charts {pattern.charts.map(it => "{it + 1}").join(", ")})"
+      "- {habit_words.to_reader(pattern.habit)} (charts {pattern.charts.map(it => "{it + 1}").join(", ")})"
     )
   }
 

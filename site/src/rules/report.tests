@@ -16,7 +16,7 @@ test "a habit is counted against the revealed sketches" {
 
 fn habits_named(real: [Int], drawn: [Int]) -> List<Text> {
   review = Review(outcome(real, drawn))
-  habits.find([review, review]).map(pattern => Text(name_of(pattern.habit)))
+  habits.find([review, review]).map(pattern => Text(habit_words.to_reader(pattern.habit)))
 }
 
 test "each mistake that's made twice is given its own name" {

@@ -1,5 +1,6 @@
 // The table of students, as text to paste into a spreadsheet.
 import extra/data_table/clipboard_text
+import ./habit_words
 import ./lesson { Lesson }
 import ./tally { Standing }
 import ./wording { Aspect }
@@ -32,5 +33,5 @@ fn row_for(standing: Standing, lesson: Lesson) -> List<Text> {
 }
 
 pub fn list_habits(standing: Standing) -> Text {
-  standing.habits.map(habit => tally.habit_name(habit)).join(", ")
+  standing.habits.map(habit => habit_words.as_habit(habit)).join(", ")
 }

@@ -99,29 +99,3 @@ fn ranked(counts: [Size]) -> List<Count> {
     .filter(count => count.students > 0)
     .sorted_by(count => -Int(count.students))
 }
-
-pub table mistake_name(habit: Habit) -> Str {
-  :misses_turns      => "Missing a turn"
-  :turns_late        => "A late turn"
-  :turns_early       => "An early turn"
-  :imagines_turns    => "Imagining a turn"
-  :overdoes_rises    => "Exaggerating a rise"
-  :overdoes_falls    => "Exaggerating a fall"
-  :plays_down_change => "Playing down change"
-  :goes_wrong_way    => "The wrong direction"
-  :aims_high         => "Too high"
-  :aims_low          => "Too low"
-}
-
-pub table habit_name(habit: Habit) -> Str {
-  :misses_turns      => "Missing turns"
-  :turns_late        => "Late turns"
-  :turns_early       => "Early turns"
-  :imagines_turns    => "Imagining turns"
-  :overdoes_rises    => "Exaggerating rises"
-  :overdoes_falls    => "Exaggerating falls"
-  :plays_down_change => "Playing down change"
-  :goes_wrong_way    => "The wrong direction"
-  :aims_high         => "Guessing too high"
-  :aims_low          => "Guessing too low"
-}

@@ -1,3 +1,4 @@
+import ./habit_words
 import ./samples { handed, lesson_of, outcome, yearly }
 
 test "a student who misses three turns in one sketch counts once" {
@@ -7,7 +8,7 @@ test "a student who misses three turns in one sketch counts once" {
 }
 
 fn mistakes_named(real: [Int], drawn: [Int]) -> List<Text> {
-  mistakes([Review(outcome(real, drawn))]).map(count => Text(mistake_name(count.habit)))
+  mistakes([Review(outcome(real, drawn))]).map(count => Text(habit_words.as_mistake(count.habit)))
 }
 
 test "each of the ten kinds has its own name" {
@@ -30,6 +31,6 @@ test "a habit goes by a student's own sketches of the lesson in view" {
   ])
   everyone = standings(roster, lesson_of(charts[..2]))
   expect everyone.map(it => it.charts()) == [2, 1, 0]
-  expect class_habits(everyone).map(it => "{habit_name(it.habit)} {it.students}")
+  expect class_habits(everyone).map(it => "{habit_words.as_habit(it.habit)} {it.students}")
     == ["Playing down change 1", "Guessing too low 1"]
 }
