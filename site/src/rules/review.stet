@@ -21,15 +21,12 @@ pub type Review {
   claim every finding in @timings { finding.is_among(@outcome.years) }
   // No finding is about a turn that was already plain in the years shown.
   claim every finding in @timings { finding.was_unseen(@outcome) }
-  // No year of the sketch goes unjudged, whatever the real line does there.
-  claim every year in @outcome.years[@outcome.anchor_position + 1..] {
-    any stretch in @stretches { stretch.from.year < year <= stretch.to.year }
-  }
   // What's said of the level and the slope is true.
   claim @level.is_true_of(@outcome)
   claim every stretch in @stretches { stretch.is_true_of(@outcome) }
+  // The stretches meet at the real turns, and no year of the sketch goes unjudged.
   claim @stretches.size > 0 and slope.divide(@stretches, @outcome)
-  // So is what's said of a crossing, which is told just to those who were clearly on both sides.
+  // What's said of a crossing is true, and it's told just to those who were clearly on both sides.
   claim (@crossing is not none) == crossing_spec.is_clearly_on_both_sides(@outcome)
   claim if @crossing is some(told) { crossing_spec.is_true(told, @outcome) }
   claim if @crossing is some(told) { crossing_spec.really_happened(told, @outcome) }

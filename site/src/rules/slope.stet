@@ -40,7 +40,7 @@ pub spec fn Stretch.is_true_of(self, outcome: Outcome) -> Bool {
 }
 
 // The stretches divide the whole sketch at the first year of each real turn and nowhere else, or
-// not at all if there are more than three.
+// not at all if there are more than three. Every hidden year is in one of them.
 pub spec fn divide(stretches: [Stretch], outcome: Outcome) -> Bool {
   counted = turns.of_line(outcome, outcome.real)
   breaks = counted[..if counted.size > 3 { 0 } else { counted.size }]
@@ -116,13 +116,15 @@ fn between(outcome: Outcome, first: Year, last: Year) -> Stretch {
 // A change that's within a quarter of the real one is a match.
 fn judge(real: Int, drawn: Int, tolerance: Int) -> Verdict {
   require tolerance >= 0
+  claim result.fits(real, drawn, tolerance)
 
   // Nobody is told that they exaggerated a change which they drew smaller, or the other way round.
+  // These four follow from `fits` as it stands. They stay because `fits` restates the rule, so a
+  // change that got the rule wrong would get `fits` wrong with it.
   claim if result == :exaggerated { drawn > real > 0 or drawn < real < 0 }
   claim if result == :understated { drawn.abs() < real.abs() }
   claim if result == :reversed { drawn < 0 < real or real < 0 < drawn }
   claim if drawn == real { result == :matched }
-  claim result.fits(real, drawn, tolerance)
 
   if (drawn - real).abs() <= max(tolerance, real.abs() / 4) { return :matched }
   is_drawn_flat = drawn.abs() <= tolerance
