@@ -1,6 +1,7 @@
 import random
 import test_tabs { BrowserTab, becomes_true, css, open_tab, wait }
-import ./gestures { sketch_and_reveal }
+import ./gestures { copy_results, sketch_and_reveal }
+import ./pupils
 import ./rules/samples { rows_from }
 
 with test_tabs
@@ -242,8 +243,9 @@ test "a chart with Saltmere's own figures isn't dropped from the link without a 
   ]
 }
 
-// README.md gives this as its example.
-test "a level line on the example is too high, plays down the fall and misses the peak" {
+// This follows "Giving a lesson" in README.md.
+test "a level line on the example is too high, and goes from the student to the class" {
+  set_time_limit(120s)
   tab = open_tab("/")
   for control in [
     "For teachers",
@@ -260,4 +262,14 @@ test "a level line on the example is too high, plays down the fall and misses th
     "Your line averaged 33 shops, and the real one 14.5 shops.",
     "You were furthest out in 2020: 32 shops over.",
   ]
+
+  handed_in = copy_results(tab, "Ana")
+  for control in ["For teachers", "Class results", "My lesson"] { tab.press_in(control, "enter") }
+  expect pupils.collect(tab, handed_in) == ["Added Ana, with 1 chart."]
+  for control in ["Class’s lines", "Real line", "Show the habits and students"] {
+    tab.press_in(control, "enter")
+  }
+
+  expect tab.texts(css(".mistakes li")).has("Too high: 1 of 1")
+    and tab.texts(css(".pick")) == ["Ana"]
 }

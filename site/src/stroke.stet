@@ -1,5 +1,4 @@
-// Turns one drag of a pointer into guesses. The numbered rules are those under "A drag" in
-// README.md.
+// Turns one drag of a pointer into guesses. The rules' numbers are those in README.md.
 import ./frame { Frame }
 import ./rules/sketch { Series, Year }
 import ./steps
